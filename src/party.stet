@@ -1,0 +1,147 @@
+// The travelers, which bank each is on, and who may cross with whom.
+import ./ice { Bank, Load, Stride }
+
+pub type Weight = Int where 1 <= it <= 9
+
+pub data Traveler {
+  name: Text,
+  weight: Weight,
+  stride: Stride,
+  has_stove: Bool = false,
+  bank: Bank = :west,
+}
+
+pub fn Traveler.is_waiting(self) -> Bool { @bank == :west }
+
+pub fn Traveler.load(self) -> Load {
+  Load { weight: @weight, stride: @stride, has_stove: @has_stove }
+}
+
+// Hand in hand, two stand on the same square, and go at the shorter stride.
+pub fn Traveler.load_with(self, child: Traveler) -> Load {
+  Load {
+    weight: @weight + child.weight,
+    stride: min(@stride, child.stride),
+    has_stove: @has_stove or child.has_stove,
+  }
+}
+
+pub data Party { guide: Traveler, walkers: List<Traveler> = [], children: List<Traveler> = [] }
+
+// Who makes a crossing. No case has a child alone.
+pub type Crosser = guide | walker(Size) | guide_with(child: Size)
+
+// Why someone can't set out.
+pub type Holdup = already_across(Text) | guide_is_across
+
+pub fn Party.is_across(self) -> Bool {
+  claim result
+    == (@guide.bank == :east
+      and (every walker in @walkers { walker.bank == :east })
+      and every child in @children { child.bank == :east })
+
+  not (@guide.is_waiting()
+    or @walkers.any(walker => walker.is_waiting())
+    or @children.any(child => child.is_waiting()))
+}
+
+pub fn Party.has(self, crosser: Crosser) -> Bool {
+  match crosser {
+    :guide => true
+    :walker(at) => at < @walkers.size
+    :guide_with(at) => at < @children.size
+  }
+}
+
+pub fn Party.load_of(self, crosser: Crosser) -> Load {
+  require @has(crosser)
+  claim result == weighed(self, crosser)
+
+  match crosser {
+    :guide => @guide.load()
+    :walker(at) => @walkers[at].load()
+    :guide_with(at) => @guide.load_with(@children[at])
+  }
+}
+
+// Only the guide, alone, ever sets out from the east.
+pub fn Party.start_of(self, crosser: Crosser) -> Bank {
+  if crosser == :guide { @guide.bank } else { :west }
+}
+
+pub fn Party.after_crossing(self, crosser: Crosser) -> Party {
+  require @has(crosser)
+  claim succeeds == may_set_out(self, crosser)
+  claim if succeeds { result == moved(self, crosser) }
+
+  var party = self
+  match crosser {
+    :guide => party.guide.bank = @guide.bank.opposite()
+    :walker(at) => {
+      if not @walkers[at].is_waiting() { fail Holdup.already_across(@walkers[at].name) }
+      party.walkers[at].bank = :east
+    }
+    :guide_with(at) => {
+      if not @children[at].is_waiting() { fail Holdup.already_across(@children[at].name) }
+      if not @guide.is_waiting() { fail Holdup.guide_is_across }
+      party.guide.bank = :east
+      party.children[at].bank = :east
+    }
+  }
+
+  party
+}
+
+// The rules of who crosses, as claims state them.
+
+pub spec fn may_set_out(party: Party, crosser: Crosser) -> Bool {
+  match crosser {
+    :guide => true
+    :walker(at) => at < party.walkers.size and party.walkers[at].bank == :west
+    :guide_with(at) =>
+      at < party.children.size and party.children[at].bank == :west and party.guide.bank == :west
+  }
+}
+
+pub spec fn weighed(party: Party, crosser: Crosser) -> Load {
+  require party.has(crosser)
+
+  match crosser {
+    :guide => alone(party.guide)
+    :walker(at) => alone(party.walkers[at])
+    :guide_with(at) => together(party.guide, party.children[at])
+  }
+}
+
+pub spec fn alone(traveler: Traveler) -> Load {
+  Load { weight: traveler.weight, stride: traveler.stride, has_stove: traveler.has_stove }
+}
+
+pub spec fn together(guide: Traveler, child: Traveler) -> Load {
+  Load {
+    weight: guide.weight + child.weight,
+    stride: if guide.stride < child.stride { guide.stride } else { child.stride },
+    has_stove: guide.has_stove or child.has_stove,
+  }
+}
+
+pub spec fn moved(party: Party, crosser: Crosser) -> Party {
+  require party.has(crosser)
+
+  match crosser {
+    :guide => Party { ..party, guide: on_other_bank(party.guide) }
+    :walker(at) => Party {
+      ..party,
+      walkers: party.walkers.with_item_at(at, on_other_bank(party.walkers[at])),
+    }
+    :guide_with(at) => Party {
+      ..party,
+      guide: on_other_bank(party.guide),
+      children: party.children.with_item_at(at, on_other_bank(party.children[at])),
+    }
+  }
+}
+
+pub spec fn on_other_bank(traveler: Traveler) -> Traveler {
+  Traveler { ..traveler, bank: if traveler.bank == :west { :east } else { :west } }
+}

@@ -1,0 +1,37 @@
+// The state of a puzzle between crossings, and the move that leads from one to the next.
+import ./ice { Ice, Square, can_walk, is_no_thicker, left_after }
+import ./party { Crosser, Party, may_set_out, moved, weighed }
+
+pub data Position { ice: Ice, party: Party }
+
+pub data Move { crosser: Crosser, route: List<Square> }
+
+pub spec fn is_legal(position: Position, move: Move) -> Bool {
+  party = position.party
+  from = if move.crosser == :guide { party.guide.bank } else { :west }
+  may_set_out(party, move.crosser)
+    and can_walk(position.ice, weighed(party, move.crosser), from, move.route)
+}
+
+// Says that the move is legal, and that `next` is what it leaves.
+pub spec fn leads_to(position: Position, move: Move, next: Position) -> Bool {
+  if not is_legal(position, move) { return false }
+  load = weighed(position.party, move.crosser)
+  next.party == moved(position.party, move.crosser)
+    and next.ice.length == position.ice.length
+    and every square: Square {
+      next.ice.at(square) == left_after(position.ice, load, move.route, square)
+    }
+}
+
+// Fails with a Holdup or a Misstep if the rules don't allow the move.
+pub fn Position.after(self, move: Move) -> Position {
+  require @party.has(move.crosser)
+  claim succeeds == is_legal(self, move)
+  claim if succeeds { leads_to(self, move, result) }
+  claim if succeeds { is_no_thicker(result.ice, @ice) }
+
+  party = @party.after_crossing(move.crosser)
+  ice = @ice.after_walk(@party.load_of(move.crosser), @party.start_of(move.crosser), move.route)
+  Position { ice, party }
+}

@@ -1,0 +1,28 @@
+import ./helpers { ice_of, move_of, traveler }
+import ./party { Party }
+
+fn new_game() -> Game {
+  party = Party { guide: traveler("Ada", 2), walkers: [traveler("Mo", 4, has_stove: true)] }
+  Game(Position { ice: ice_of("5 5 / 3 1"), party })
+}
+
+test "undo puts back what was worn and melted, and who had crossed" {
+  var game = new_game()
+  game.play(move_of(:walker(0), "a1 b1"))
+  halfway = game
+  game.play(move_of(:guide, "a1 b1"))
+  expect game.position.ice == ice_of("2 2 / 2 ~")
+
+  var one_back = copy game
+  one_back.undo(1)
+  expect one_back == halfway
+
+  game.undo(2)
+  expect game == new_game()
+}
+
+test "a route that fails partway leaves no mark" {
+  var game = new_game()
+  expect game.play(move_of(:guide, "a1 a2 b2")) fails :too_thin(_, 1)
+  expect game == new_game()
+}

@@ -64,6 +64,8 @@ pub fn Ice.parse(map: Str) -> Ice? {
 
 pub fn Ice.at(self, square: Square) -> Thickness { @thickness[square.column][square.row] }
 
+pub fn Ice.has(self, square: Square) -> Bool { square.column < @length and square.row < @width }
+
 pub fn Ice.distance_to_bank(self, square: Square, bank: Bank) -> Int {
   if bank == :west { square.column + 1 } else { @length - square.column }
 }

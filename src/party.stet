@@ -53,6 +53,16 @@ pub fn Party.has(self, crosser: Crosser) -> Bool {
   }
 }
 
+pub fn Party.name_of(self, crosser: Crosser) -> Text {
+  require @has(crosser)
+
+  match crosser {
+    :guide => @guide.name
+    :walker(at) => @walkers[at].name
+    :guide_with(at) => "{@guide.name} with {@children[at].name}"
+  }
+}
+
 pub fn Party.load_of(self, crosser: Crosser) -> Load {
   require @has(crosser)
   claim result == weighed(self, crosser)

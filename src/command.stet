@@ -1,0 +1,98 @@
+// Reads a line that the player typed, and writes a move as the player would type it.
+import printf
+import ./game { Game }
+import ./ice { Ice, Square }
+import ./party { Crosser, Party, Traveler }
+import ./position { Move }
+
+pub type Command =
+  | cross(Move)
+  | undo(count: Size)
+  | open(number: Int)
+  | next
+  | look
+  | list
+  | help
+  | quit
+
+// A line that can't be obeyed, with what to tell the player.
+pub data Mistake { message: Text }
+
+fn mistake(message: Str) -> Mistake { Mistake { message } }
+
+fn quoted(word: Str) -> Text { "\"{printf.replace_control_chars(word)}\"" }
+
+fn find_name(travelers: [Traveler], word: Str) -> Size? {
+  travelers.find_where(traveler => traveler.name.equals_no_case_ascii(word))
+}
+
+fn parse_alone(party: Party, name: Str) -> Crosser {
+  if party.guide.name.equals_no_case_ascii(name) { return :guide }
+  if find_name(party.walkers, name) is some(at) { return :walker(at) }
+  at = find_name(party.children, name)
+    else fail mistake("{quoted(name)} isn't a command or one of this party. Try: help")
+  child = party.children[at].name
+  pair = "{party.guide.name} with {child}".lower_ascii()
+  fail mistake("{child} is too young to cross alone. Begin with: {pair}")
+}
+
+fn parse_pair(party: Party, leader: Str, child: Str) -> Crosser {
+  if parse_alone(party, leader) != :guide {
+    fail mistake("Only {party.guide.name}, the guide, can lead a child.")
+  }
+
+  at = find_name(party.children, child)
+    else fail mistake("{quoted(child)} isn't a child of this party.")
+  :guide_with(at)
+}
+
+fn parse_route(ice: Ice, names: [Str]) -> List<Square> {
+  names.map(name => {
+    if Square.parse(name) is some(square) and ice.has(square) { return square }
+    corner = Square { column: ice.length - 1, row: ice.width - 1 }
+    fail mistake("{quoted(name)} isn't a square. This bridge runs from a1 to {corner}.")
+  })
+}
+
+fn parse_move(game: Game, words: [Str]) -> Move {
+  party = game.position.party
+  (crosser, route_at) = match words {
+    [leader, "with", child, ..] => (parse_pair(party, leader, child), 3)
+    else => (parse_alone(party, words[0]), 1)
+  }
+
+  Move { crosser, route: parse_route(game.position.ice, words[route_at..]) }
+}
+
+fn parse_count(word: Str) -> Size {
+  if word.to_int() is some(number) and number >= 1 and Size.of(number) is some(count) {
+    return count
+  }
+
+  fail mistake("Say how many crossings to take back, as in: undo 2")
+}
+
+pub fn parse(game: Game, line: Str) -> Command {
+  text = line.lower_ascii().replace(",", " ")
+  words = text.words().list()
+  match words[..] {
+    [] | ["look"] => :look
+    ["undo"] => :undo(1)
+    ["undo", "all"] | ["restart"] => :undo(game.turns.size)
+    ["undo", count] => :undo(parse_count(count))
+    ["bridge"] | ["bridges"] => :list
+    ["bridge", number] =>
+      :open(number.to_int() else fail mistake("Give the bridge's number, as in: bridge 2"))
+    ["next"] => :next
+    ["help"] | ["rules"] | ["?"] => :help
+    ["quit"] | ["exit"] => :quit
+    ["look" | "undo" | "restart" | "bridge" | "bridges" | "next" | "help" | "quit", ..] =>
+      fail mistake("That's more than {quoted(words[0])} takes. Try: help")
+    else => :cross(parse_move(game, words))
+  }
+}
+
+pub fn spell(party: Party, move: Move) -> Text {
+  route = move.route.map(square => "{square}").join(" ")
+  "{party.name_of(move.crosser)} {route}".lower_ascii()
+}

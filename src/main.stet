@@ -1,9 +1,30 @@
 // What the Ice Will Bear: a route puzzle that reads and prints whole lines.
-import ./bridges { bridges }
-import ./game { Game }
-import ./view
+import cli
+import io
+import ./dialog
 
-fn main() {
-  game = Game(bridges[0].start)
-  for line in view.map(game) + view.roster(game.position.party) { Console.print(line) }
+// Get a party over a melting ice bridge. Type help in the game for the rules.
+data Options {}
+
+Options is cli.Cli
+
+fn say(lines: [Text]) {
+  for line in lines { Console.print(line) }
+  Console.print("")
+}
+
+fn play() {
+  var session = dialog.new_session(), input = io.stdin()
+  say(dialog.greeting(session))
+  while input.read_line() is some(line) {
+    reply = dialog.respond(edit session, line.utf8_lossy())
+    say(reply.lines)
+    if reply.is_last { return }
+  }
+}
+
+fn main() -> u8 {
+  _ = cli.read<Options>("ice") catch e { return cli.report(e) }
+  play() catch e { return io.report(1, "ice: {e}") }
+  0
 }

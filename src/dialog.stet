@@ -1,0 +1,153 @@
+// What the program says in answer to each line.
+import ./bridges { bridges }
+import ./command { Command, Mistake }
+import ./game { Game }
+import ./ice { Misstep, heavy_weight }
+import ./party { Holdup, Party }
+import ./position { Move }
+import ./session { Refusal, Session }
+import ./view
+
+const help = """
+  Get the whole party from the west bank to the east.
+
+  - A number is the thickness of the ice, and ~ is open water.
+  - Nobody can step on ice that's thinner than their weight.
+  - Each step wears away 1, or 2 at a weight of {heavy_weight} or more.
+  - A stride of 1 reaches the four squares next to you. A stride of 2 reaches
+    two such moves away, so it can go diagonally or clear a gap, and so on.
+    The banks are firm, and lie just past the first and last columns.
+  - At each step, the stove melts 1 from the squares just above and below it.
+  - A child crosses only with the guide, one at a time. Their weights add up,
+    and they go at the shorter stride. Only the guide can go back.
+
+  ada a1 b1 b2 ...        cross, stepping on these squares from bank to bank
+  ada with pip a1 b1 ...  cross with a child
+  ada e2 d2 c2 ...        go back, if Ada is across
+  undo, undo 3, restart   take back one crossing, three, or all of them
+  look                    show the ice again
+  bridges, bridge 2, next list the bridges, or go to another
+  help, quit
+  """
+
+pub fn new_session() -> Session { Session(bridges.map(bridge => bridge.start)) }
+
+pub fn greeting(session: Session) -> List<Text> {
+  [
+    "WHAT THE ICE WILL BEAR",
+    "Get everyone to the east bank. Nobody can step on ice thinner than their weight.",
+    "Type a name and the squares to step on, as in: bruno a1 b1 b2 c2 d2",
+    "Type help for the rules and the other commands.",
+    "",
+  ] + arrival(session)
+}
+
+fn arrival(session: Session) -> List<Text> {
+  bridge = bridges[session.current]
+  ["Bridge {session.current + 1} of {bridges.size}: {bridge.title}", bridge.story] + scene(session)
+}
+
+fn scene(session: Session) -> List<Text> {
+  game = session.game()
+  var lines = [""] + view.map(game) + [""] + view.roster(game.position.party)
+  if game.position.party.is_across() { lines += ["", victory(session)] }
+  lines
+}
+
+fn victory(session: Session) -> Text {
+  crossings = session.game().turns.size.with_noun("crossing")
+  onward = if session.next_uncrossed() is none {
+    "That was the last bridge, and the party is home."
+  } else {
+    "Type next for another bridge."
+  }
+
+  "Everyone is across, in {crossings}! {onward}"
+}
+
+fn progress(game: Game) -> Str {
+  if game.position.party.is_across() { return " (crossed)" }
+  if game.turns.is_empty() { "" } else { " (begun)" }
+}
+
+fn bridge_list(session: Session) -> List<Text> {
+  List.filled_by(bridges.size, at => {
+    pointer = if at == session.current { ">" } else { " " }
+    "{pointer} {at + 1}. {bridges[at].title}{progress(session.games[at])}"
+  })
+}
+
+fn explain_misstep(party: Party, move: Move, misstep: Misstep) -> Text {
+  who = party.name_of(move.crosser)
+  load = party.load_of(move.crosser)
+  from = party.start_of(move.crosser)
+  stride = "with a stride of {load.stride}"
+  match misstep {
+    :no_route => "Name each square for {who} to step on, starting from the {from.name} bank."
+    :starts_too_far(square) => "{who} can't reach {square} from the {from.name} bank {stride}."
+    :too_far(a, b) => "{who} can't get from {a} to {b} {stride}."
+    :too_thin(square, 0) => "{who} would step into open water at {square}."
+    :too_thin(square, left) =>
+      "{who} would break through at {square}: {left} of ice won't bear a weight of {load.weight}."
+    :stops_short(square) =>
+      "{who} can't reach the {from.opposite().name} bank from {square} {stride}."
+  }
+}
+
+fn explain_holdup(party: Party, holdup: Holdup) -> Text {
+  match holdup {
+    :already_across(name) => "{name} is already across. Only {party.guide.name} can go back."
+    :guide_is_across => "{party.guide.name} is across, and has to go back alone first."
+  }
+}
+
+fn explain_refusal(refusal: Refusal) -> Text {
+  match refusal {
+    :already_won => "Everyone is across already. Type next, or restart to try it again."
+    :too_few_crossings(0) => "There's nothing to undo."
+    :too_few_crossings(made) => "You've only made {made.with_noun("crossing")}."
+    :no_such_bridge => "The bridges are numbered 1 to {bridges.size}."
+    :all_crossed => "You've crossed every bridge."
+  }
+}
+
+// Describes a command that has just been obeyed.
+fn report(session: Session, order: Command) -> List<Text> {
+  party = session.game().position.party
+  match order {
+    :cross(move) => {
+      is_return = move.crosser == :guide and party.guide.is_waiting()
+      ["{party.name_of(move.crosser)} {if is_return { "goes back" } else { "crosses" }}."]
+        + scene(session)
+    }
+    :undo(count) => ["Took back {count.with_noun("crossing")}."] + scene(session)
+    :open(_) | :next | :look => arrival(session)
+    :list => bridge_list(session)
+    :help => help.lines().map(line => Text(line))
+    :quit => ["Safe travels."]
+  }
+}
+
+pub data Reply { lines: List<Text>, is_last: Bool = false }
+
+pub fn respond(edit session: Session, line: Str) -> Reply {
+  order = command.parse(session.game(), line) catch Mistake(e) {
+    return Reply { lines: [e.message] }
+  }
+
+  session.obey(order) catch e {
+    party = session.game().position.party
+    message = match e {
+      Refusal(refusal) => explain_refusal(refusal)
+      Holdup(holdup) => explain_holdup(party, holdup)
+      Misstep(misstep) => {
+        :cross(move) = order else panic("only a crossing can misstep")
+        explain_misstep(party, move, misstep)
+      }
+    }
+
+    return Reply { lines: [message] }
+  }
+
+  Reply { lines: report(session, order), is_last: order == :quit }
+}

@@ -1,0 +1,53 @@
+// Types the lines in a new session, and returns the answer to the last.
+fn answer(script: Str) -> List<Text> {
+  var session = new_session(), lines = List<Text>()
+  for line in script.split(';') { lines = respond(edit session, line).lines }
+  lines
+}
+
+const bruno_first = "bruno a1 b1 b2 c2 d2"
+const first_bridge = "{bruno_first}; ada a2 b2 c2 d2"
+
+test "the first bridge is won" {
+  expect answer(first_bridge).last()
+    == "Everyone is across, in 2 crossings! Type next for another bridge."
+  expect answer("{first_bridge}; ada d2 c2 b2 a2")
+    == ["Everyone is across already. Type next, or restart to try it again."]
+}
+
+test "a refused move says why" {
+  expect answer("bruno a2")
+    == ["Bruno would break through at a2: 2 of ice won't bear a weight of 4."]
+  expect answer("ada a1 b1 c1 d1") == ["Ada would step into open water at d1."]
+  expect answer("ada") == ["Name each square for Ada to step on, starting from the west bank."]
+  expect answer("ada b1") == ["Ada can't reach b1 from the west bank with a stride of 1."]
+  expect answer("ada a1 b2") == ["Ada can't get from a1 to b2 with a stride of 1."]
+  expect answer("ada a1") == ["Ada can't reach the east bank from a1 with a stride of 1."]
+  expect answer("{bruno_first}; bruno d2") == ["Bruno is already across. Only Ada can go back."]
+  expect answer("bridge 4; ada with pip a1 b1 b2 c2 d2 d3 e3; ada with kit a3")
+    == ["Ada is across, and has to go back alone first."]
+}
+
+test "undo and restart go back, as far as there were crossings" {
+  expect answer("{first_bridge}; undo; look") == answer("{bruno_first}; look")
+  expect answer("{first_bridge}; {each("undo 2", "undo all", "restart")}; look") == answer("look")
+  expect answer(each("undo", "restart")) == ["There's nothing to undo."]
+  expect answer("{bruno_first}; undo 2") == ["You've only made 1 crossing."]
+}
+
+test "a bridge that's left is found as it was" {
+  expect answer("{bruno_first}; next; bridge 1") == answer("{bruno_first}; look")
+  expect answer("{bruno_first}; bridge 2; bridges")[..2]
+    == ["  1. First Ice (begun)", "> 2. Stepping Stones"]
+  expect answer(each("bridge 0", "bridge 99", "bridge -9223372036854775808"))
+    == ["The bridges are numbered 1 to {bridges.size}."]
+}
+
+test "next goes round, past the bridges that are crossed" {
+  expect answer("{first_bridge}; bridge {bridges.size}; next") == answer("bridge 2")
+}
+
+test "any lines at all get an answer" (lines: List<Text>) {
+  var session = new_session()
+  for line in lines { expect not respond(edit session, line).lines.is_empty() }
+}

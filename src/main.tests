@@ -1,0 +1,22 @@
+import server/scenarios { becomes_true, run_command, start_command }
+
+test "it plays until quit or the end of the input" with scenarios {
+  scenarios.run(main, autostart: false, () => {
+    won = run_command("", input: "bruno a1 b1 b2 c2 d2\r\nada a2 b2 c2 d2")
+    expect won.exit_code == 0 and won.stdout.contains("Everyone is across")
+
+    left = run_command("", input: "quit\nlook\n")
+    expect left.exit_code == 0 and left.stdout.ends_with("Safe travels.\n\n")
+    expect run_command("--nonsense").exit_code == 2
+  })
+}
+
+test "it answers each line as it's typed" with scenarios {
+  scenarios.run(main, autostart: false, () => {
+    process = start_command("", has_terminal: true)
+    process.type_text("undo\n")
+    expect becomes_true(1s, () => process.terminal_output().contains("nothing to undo"))
+    process.type_text("quit\n")
+    expect process.wait_for_exit(1s) == 0
+  })
+}

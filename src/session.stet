@@ -1,0 +1,70 @@
+// A game on each bridge, one of which is open. A bridge that's left stays as it was, so that
+// nothing but an undo brings ice back.
+import ./command { Command }
+import ./game { Game }
+import ./ice { is_no_thicker }
+import ./position { Position, leads_to }
+
+pub type Session { pub readonly games: List<Game>, pub readonly current: Size = 0 }
+  claim @current < @games.size
+
+pub type Refusal = already_won | too_few_crossings(made: Size) | no_such_bridge | all_crossed
+
+pub fn Session.new(starts: [Position]) -> Session {
+  proved require starts.size > 0
+
+  Session { games: starts.map(start => Game(start)) }
+}
+
+pub fn Session.game(self) -> read Game { @games[@current] }
+
+// Returns the first bridge after the open one that isn't crossed yet, going round from the last to
+// the first.
+pub fn Session.next_uncrossed(self) -> Size? {
+  claim if result is some(at) { at < @games.size }
+
+  for ahead in 1..=@games.size {
+    at = (@current + ahead) % @games.size
+    if not @games[at].position.party.is_across() { return at }
+  }
+
+  none
+}
+
+// This is the only way to change a session.
+pub fn Session.obey(edit self, command: Command) {
+  claim @games.size == old @games.size
+
+  // Ice never grows back except by undo.
+  claim if command is not :undo(_) {
+    every at in 0..@games.size {
+      is_no_thicker(@games[at].position.ice, (old @games)[at].position.ice)
+    }
+  }
+
+  claim if command is :cross(move) and succeeds {
+    leads_to((old @games)[old @current].position, move, @games[@current].position)
+  }
+
+  claim if fails { self == old self }
+  claim if command is not (:cross(_) | :undo(_)) { @games == old @games }
+  claim every at in 0..@games.size { at == old @current or @games[at] == (old @games)[at] }
+
+  match command {
+    :cross(move) => {
+      if @game().position.party.is_across() { fail Refusal.already_won }
+      @games[@current].play(move)
+    }
+    :undo(count) => {
+      made = @game().turns.size
+      if not (1 <= count <= made) { fail Refusal.too_few_crossings(made) }
+      @games[@current].undo(count)
+    }
+    :open(number) => {
+      if not (1 <= number <= @games.size) { fail Refusal.no_such_bridge }
+      @current = number - 1
+    }
+    :next => @current = @next_uncrossed() else fail Refusal.all_crossed
+    :look | :list | :help | :quit => {}
+  }
+}

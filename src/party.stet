@@ -45,6 +45,13 @@ pub fn Party.is_across(self) -> Bool {
     or @children.any(child => child.is_waiting()))
 }
 
+// Returns how often the guide still has to cross without a child: back for each one that's left
+// behind, or over just once if there's none to lead.
+pub fn Party.lone_crossings_left(self) -> Size {
+  children = @children.count(child => child.is_waiting())
+  if not @guide.is_waiting() { children } else if children == 0 { 1 } else { children - 1 }
+}
+
 pub fn Party.has(self, crosser: Crosser) -> Bool {
   match crosser {
     :guide => true

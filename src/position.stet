@@ -35,3 +35,12 @@ pub fn Position.after(self, move: Move) -> Position {
   ice = @ice.after_walk(@party.load_of(move.crosser), @party.start_of(move.crosser), move.route)
   Position { ice, party }
 }
+
+// A move, and the position that it leaves.
+pub data Stage { move: Move, next: Position }
+
+// Says that the plan's moves are legal, one after another, and leave everyone across.
+pub spec fn gets_everyone_across(start: Position, plan: [Stage]) -> Bool {
+  stage = plan.first() else return start.party.is_across()
+  leads_to(start, stage.move, stage.next) and gets_everyone_across(stage.next, plan[1..])
+}

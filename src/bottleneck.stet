@@ -1,0 +1,148 @@
+// What a bottleneck is, and the proof that nobody finishes from behind one.
+//
+// A bottleneck is some squares that certain loads can't go round. Each crossing by such a load
+// wears at least one of those squares. If the crossings that remain would wear away more than the
+// squares can spare, the party is stuck.
+part proofs/bottleneck
+
+import ./ice {
+  Bank, Ice, Load, LoadWeight, Square, Thickness, heavy_weight, max_length, max_width, wear_of,
+}
+import ./ice { can_walk, is_in_stride, is_near_bank, is_no_thicker, left_after, loss }
+import ./party { Crosser, Party, Traveler, alone, may_set_out, moved, together, weighed }
+import ./position { Move, Position, Stage, gets_everyone_across, leads_to }
+import ./square_set { SquareSet }
+
+// A load that can't go round the bottleneck, and all that it can reach from the west by trying to.
+pub data Pen { load: Load, inside: SquareSet }
+
+pub data Bottleneck {
+  squares: List<Square>,
+  lightest: LoadWeight,  // No load in `pens` weighs less.
+  pens: List<Pen>,
+}
+
+// Returns the most that loads of this weight or more can wear away from a square.
+pub fn spare_ice(thickness: Thickness, lightest: LoadWeight) -> Int {
+  if thickness < lightest { return 0 }
+  excess = thickness - lightest
+  if lightest >= heavy_weight { excess / 2 * 2 + 2 } else { excess + 1 }
+}
+
+pub fn Bottleneck.supply(self, ice: Ice) -> Int {
+  @squares.sum(square => spare_ice(ice.at(square), @lightest))
+}
+
+pub fn Bottleneck.catches(self, load: Load) -> Bool { @pens.any(pen => pen.load == load) }
+
+// Returns the least that one crossing wears away from the bottleneck.
+fn Bottleneck.toll(self, load: Load) -> Int {
+  claim 0 <= result <= 2
+
+  if @catches(load) { wear_of(load.weight) } else { 0 }
+}
+
+// Returns the least that the crossings that remain will wear away from the bottleneck.
+pub fn Bottleneck.demand(self, party: Party) -> Int {
+  guide = party.guide
+  party.walkers.sum(walker => if walker.is_waiting() { @toll(walker.load()) } else { 0 })
+    + party.children.sum(child => if child.is_waiting() {
+      @toll(guide.load_with(child))
+    } else {
+      0
+    })
+    + party.lone_crossings_left() * @toll(guide.load())
+}
+
+// Says that the load can only leave the pen by stepping on one of `gates`.
+spec fn is_shut_in(ice: Ice, gates: [Square], pen: Pen) -> Bool {
+  (every from: Square {
+    if pen.inside.has(from) { not is_near_bank(ice, pen.load, from, :east) }
+  })
+    and (every to: Square {
+      if is_way_out(ice, gates, pen, to) { not is_near_bank(ice, pen.load, to, :west) }
+    })
+    and every from: Square {
+      every to: Square {
+        if pen.inside.has(from) and is_way_out(ice, gates, pen, to) {
+          not is_in_stride(pen.load, from, to)
+        }
+      }
+    }
+}
+
+spec fn is_way_out(ice: Ice, gates: [Square], pen: Pen, square: Square) -> Bool {
+  ice.at(square) >= pen.load.weight and not pen.inside.has(square) and not gates.has(square)
+}
+
+fn every_square(holds: fn(Square) -> Bool) -> Bool {
+  claim if result {
+    every square: Square { holds(square) }
+  }
+
+  for column in 0..max_length {
+    invariant every square: Square { square.column >= column or holds(square) }
+
+    for row in 0..max_width {
+      invariant every square: Square {
+        square.column != column or square.row >= row or holds(square)
+      }
+
+      if not holds(Square { column, row }) { return false }
+    }
+  }
+
+  true
+}
+
+fn Pen.is_closed(self, ice: Ice, gates: [Square]) -> Bool {
+  claim if result { is_shut_in(ice, gates, self) }
+
+  stride = @load.stride
+  every_square(square => {
+    if @inside.has(square) { return ice.distance_to_bank(square, :east) > stride }
+    if ice.at(square) < @load.weight or gates.has(square) { return true }
+    ice.distance_to_bank(square, :west) > stride
+      and every_square(from => not @inside.has(from) or from.distance_to(square) > stride)
+  })
+}
+
+// Checks the whole argument, so that whatever proposed the bottleneck needn't be trusted.
+pub fn Bottleneck.stops(self, position: Position) -> Bool {
+  // No moves at all, in any order, get everyone across.
+  claim if result {
+    every plan: List<Stage> { not gets_everyone_across(position, plan) }
+  } by {
+    prove every plan: List<Stage> { not gets_everyone_across(position, plan) } by {
+      no_plan_finishes(self, position, plan)
+    }
+  }
+
+  // Those whom it names have no route that goes round it.
+  claim if result {
+    every pen in @pens {
+      every from: Bank {
+        every route: List<Square> {
+          if can_walk(position.ice, pen.load, from, route) { steps_on(route, @squares) }
+        }
+      }
+    }
+  } by {
+    prove every pen in @pens {
+      every from: Bank {
+        every route: List<Square> {
+          if can_walk(position.ice, pen.load, from, route) { steps_on(route, @squares) }
+        }
+      }
+    } by {
+      no_way_round(position.ice, @squares, pen, from, route)
+    }
+  }
+
+  @pens.all(pen => pen.load.weight >= @lightest and pen.is_closed(position.ice, @squares))
+    and @demand(position.party) > @supply(position.ice)
+}
+
+spec fn steps_on(route: [Square], squares: [Square]) -> Bool {
+  any step in route { squares.has(step) }
+}

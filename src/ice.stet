@@ -1,6 +1,6 @@
 // The ice of one bridge, and what walking over it does. The bridge runs from west to east.
 
-pub const max_length = 12
+pub const max_length = 10
 pub const max_width = 6
 
 // From this weight up, a step wears away 2 and not 1.

@@ -46,6 +46,6 @@ test "the stove melts its own way when it turns aside" {
 test "a square's name reads back" (square: Square) { expect Square.parse("{square}") == square }
 
 test "bad squares and maps are refused" {
-  expect Square.parse(each("", "a", "a0", "a7", "m1", "1a", "a11", "é")) is none
+  expect Square.parse(each("", "a", "a0", "a7", "k1", "1a", "a11", "é")) is none
   expect Ice.parse(each("", "1 2\n3", "10", "x")) is none
 }

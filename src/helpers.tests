@@ -1,6 +1,7 @@
+import random
 import ./ice { Ice, Square, Stride }
-import ./party { Crosser, Traveler, Weight }
-import ./position { Move }
+import ./party { Crosser, Party, Traveler, Weight }
+import ./position { Move, Position }
 
 // Reads a map whose rows are separated by slashes.
 pub fn ice_of(map: Str) -> Ice { Ice.parse(map.replace("/", "\n")) else panic("a bad map") }
@@ -18,4 +19,34 @@ pub fn traveler(
   has_stove: Bool = false,
 ) -> Traveler {
   Traveler { name, weight, stride, has_stove }
+}
+
+// Returns a position on a bridge of at most 9 squares, which a slow model can search in full.
+pub fn small_position(seed: u64) -> Position {
+  var rng = random.new(seed)
+  (length, width) = rng.choice([(3, 1), (3, 2), (4, 2), (3, 3), (2, 3)]) else panic("not empty")
+  thickest = rng.between(4, 9)
+  var map = ""
+  for _ in 0..width {
+    for _ in 0..length {
+      map.add("{if rng.chance(0.1) { 0 } else { rng.between(thickest - 3, thickest) }} ")
+    }
+
+    map.add("\n")
+  }
+
+  var party = Party { guide: random_traveler(edit rng, 3) }
+  for _ in 0..rng.below(4) { party.walkers.push(random_traveler(edit rng, 5)) }
+  for _ in 0..rng.below(3) { party.children.push(random_traveler(edit rng, 2)) }
+  Position { ice: ice_of(map), party }
+}
+
+fn random_traveler(edit rng: random.Rng, heaviest: Weight) -> Traveler {
+  Traveler {
+    name: "T{rng.below(1000)}",
+    weight: rng.between(1, heaviest),
+    stride: rng.choice([1, 1, 1, 2, 2, 3]) else panic("not empty"),
+    has_stove: rng.chance(0.25),
+    bank: if rng.chance(0.15) { :east } else { :west },
+  }
 }

@@ -60,6 +60,21 @@ pub fn Party.has(self, crosser: Crosser) -> Bool {
   }
 }
 
+// Returns each crosser who still has to make at least one crossing.
+pub fn Party.crossers_left(self) -> List<Crosser> {
+  var crossers = List<Crosser>()
+  for at, walker in @walkers {
+    if walker.is_waiting() { crossers.push(:walker(at)) }
+  }
+
+  for at, child in @children {
+    if child.is_waiting() { crossers.push(:guide_with(at)) }
+  }
+
+  if @lone_crossings_left() > 0 { crossers.push(:guide) }
+  crossers
+}
+
 pub fn Party.name_of(self, crosser: Crosser) -> Text {
   require @has(crosser)
 

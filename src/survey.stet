@@ -1,0 +1,162 @@
+// Searches for bottlenecks. Nothing here is trusted: each find is checked by `Bottleneck.stops`
+// before a player sees it.
+import ./bottleneck { Bottleneck, Pen, spare_ice }
+import ./footing { Footing }
+import ./ice { Ice, Load, LoadWeight, Square, max_length, max_width }
+import ./party { Party }
+import ./position { Position, Stage, gets_everyone_across }
+import ./square_set { SquareSet }
+
+// Returns bottlenecks that share no square, starting with one that stops the fewest kinds of load.
+pub fn bottlenecks(position: Position) -> List<Bottleneck> {
+  claim every neck in result { neck.stops(position) }
+  claim if result.size > 0 {
+    every plan: List<Stage> { not gets_everyone_across(position, plan) }
+  }
+
+  var found = List<Bottleneck>(), mended = SquareSet()
+  while propose(position, mended) is some(neck) {
+    if not neck.stops(position) { panic("the survey proposed a false bottleneck") }
+    mended = mended.union(SquareSet.of(neck.squares))
+    found.push(neck)
+  }
+
+  found
+}
+
+// Looks for a bottleneck, supposing that the `mended` squares would bear anything.
+fn propose(position: Position, mended: SquareSet) -> Bottleneck? {
+  ice = position.ice
+  for loads in groups_of(position.party) {
+    footings = loads.map(load => {
+      footing = Footing(ice, load)
+      Footing { ..footing, ground: footing.ground.union(mended) }
+    })
+
+    lightest = loads.map(load => load.weight).min() else panic("a group isn't empty")
+    var neck = Bottleneck {
+      squares: [],
+      lightest,
+      pens: loads.map(load => Pen { load, inside: SquareSet() }),
+    }
+
+    search = CutSearch(ice, footings, lightest)
+    cut = search.extend(SquareSet(), mended, neck.demand(position.party) - 1) else continue
+    needed = trim(cut, squares => search.route_round(squares) is none)
+
+    // If no square is needed, they have no route at all. The group is the smallest of which that's
+    // true, so its loads all have the same footing.
+    neck.squares = (if needed.is_empty() { wall(ice, footings[0]) } else { needed }).list()
+    for at, footing in footings { neck.pens[at].inside = footing.avoiding(needed).reach() }
+    return neck
+  }
+
+  none
+}
+
+fn is_as_hard(load: Load, other: Load) -> Bool {
+  load.weight >= other.weight and load.stride <= other.stride
+}
+
+// Returns the sets of loads that one bottleneck might catch, smallest first. Whatever catches a
+// load also catches those that are as heavy and stride no further.
+fn groups_of(party: Party) -> List<List<Load>> {
+  var loads = List<Load>()
+  for crosser in party.crossers_left() { loads.push_unique(party.load_of(crosser)) }
+
+  var groups: List<List<Load>> = [[]]
+  for load in loads {
+    for at in 0..groups.size {
+      groups.push_unique(loads.filter(other => groups[at].has(other) or is_as_hard(other, load)))
+    }
+  }
+
+  groups[1..].sorted_by(group => group.size)
+}
+
+// Drops each square that the others can do without.
+pub fn trim(squares: SquareSet, is_enough: fn(SquareSet) -> Bool) -> SquareSet {
+  var kept = squares
+  for square in squares {
+    fewer = kept.minus(SquareSet.of([square]))
+    if is_enough(fewer) { kept = fewer }
+  }
+
+  kept
+}
+
+// Returns the squares that stop a load which has no route at all. They're thin ice if more ice
+// there would give it one, and otherwise they include open water.
+fn wall(ice: Ice, footing: Footing) -> SquareSet {
+  on_any_ice = Footing {
+    ..footing,
+    ground: SquareSet.on(ice, square => ice.at(square) > 0).union(footing.ground),
+  }
+
+  hopeful = if on_any_ice.gets_across() {
+    on_any_ice
+  } else {
+    Footing { ..footing, ground: SquareSet.on(ice, _ => true) }
+  }
+
+  edge = footing.one_step_from(footing.reach()).within(hopeful.ground).minus(footing.ground)
+  trim(edge, squares => not hopeful.avoiding(squares).gets_across())
+}
+
+// A search for squares that none of a group can go round, and that have little ice to spare.
+type CutSearch { footings: List<Footing>, spare: [[Int; max_width]; max_length] }
+
+fn CutSearch.new(ice: Ice, take footings: List<Footing>, lightest: LoadWeight) -> CutSearch {
+  var search = CutSearch { footings, spare: [[0; max_width]; max_length] }
+  for square in SquareSet.on(ice, _ => true) {
+    search.spare[square.column][square.row] = spare_ice(ice.at(square), lightest)
+  }
+
+  search
+}
+
+fn CutSearch.route_round(self, cut: SquareSet) -> SquareSet? {
+  for footing in @footings {
+    if footing.avoiding(cut).shortest_route() is some(route) { return route }
+  }
+
+  none
+}
+
+// Adds squares to the cut until there's no route round it. They can't be `barred`, and together
+// they have at most `budget` to spare.
+fn CutSearch.extend(self, cut: SquareSet, barred: SquareSet, budget: Int) -> SquareSet? {
+  route = @route_round(cut) else return cut
+  if @must_exceed(cut, barred, budget) { return none }
+
+  // One of this route's squares has to be in the cut. Once one has been tried, the rest bar it.
+  var tried = barred
+  for square in route.minus(barred) {
+    left = budget - @spare[square.column][square.row]
+    if left >= 0 and @extend(cut.union(SquareSet.of([square])), tried, left) is some(found) {
+      return found
+    }
+
+    tried.add(square)
+  }
+
+  none
+}
+
+// Shares out the spare ice among routes round the cut. Closing them all takes at least their
+// shares, which rules out most searches at once.
+fn CutSearch.must_exceed(self, cut: SquareSet, barred: SquareSet, budget: Int) -> Bool {
+  var unshared = @spare, used_up = cut, total = 0
+  while @route_round(used_up) is some(route) {
+    choices = route.minus(barred)
+    share = choices.map(square => unshared[square.column][square.row]).min() else return true
+    total += share
+    if total > budget { return true }
+    for square in choices {
+      unshared[square.column][square.row] -= share
+      if unshared[square.column][square.row] == 0 { used_up.add(square) }
+    }
+  }
+
+  false
+}

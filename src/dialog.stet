@@ -6,7 +6,9 @@ import ./ice { Misstep, heavy_weight }
 import ./party { Holdup, Party }
 import ./position { Move }
 import ./session { Refusal, Session }
+import ./survey
 import ./view
+import ./warning
 
 const help = """
   Get the whole party from the west bank to the east.
@@ -49,7 +51,13 @@ fn arrival(session: Session) -> List<Text> {
 
 fn scene(session: Session) -> List<Text> {
   game = session.game()
-  var lines = [""] + view.map(game) + [""] + view.roster(game.position.party)
+  necks = survey.bottlenecks(game.position)
+  weak = necks.flat_map(neck => neck.squares)
+  var lines = [""] + view.map(game, weak) + [""] + view.roster(game.position.party)
+  if not necks.is_empty() {
+    lines += [""] + warning.describe(game.position, necks) + ["Type undo to take a crossing back."]
+  }
+
   if game.position.party.is_across() { lines += ["", victory(session)] }
   lines
 }

@@ -51,3 +51,23 @@ test "any lines at all get an answer" (lines: List<Text>) {
   var session = new_session()
   for line in lines { expect not respond(edit session, line).lines.is_empty() }
 }
+
+test "a crossing that strands someone is marked on the map and explained, until it's undone" {
+  expect answer("ada a1 b1 b2 c2 d2") == [
+    "Ada crosses.",
+    "",
+    " west    a   b   c   d   east",
+    "   1 ## [3] (4) [3]  ~  ##",
+    "   2 ## [2] [3] [3] (4) ##",
+    "   (n) just stepped on   [n] bottleneck",
+    "",
+    "                   weight  wear  stride",
+    "   Ada    across        2     1       1  guide",
+    "   Bruno  waiting       4     2       1",
+    "",
+    "Bottleneck at a1 and a2! It won't bear Bruno, and there's no way round. Also",
+    "too weak: b2 and c1; c2.",
+    "Type undo to take a crossing back.",
+  ]
+  expect answer("ada a1 b1 b2 c2 d2; undo; look") == answer("look")
+}

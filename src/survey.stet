@@ -24,6 +24,9 @@ pub fn bottlenecks(position: Position) -> List<Bottleneck> {
   found
 }
 
+// A quick answer for the solver, which leaves out the check.
+pub fn has_bottleneck(position: Position) -> Bool { propose(position, SquareSet()) is not none }
+
 // Looks for a bottleneck, supposing that the `mended` squares would bear anything.
 fn propose(position: Position, mended: SquareSet) -> Bottleneck? {
   ice = position.ice

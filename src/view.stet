@@ -9,9 +9,11 @@ table Mark | open: Str | close: Str | meaning: Str {
   plain    | " "       | " "        | ""
   stepped  | "("       | ")"        | "(n) just stepped on"
   melted   | " "       | "'"        | "n' just melted"
+  weak     | "["       | "]"        | "[n] bottleneck"
 }
 
-fn mark_of(game: Game, square: Square) -> Mark {
+fn mark_of(game: Game, weak: [Square], square: Square) -> Mark {
+  if weak.has(square) { return :weak }
   turn = game.turns.last() else return :plain
   if turn.move.route.has(square) { return :stepped }
   if game.position.ice.at(square) < turn.before.ice.at(square) { :melted } else { :plain }
@@ -22,7 +24,7 @@ fn cell(ice: Ice, square: Square, mark: Mark) -> Text {
   if thickness == 0 { "{mark.open}~{mark.close}" } else { "{mark.open}{thickness}{mark.close}" }
 }
 
-pub fn map(game: Game) -> List<Text> {
+pub fn map(game: Game, weak: [Square] = []) -> List<Text> {
   ice = game.position.ice
   var heading = " west  "
   for column in 0..ice.length { heading.add("  {Char(u8(column) + 'a')} ") }
@@ -32,7 +34,7 @@ pub fn map(game: Game) -> List<Text> {
     var line = "   {row + 1} ##"
     for column in 0..ice.length {
       square = Square { column, row }
-      mark = mark_of(game, square)
+      mark = mark_of(game, weak, square)
       marks.add(mark)
       line.add(" {cell(ice, square, mark)}")
     }

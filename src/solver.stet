@@ -1,0 +1,79 @@
+// Finds a way to get everyone across, by trying every order and every route that could matter.
+import ./footing { Footing }
+import ./ice { Misstep, Square }
+import ./party { Crosser, Party }
+import ./position { Move, Position, Stage, gets_everyone_across }
+import ./square_set { SquareSet }
+import ./survey
+
+pub fn solve(position: Position) -> List<Stage>? {
+  claim if result is some(plan) { gets_everyone_across(position, plan) }
+
+  var dead_ends = Set<Position>()
+  finish(position, edit dead_ends)
+}
+
+fn finish(position: Position, edit dead_ends: Set<Position>) -> List<Stage>? {
+  claim if result is some(plan) { gets_everyone_across(position, plan) }
+
+  if position.party.is_across() { return [] }
+  if dead_ends.has(position) or survey.has_bottleneck(position) { return none }
+  for crosser in useful_crossers(position.party) {
+    for route in direct_routes(position, crosser) {
+      move = Move { crosser, route }
+
+      // A route is still refused if the stove melts it from under its own carrier.
+      next = position.after(move) catch e {
+        if e is Misstep(:too_thin(_, _)) { continue }
+        panic("a direct route keeps the other rules")
+      }
+
+      if finish(next, edit dead_ends) is some(rest) { return [Stage { move, next }] + rest }
+    }
+  }
+
+  dead_ends.add(position)
+  none
+}
+
+// Returns those who can set out now and bring the end nearer, heaviest first.
+fn useful_crossers(party: Party) -> List<Crosser> {
+  has_child_to_lead = party.guide.is_waiting() and party.children.any(child => child.is_waiting())
+  party.crossers_left()
+    .filter(crosser => match crosser {
+      :walker(_) => true
+      :guide_with(_) => has_child_to_lead
+      :guide => not has_child_to_lead
+    })
+    .sorted_by(crosser => -party.load_of(crosser).weight)
+}
+
+// Returns the routes from which no step can be left out, shortest first. Any other route wears and
+// melts all that one of these does and more, and thinner ice never helps.
+fn direct_routes(position: Position, crosser: Crosser) -> List<List<Square>> {
+  party = position.party
+  footing = Footing(position.ice, party.load_of(crosser), party.start_of(crosser))
+  var routes = List<List<Square>>(), steps = List<Square>()
+  extend_route(footing, footing.starts, edit steps, edit routes)
+  routes.sorted_by(route => route.size)
+}
+
+// `choices` is what the last step reaches. A later step can't land there, or it would be a detour.
+fn extend_route(
+  footing: Footing,
+  choices: SquareSet,
+  edit steps: List<Square>,
+  edit routes: List<List<Square>>,
+) {
+  for step in choices.within(footing.ground) {
+    steps.push(step)
+    if footing.ends.has(step) {
+      routes.push(steps)
+    } else {
+      reached = SquareSet.of([step]).spread(footing.stride)
+      extend_route(footing.avoiding(choices), reached, edit steps, edit routes)
+    }
+
+    _ = steps.pop()
+  }
+}

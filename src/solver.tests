@@ -1,0 +1,32 @@
+import ./helpers { ice_of, small_position, traveler }
+import ./model
+
+fn order_of(map: Str, party: Party) -> List<Text>? {
+  solve(Position { ice: ice_of(map), party })
+    .map(plan => plan.map(stage => party.name_of(stage.move.crosser)))
+}
+
+test "the heavier child goes first, and the guide comes back" {
+  party = Party { guide: traveler("Ada", 2), children: [traveler("Pip", 1), traveler("Kit", 2)] }
+  expect order_of("6 6", party) == ["Ada with Kit", "Ada", "Ada with Pip"]
+  expect order_of("6 5", party) is none
+}
+
+test "a heavy stove has to wait for a light walker" {
+  party = Party { guide: traveler("Ada", 3), walkers: [traveler("Mo", 4, has_stove: true)] }
+  expect order_of("4 4 / 3 3", party) == ["Ada", "Mo"]
+}
+
+test "it finds a way exactly when a player who tries everything does" {
+  set_time_limit(120s)
+  var solved = 0, stuck = 0
+  for seed in 0..600 {
+    position = small_position(u64(seed))
+    can_finish = model.can_finish(position, limit: 8000) else continue
+    expect (seed, solve(position) is not none) == (seed, can_finish)
+    if can_finish { solved += 1 } else { stuck += 1 }
+  }
+
+  // The model gives up on thick ice, so make sure that it judged plenty of each kind.
+  expect solved >= 200 and stuck >= 100
+}

@@ -1,0 +1,44 @@
+// Puts bottlenecks into words.
+import unicode/wrapping
+import ./bottleneck { Bottleneck }
+import ./ice { Square }
+import ./party { Crosser, Party }
+import ./position { Position }
+
+const line_width = 79.0
+
+// Joins words as in "a, b and c".
+fn listed(words: [Text]) -> Text {
+  last = words.last() else panic("there's something to list")
+  if words.size == 1 { last } else { "{words[..words.size - 1].join(", ")} and {last}" }
+}
+
+fn place(squares: [Square]) -> Text { listed(squares.map(square => "{square}")) }
+
+fn crossings_by(party: Party, crosser: Crosser) -> Text {
+  name = party.name_of(crosser)
+  if crosser != :guide or party.children.all(child => not child.is_waiting()) { return name }
+  returns = party.lone_crossings_left()
+  if returns == 1 { "{name} going back" } else { "{name} going back {returns} times" }
+}
+
+fn reason(position: Position, neck: Bottleneck) -> Text {
+  party = position.party
+  caught = party.crossers_left().filter(crosser => neck.catches(party.load_of(crosser)))
+  who = listed(caught.map(crosser => crossings_by(party, crosser)))
+  supply = neck.supply(position.ice)
+  if supply == 0 { return "It won't bear {who}, and there's no way round." }
+  "There's no way round it for {who}. They would wear away {neck.demand(party)}, "
+    + "and it can spare only {supply} before it's too thin for them."
+}
+
+// Explains the first bottleneck, and names the others.
+pub fn describe(position: Position, necks: [Bottleneck]) -> List<Text> {
+  first = necks.first() else return []
+  var text = "Bottleneck at {place(first.squares)}! {reason(position, first)}"
+  if necks.size > 1 {
+    text.add(" Also too weak: {necks[1..].map(neck => place(neck.squares)).join("; ")}.")
+  }
+
+  wrapping.at_spaces(text, line_width, word => F64(word.char_count()))
+}

@@ -1,0 +1,26 @@
+import ./helpers { ice_of, traveler }
+import ./survey
+
+fn said(map: Str, party: Party) -> Text {
+  position = Position { ice: ice_of(map), party }
+  describe(position, survey.bottlenecks(position)).join(" ")
+}
+
+const ada = traveler("Ada", 2)
+
+test "there's no warning while the ice is enough" {
+  expect said("9 2 9", Party { guide: ada }) == ""
+}
+
+test "a warning names whoever the ice won't bear, and the other weak places" {
+  expect said("3 9 3 / 3 9 ~", Party { guide: ada, walkers: [traveler("Bruno", 4)] })
+    == "Bottleneck at a1 and a2! It won't bear Bruno, and there's no way round. Also too weak: c1."
+}
+
+test "a warning counts the guide's returns" {
+  children = [traveler("Pip", 1), traveler("Kit", 1), traveler("Jo", 1)]
+  expect said("9 5 9", Party { guide: ada, children })
+    == "Bottleneck at b1! There's no way round it for Ada with Pip, Ada with Kit, Ada with Jo and "
+      + "Ada going back 2 times. They would wear away 5, and it can spare only 4 before it's too "
+      + "thin for them."
+}

@@ -10,7 +10,7 @@ const bruno = Traveler { name: "Bruno", weight: 4, stride: 1 }
 const lena = Traveler { name: "Lena", weight: 2, stride: 2 }
 const mo = Traveler { name: "Mo", weight: 3, stride: 1, has_stove: true }
 const pip = Traveler { name: "Pip", weight: 1, stride: 1 }
-const kit = Traveler { name: "Kit", weight: 1, stride: 2 }
+const kit = Traveler { name: "Kit", weight: 2, stride: 2 }
 
 fn bridge(title: Str, story: Str, party: Party, map: Str) -> Bridge {
   ice = Ice.parse(map) else panic("every built-in map is well formed")
@@ -42,20 +42,19 @@ pub const bridges: List<Bridge> = [
     "Mo carries the stove, which melts the ice on either side of him.",
     Party { guide: ada, walkers: [bruno, mo] },
     """
-      3 3 4 3 3
-      2 3 2 ~ 2
-      4 1 4 5 4
-      5 4 4 ~ 3
+      2 2 3 2 2
+      5 5 ~ ~ 1
+      ~ 6 5 5 6
       """,
   ),
   bridge(
-    "Back for Kit",
+    "Back for Pip",
     "Ada can lead only one child at a time, so she'll have to come back.",
     Party { guide: ada, children: [pip, kit] },
     """
-      3 4 2 2 3
-      2 3 4 4 2
-      3 3 ~ 3 4
+      2 2 ~ 4 6
+      5 8 5 6 3
+      ~ 2 7 2 ~
       """,
   ),
 ]

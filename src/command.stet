@@ -11,6 +11,7 @@ pub type Command =
   | open(number: Int)
   | next
   | look
+  | hint
   | list
   | help
   | quit
@@ -84,9 +85,10 @@ pub fn parse(game: Game, line: Str) -> Command {
     ["bridge", number] =>
       :open(number.to_int() else fail mistake("Give the bridge's number, as in: bridge 2"))
     ["next"] => :next
+    ["hint"] => :hint
     ["help"] | ["rules"] | ["?"] => :help
     ["quit"] | ["exit"] => :quit
-    ["look" | "undo" | "restart" | "bridge" | "bridges" | "next" | "help" | "quit", ..] =>
+    ["look" | "undo" | "restart" | "bridge" | "bridges" | "next" | "hint" | "help" | "quit", ..] =>
       fail mistake("That's more than {quoted(words[0])} takes. Try: help")
     else => :cross(parse_move(game, words))
   }

@@ -6,6 +6,7 @@ import ./ice { Misstep, heavy_weight }
 import ./party { Holdup, Party }
 import ./position { Move }
 import ./session { Refusal, Session }
+import ./solver
 import ./survey
 import ./view
 import ./warning
@@ -27,6 +28,7 @@ const help = """
   ada with pip a1 b1 ...  cross with a child
   ada e2 d2 c2 ...        go back, if Ada is across
   undo, undo 3, restart   take back one crossing, three, or all of them
+  hint                    suggest a crossing, or say how far back to undo
   look                    show the ice again
   bridges, bridge 2, next list the bridges, or go to another
   help, quit
@@ -71,6 +73,17 @@ fn victory(session: Session) -> Text {
   }
 
   "Everyone is across, in {crossings}! {onward}"
+}
+
+fn hint(game: Game) -> Text {
+  if solver.solve(game.position) is some(plan) {
+    stage = plan.first() else return "Everyone is across already."
+    return "Try: {command.spell(game.position.party, stage.move)}"
+  }
+
+  last_chance = game.turns.find_last_where(turn => solver.solve(turn.before) is not none)
+    else panic("every bridge can be crossed from its start")
+  "They can't all get across from here. Try: undo {game.turns.size - last_chance}"
 }
 
 fn progress(game: Game) -> Str {
@@ -130,6 +143,7 @@ fn report(session: Session, order: Command) -> List<Text> {
     }
     :undo(count) => ["Took back {count.with_noun("crossing")}."] + scene(session)
     :open(_) | :next | :look => arrival(session)
+    :hint => [hint(session.game())]
     :list => bridge_list(session)
     :help => help.lines().map(line => Text(line))
     :quit => ["Safe travels."]

@@ -24,7 +24,7 @@ test "a refused move says why" {
   expect answer("ada a1 b2") == ["Ada can't get from a1 to b2 with a stride of 1."]
   expect answer("ada a1") == ["Ada can't reach the east bank from a1 with a stride of 1."]
   expect answer("{bruno_first}; bruno d2") == ["Bruno is already across. Only Ada can go back."]
-  expect answer("bridge 4; ada with pip a1 b1 b2 c2 d2 d3 e3; ada with kit a3")
+  expect answer("bridge 4; ada with pip a2 b2 c2 d2 e2; ada with kit a2")
     == ["Ada is across, and has to go back alone first."]
 }
 
@@ -70,4 +70,30 @@ test "a crossing that strands someone is marked on the map and explained, until 
     "Type undo to take a crossing back.",
   ]
   expect answer("ada a1 b1 b2 c2 d2; undo; look") == answer("look")
+}
+
+test "a hint in a dead end says how far back to go" {
+  expect answer("ada a1 b1 b2 c2 d2; hint") == ["They can't all get across from here. Try: undo 1"]
+  expect answer("ada a2 b2 c2 d2; ada d2 c2 b2 b1 a1; hint")
+    == ["They can't all get across from here. Try: undo 2"]
+  expect answer("{first_bridge}; hint") == ["Everyone is across already."]
+}
+
+test "following the hints crosses every bridge, with no warning on the way" {
+  set_time_limit(120s)
+  var session = new_session(), screen = List<Text>()
+  for number in 1..=bridges.size {
+    expect session.current == number - 1
+    while not session.game().position.party.is_across() {
+      made = session.game().turns.size
+      screen = respond(edit session, hint(session.game()).trim_prefix("Try: ")).lines
+      expect session.game().turns.size == made + 1
+      expect not screen.any(line => line.lower_ascii().contains("bottleneck"))
+    }
+
+    _ = respond(edit session, "next")
+  }
+
+  expect screen[screen.size - 1].ends_with("That was the last bridge, and the party is home.")
+  expect respond(edit session, "next").lines == ["You've crossed every bridge."]
 }

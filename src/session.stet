@@ -65,6 +65,6 @@ pub fn Session.obey(edit self, command: Command) {
       @current = number - 1
     }
     :next => @current = @next_uncrossed() else fail Refusal.all_crossed
-    :look | :list | :help | :quit => {}
+    :look | :hint | :list | :help | :quit => {}
   }
 }

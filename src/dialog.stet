@@ -7,7 +7,6 @@ import ./party { Holdup, Party }
 import ./position { Move }
 import ./session { Refusal, Session }
 import ./solver
-import ./survey
 import ./view
 import ./warning
 
@@ -53,11 +52,11 @@ fn arrival(session: Session) -> List<Text> {
 
 fn scene(session: Session) -> List<Text> {
   game = session.game()
-  necks = survey.bottlenecks(game.position)
-  weak = necks.flat_map(neck => neck.squares)
-  var lines = [""] + view.map(game, weak) + [""] + view.roster(game.position.party)
-  if not necks.is_empty() {
-    lines += [""] + warning.describe(game.position, necks) + ["Type undo to take a crossing back."]
+  alarm = warning.check(game.position)
+  var lines =
+    [""] + view.map(game, alarm?.squares else []) + [""] + view.roster(game.position.party)
+  if alarm is some(found) {
+    lines += [""] + found.lines() + ["Type undo to take a crossing back."]
   }
 
   if game.position.party.is_across() { lines += ["", victory(session)] }

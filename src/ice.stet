@@ -167,6 +167,11 @@ pub fn Ice.after_walk(self, load: Load, from: Bank, route: [Square]) -> Ice {
   ice
 }
 
+// Puts back a square's ice, for a search that asks what would happen if it never wore.
+pub fn Ice.restore(edit self, square: Square, earlier: Ice) {
+  @thickness[square.column][square.row] = earlier.at(square)
+}
+
 // Reads a name such as "c2".
 pub fn Square.parse(name: Str) -> Square? {
   [letter, digit] = name.bytes else return none

@@ -73,3 +73,14 @@ pub fn SquareSet.spread(self, stride: Stride) -> SquareSet {
 
   SquareSet { bits }
 }
+
+// Drops each square that the others can do without.
+pub fn SquareSet.trimmed(self, is_enough: fn(SquareSet) -> Bool) -> SquareSet {
+  var kept = self
+  for square in self {
+    fewer = kept.minus(SquareSet.of([square]))
+    if is_enough(fewer) { kept = fewer }
+  }
+
+  kept
+}

@@ -15,7 +15,7 @@ pub fn bottlenecks(position: Position) -> List<Bottleneck> {
   }
 
   var found = List<Bottleneck>(), mended = SquareSet()
-  while propose(position, mended) is some(neck) {
+  while propose(position, firm: mended, mended: mended) is some(neck) {
     if not neck.stops(position) { panic("the survey proposed a false bottleneck") }
     mended = mended.union(SquareSet.of(neck.squares))
     found.push(neck)
@@ -25,10 +25,13 @@ pub fn bottlenecks(position: Position) -> List<Bottleneck> {
 }
 
 // A quick answer for the solver, which leaves out the check.
-pub fn has_bottleneck(position: Position) -> Bool { propose(position, SquareSet()) is not none }
+pub fn has_bottleneck(position: Position, firm: SquareSet) -> Bool {
+  propose(position, firm, mended: SquareSet()) is not none
+}
 
-// Looks for a bottleneck, supposing that the `mended` squares would bear anything.
-fn propose(position: Position, mended: SquareSet) -> Bottleneck? {
+// Looks for a bottleneck, supposing that `firm` squares never wear, and `mended` ones bear
+// anything.
+fn propose(position: Position, firm: SquareSet, mended: SquareSet) -> Bottleneck? {
   ice = position.ice
   for loads in groups_of(position.party) {
     footings = loads.map(load => {
@@ -44,8 +47,8 @@ fn propose(position: Position, mended: SquareSet) -> Bottleneck? {
     }
 
     search = CutSearch(ice, footings, lightest)
-    cut = search.extend(SquareSet(), mended, neck.demand(position.party) - 1) else continue
-    needed = trim(cut, squares => search.route_round(squares) is none)
+    cut = search.extend(SquareSet(), firm, neck.demand(position.party) - 1) else continue
+    needed = cut.trimmed(squares => search.route_round(squares) is none)
 
     // If no square is needed, they have no route at all. The group is the smallest of which that's
     // true, so its loads all have the same footing.
@@ -77,17 +80,6 @@ fn groups_of(party: Party) -> List<List<Load>> {
   groups[1..].sorted_by(group => group.size)
 }
 
-// Drops each square that the others can do without.
-pub fn trim(squares: SquareSet, is_enough: fn(SquareSet) -> Bool) -> SquareSet {
-  var kept = squares
-  for square in squares {
-    fewer = kept.minus(SquareSet.of([square]))
-    if is_enough(fewer) { kept = fewer }
-  }
-
-  kept
-}
-
 // Returns the squares that stop a load which has no route at all. They're thin ice if more ice
 // there would give it one, and otherwise they include open water.
 fn wall(ice: Ice, footing: Footing) -> SquareSet {
@@ -103,7 +95,7 @@ fn wall(ice: Ice, footing: Footing) -> SquareSet {
   }
 
   edge = footing.one_step_from(footing.reach()).within(hopeful.ground).minus(footing.ground)
-  trim(edge, squares => not hopeful.avoiding(squares).gets_across())
+  edge.trimmed(squares => not hopeful.avoiding(squares).gets_across())
 }
 
 // A search for squares that none of a group can go round, and that have little ice to spare.

@@ -1,11 +1,15 @@
-// Puts bottlenecks into words.
+// Decides whether to warn of a bottleneck, and puts it into words.
 import unicode/wrapping
 import ./bottleneck { Bottleneck }
 import ./ice { Square }
 import ./party { Crosser, Party }
 import ./position { Position }
+import ./solver
+import ./survey
 
 const line_width = 79.0
+
+pub data Warning { squares: List<Square>, text: Text }
 
 // Joins words as in "a, b and c".
 fn listed(words: [Text]) -> Text {
@@ -33,12 +37,27 @@ fn reason(position: Position, neck: Bottleneck) -> Text {
 }
 
 // Explains the first bottleneck, and names the others.
-pub fn describe(position: Position, necks: [Bottleneck]) -> List<Text> {
-  first = necks.first() else return []
-  var text = "Bottleneck at {place(first.squares)}! {reason(position, first)}"
+fn counted(position: Position, necks: [Bottleneck]) -> Warning {
+  var text = "Bottleneck at {place(necks[0].squares)}! {reason(position, necks[0])}"
   if necks.size > 1 {
     text.add(" Also too weak: {necks[1..].map(neck => place(neck.squares)).join("; ")}.")
   }
 
-  wrapping.at_spaces(text, line_width, word => F64(word.char_count()))
+  Warning { squares: necks.flat_map(neck => neck.squares), text }
+}
+
+// Counting the spare ice finds most bottlenecks, and says why. It takes a search to find those that
+// come of the stove's melting, of the order of the guide's trips, or of several places together.
+pub fn check(position: Position) -> Warning? {
+  necks = survey.bottlenecks(position)
+  if not necks.is_empty() { return counted(position, necks) }
+
+  squares = (try solver.fatal_squares(position)).list()
+  text = "Bottleneck at {place(squares)}! Whatever the order and the routes, the ice there gives "
+    + "out before everyone is past."
+  Warning { squares, text }
+}
+
+pub fn Warning.lines(self) -> List<Text> {
+  wrapping.at_spaces(@text, line_width, word => F64(word.char_count()))
 }

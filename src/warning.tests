@@ -1,9 +1,8 @@
 import ./helpers { ice_of, traveler }
-import ./survey
 
 fn said(map: Str, party: Party) -> Text {
   position = Position { ice: ice_of(map), party }
-  describe(position, survey.bottlenecks(position)).join(" ")
+  check(position)?.text else ""
 }
 
 const ada = traveler("Ada", 2)
@@ -23,4 +22,20 @@ test "a warning counts the guide's returns" {
     == "Bottleneck at b1! There's no way round it for Ada with Pip, Ada with Kit, Ada with Jo and "
       + "Ada going back 2 times. They would wear away 5, and it can spare only 4 before it's too "
       + "thin for them."
+}
+
+test "a neck is reported when the guide's return leaves it too thin for the second child" {
+  party = Party { guide: ada, children: [traveler("Kit", 2), traveler("Jo", 2)] }
+  expect said("9 7 9", party) == ""
+  expect said("9 6 9", party)
+    == "Bottleneck at b1! Whatever the order and the routes, the ice there gives out before "
+      + "everyone is past."
+}
+
+test "a neck is reported when the stove would melt it" {
+  mo = traveler("Mo", 2, has_stove: true)
+  expect said("9 ~ / 2 9", Party { guide: mo }) == ""
+  expect said("9 9 ~ / ~ 2 9", Party { guide: mo }).starts_with("Bottleneck at b2!")
+  expect said("9 2 9 / 9 2 9", Party { guide: mo, walkers: [mo] })
+    .starts_with("Bottleneck at b1 and b2!")
 }

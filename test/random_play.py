@@ -1,0 +1,129 @@
+#!/usr/bin/env python3
+"""Plays the built program on every bridge, knowing only what it prints.
+
+Each random crossing has to leave exactly the ice that the rules say. Near the end of a game, where
+that's quick, a warning has to appear just when trying every route finds no way across.
+"""
+import os
+import random
+import re
+import subprocess
+import sys
+import time
+
+GAMES_PER_BRIDGE = int(sys.argv[1]) if len(sys.argv) > 1 else 20
+program = subprocess.Popen(
+    [os.environ["PROGRAM"]], stdin=subprocess.PIPE, stdout=subprocess.PIPE, text=True
+)
+slowest = (0, "")
+
+
+def ask(line):
+    """Returns the answer to a line. A line that's always refused marks where it ends."""
+    global slowest
+    started = time.monotonic()
+    program.stdin.write(line + "\nbridge 0\n")
+    program.stdin.flush()
+    answer = ""
+    while not (printed := program.stdout.readline()).startswith("The bridges are numbered"):
+        assert printed, f"the program ended after {line!r}"
+        answer += printed
+    slowest = max(slowest, (time.monotonic() - started, line))
+    return answer
+
+
+def read_ice(screen):
+    rows = re.findall(r"##(.*)##", screen)
+    return {
+        (column, row): 0 if mark == "~" else int(mark)
+        for row, line in enumerate(rows)
+        for column, mark in enumerate(re.findall(r"[\d~]", line))
+    }
+
+
+def read_party(screen):
+    """Returns (name, weight, stride, remarks) for each traveler, with the guide first."""
+    rows = re.findall(r"(\w+) +waiting +(\d) +\d +(\d)(.*)", screen)
+    return [(name, int(weight), int(stride), remarks) for name, weight, stride, remarks in rows]
+
+
+def groups(party, waiting):
+    """Returns who may usefully set out. The guide crosses alone only to fetch, or to finish."""
+    guide = party[0]
+    children = [one for one in party if one in waiting and "child" in one[3]]
+    found = [[one] for one in party[1:] if one in waiting and one not in children]
+    if guide in waiting:
+        return found + ([[guide, child] for child in children] or [[guide]])
+    return found + ([[guide]] if children else [])
+
+
+def crossings(ice, group, is_eastward, rng=None):
+    """Yields each route that steps on no square twice, and the ice that it leaves."""
+    length = max(column for column, _ in ice) + 1
+    weight, stride = sum(one[1] for one in group), min(one[2] for one in group)
+    home, goal = (-1, length) if is_eastward else (length, -1)
+
+    def onward(ice, route):
+        if route and abs(goal - route[-1][0]) <= stride:
+            yield route, ice
+            return
+        for column, row in sorted(ice, key=lambda s: abs(goal - s[0]) + (rng.gauss(0, 1) if rng else 0)):
+            last = route[-1] if route else (home, row)
+            distance = abs(column - last[0]) + abs(row - last[1])
+            if distance > stride or ice[column, row] < weight or (column, row) in route:
+                continue
+            left = dict(ice)
+            left[column, row] -= 2 if weight >= 4 else 1
+            for side in (column, row - 1), (column, row + 1):
+                if any("stove" in one[3] for one in group) and left.get(side, 0) > 0:
+                    left[side] -= 1
+            yield from onward(left, route + [(column, row)])
+
+    return onward(ice, [])
+
+
+def can_finish(ice, party, waiting):
+    return not waiting or any(
+        can_finish(left, party, waiting ^ set(group))
+        for group in groups(party, waiting)
+        for _, left in crossings(ice, group, group[0] in waiting)
+    )
+
+
+def play(number, rng):
+    """Plays one game with some help from the hints, and returns how many warnings it judged."""
+    ask(f"bridge {number}")
+    ask("restart")
+    screen = ask("look")
+    ice, party = read_ice(screen), read_party(screen)
+    waiting, judged = set(party), 0
+    while waiting and "Bottleneck" not in screen:
+        if rng.random() < 0.6:
+            words = ask("hint").split()[1:]
+            group = [one for one in party if one[0].lower() in words]
+            screen = ask(" ".join(words))
+            ice = read_ice(screen)
+        else:
+            group = rng.choice(groups(party, waiting))
+            route, ice = next(crossings(ice, group, group[0] in waiting, rng), (None, ice))
+            if route is None:
+                continue
+            squares = " ".join(f"{chr(97 + column)}{row + 1}" for column, row in route)
+            screen = ask(" with ".join(one[0] for one in group) + " " + squares)
+            assert read_ice(screen) == ice, screen
+        waiting ^= set(group)
+        assert ("Everyone is across" in screen) == (not waiting), screen
+        if len(waiting) <= 2 and sum(thickness >= 2 for thickness in ice.values()) <= 17:
+            assert ("Bottleneck" in screen) != can_finish(ice, party, waiting), screen
+            judged += 1
+    ask("hint")
+    return judged
+
+
+bridge_count = len(re.findall(r"^[> ] \d+\.", ask("bridges"), re.MULTILINE))
+rng = random.Random(1)
+judged = sum(play(n + 1, rng) for n in range(bridge_count) for _ in range(GAMES_PER_BRIDGE))
+assert judged >= bridge_count * GAMES_PER_BRIDGE // 3, judged
+program.stdin.close()
+assert program.wait() == 0
+print(f"judged {judged} positions; the slowest answer took {slowest[0]:.2f} s: {slowest[1]}")

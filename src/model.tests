@@ -43,7 +43,7 @@ fn departures(people: [Person], state: State) -> List<State> {
   groups.map(group => State { ..state, on_ice: group })
 }
 
-fn steps(people: [Person], length: Int, state: State) -> List<State> {
+fn steps(people: [Person], length: Int, firm: [Square], state: State) -> List<State> {
   group = state.on_ice.map(at => people[at])
   weight = group.sum(person => person.weight)
   stride = group.map(person => person.stride).min() else panic("someone is on the ice")
@@ -70,14 +70,18 @@ fn steps(people: [Person], length: Int, state: State) -> List<State> {
       }
     }
 
+    for square in firm {
+      stepped.ice[(square.column, square.row)] = state.ice[(square.column, square.row)]
+    }
+
     next.push(stepped)
   }
 
   next
 }
 
-// Returns none if there are more than `limit` states to look at.
-pub fn can_finish(position: Position, limit: Int) -> Bool? {
+// Returns none if there are more than `limit` states to look at. The `firm` squares never wear.
+pub fn can_finish(position: Position, limit: Int, firm: [Square] = []) -> Bool? {
   people = people_of(position).map(((person, _)) => person)
   var start = State { ice: Map(), is_east: people_of(position).map(((_, is_east)) => is_east) }
   for column in 0..position.ice.length {
@@ -96,7 +100,7 @@ pub fn can_finish(position: Position, limit: Int) -> Bool? {
     to_visit += if state.on_ice.is_empty() {
       departures(people, state)
     } else {
-      steps(people, position.ice.length, state)
+      steps(people, position.ice.length, firm, state)
     }
   }
 

@@ -1,9 +1,9 @@
 // A game on each bridge, one of which is open. A bridge that's left stays as it was, so that
 // nothing but an undo brings ice back.
 import ./command { Command }
-import ./game { Game }
+import ./game { Game, Turn }
 import ./ice { is_no_thicker }
-import ./position { Position, leads_to }
+import ./position { Position, is_legal, leads_to }
 
 pub type Session { pub readonly games: List<Game>, pub readonly current: Size = 0 }
   claim @current < @games.size
@@ -42,8 +42,20 @@ pub fn Session.obey(edit self, command: Command) {
     }
   }
 
+  spec was = (old @games)[old @current]
+  claim if command is :cross(move) {
+    succeeds == (is_legal(was.position, move) and not was.position.party.is_across())
+  }
+
   claim if command is :cross(move) and succeeds {
-    leads_to((old @games)[old @current].position, move, @games[@current].position)
+    leads_to(was.position, move, @game().position)
+      and @game().turns == was.turns + [Turn { before: was.position, move }]
+  }
+
+  claim if command is :undo(count) { succeeds == (1 <= count <= was.turns.size) }
+  claim if command is :undo(count) and succeeds {
+    @game().position == was.turns[was.turns.size - count].before
+      and @game().turns == was.turns[..was.turns.size - count]
   }
 
   claim if fails { self == old self }

@@ -1,4 +1,6 @@
-import ./helpers { ice_of, traveler }
+import ./helpers { ice_of, small_position, traveler }
+import ./model
+import ./square_set { SquareSet }
 
 fn said(map: Str, party: Party) -> Text {
   position = Position { ice: ice_of(map), party }
@@ -38,4 +40,23 @@ test "a neck is reported when the stove would melt it" {
   expect said("9 9 ~ / ~ 2 9", Party { guide: mo }).starts_with("Bottleneck at b2!")
   expect said("9 2 9 / 9 2 9", Party { guide: mo, walkers: [mo] })
     .starts_with("Bottleneck at b1 and b2!")
+}
+
+test "the squares that a warning names stop a player who tries everything, by themselves" {
+  set_time_limit(120s)
+  var by_counting = 0, by_search = 0
+  for seed in 0..7500 {
+    position = small_position(u64(seed))
+    warning = check(position) else continue
+    is_counted = not survey.bottlenecks(position).is_empty()
+    if is_counted and by_counting == 200 { continue }
+
+    firm = SquareSet.on(position.ice, square => not warning.squares.has(square)).list()
+    can_finish = model.can_finish(position, limit: 8000, firm: firm) else continue
+    expect (seed, can_finish) == (seed, false)
+    if is_counted { by_counting += 1 } else { by_search += 1 }
+  }
+
+  // The model gives up on thick ice, so make sure that it judged plenty of each kind.
+  expect by_counting == 200 and by_search >= 100
 }

@@ -29,7 +29,8 @@ const help = """
   undo, undo 3, restart   take back one crossing, three, or all of them
   hint                    suggest a crossing, or say how far back to undo
   look                    show the ice again
-  bridges, bridge 2, next list the bridges, or go to another
+  bridges                 list the bridges
+  next, bridge 2          go to another, leaving this one as it is
   help, quit
   """
 
@@ -39,7 +40,7 @@ pub fn greeting(session: Session) -> List<Text> {
   [
     "WHAT THE ICE WILL BEAR",
     "Get everyone to the east bank. Nobody can step on ice thinner than their weight.",
-    "Type a name and the squares to step on, as in: bruno a1 b1 b2 c2 d2",
+    "Type a name and the squares to step on, as in: ada a1 b1 b2 ...",
     "Type help for the rules and the other commands.",
     "",
   ] + arrival(session)

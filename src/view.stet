@@ -1,7 +1,7 @@
 // Draws a game as lines of text.
 import unicode
 import ./game { Game }
-import ./ice { Ice, Square, wear_of }
+import ./ice { Ice, Load, Square, wear_of }
 import ./party { Party, Traveler }
 
 // How a square stands out on the map.
@@ -47,18 +47,16 @@ pub fn map(game: Game, weak: [Square] = []) -> List<Text> {
   lines
 }
 
+fn figures(load: Load) -> List<Text> {
+  ["{load.weight}", "{wear_of(load.weight)}", "{load.stride}"]
+}
+
 fn traveler_row(traveler: Traveler, remark: Str?) -> List<Text> {
   var remarks = List<Text>()
   if remark is some(text) { remarks.push(text) }
   if traveler.has_stove { remarks.push("has the stove") }
-  [
-    "   {traveler.name}",
-    if traveler.is_waiting() { "waiting" } else { "across" },
-    "{traveler.weight}",
-    "{wear_of(traveler.weight)}",
-    "{traveler.stride}",
-    remarks.join(", "),
-  ]
+  row: List<Text> = ["   {traveler.name}", if traveler.is_waiting() { "waiting" } else { "across" }]
+  row + figures(traveler.load()) + [remarks.join(", ")]
 }
 
 pub fn roster(party: Party) -> List<Text> {
@@ -67,8 +65,8 @@ pub fn roster(party: Party) -> List<Text> {
   for walker in party.walkers { rows.push(traveler_row(walker, none)) }
   for child in party.children {
     pair = party.guide.load_with(child)
-    together = "weight {pair.weight}, wear {wear_of(pair.weight)}, stride {pair.stride}"
-    rows.push(traveler_row(child, "child; with {party.guide.name}: {together}"))
+    rows.push(traveler_row(child, "child"))
+    rows.push(["", "with {party.guide.name}"] + figures(pair))
   }
 
   text = unicode.format_table(rows, [:left, :left, :right, :right, :right])

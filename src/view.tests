@@ -30,9 +30,10 @@ test "the roster states what each step removes, alone and hand in hand" {
   var game = new_game()
   game.play(move_of(:walker(0), "a1 b1"))
   expect roster(game.position.party) == [
-    "                 weight  wear  stride",
-    "   Ada  waiting       2     1       2  guide",
-    "   Mo   across        4     2       1  has the stove",
-    "   Kit  waiting       2     1       1  child; with Ada: weight 4, wear 2, stride 1",
+    "                  weight  wear  stride",
+    "   Ada  waiting        2     1       2  guide",
+    "   Mo   across         4     2       1  has the stove",
+    "   Kit  waiting        2     1       1  child",
+    "        with Ada       4     2       1",
   ]
 }

@@ -25,12 +25,12 @@ Each square shows its thickness, and `~` is open water. Nobody can step on ice t
 - Until everyone is across, a crossing is accepted exactly when the rules allow it: every step is within the stride, on ice that bears the weight at that moment. A child only goes with the guide, and only the guide goes back.
 - A crossing removes exactly the stated amounts, from just the squares stepped on and those beside the stove, and moves nobody else. A refused one changes nothing.
 - No command but undo (which `restart` also is) makes ice thicker on any bridge, and undo puts back exactly the earlier position.
-- A plan that the solver finds is legal and gets everyone across. A hint is its first move.
+- A plan that the solver finds is legal and gets everyone across.
 
 ## What's checked as it runs
 Most warnings come from counting the ice that some squares can spare, and name the travelers who are stopped. Each is checked before it's shown, and it's proved that if the check passes, no moves in any order get everyone across. A failed check would stop the program.
 
 ## What's only tested
 - The warnings that say "Whatever the order and the routes" come from a search of every order and route. That these are true, that no dead end goes without a warning, and that a warning names the right squares are tested on small bridges against a player who tries everything (src/model.tests). test/random_play.py also judges endgames on the real bridges.
-- Every bridge can be crossed by following the hints.
+- A hint is the first move of the solver's plan, and following the hints crosses every bridge.
 - Reading commands, drawing the map and wording the messages.

@@ -84,10 +84,6 @@ fn every_square(holds: fn(Square) -> Bool) -> Bool {
     invariant every square: Square { square.column >= column or holds(square) }
 
     for row in 0..max_width {
-      invariant every square: Square {
-        square.column != column or square.row >= row or holds(square)
-      }
-
       if not holds(Square { column, row }) { return false }
     }
   }

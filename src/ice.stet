@@ -149,7 +149,6 @@ pub fn Ice.after_walk(self, load: Load, from: Bank, route: [Square]) -> Ice {
 
   var ice = self
   for i, step in route {
-    invariant ice.length == @length
     invariant every square: Square { ice.at(square) == left_after(self, load, route[..i], square) }
     invariant every j in 1..i { is_in_stride(load, route[j - 1], route[j]) }
     invariant every j in 0..i { left_after(self, load, route[..j], route[j]) >= load.weight }

@@ -12,16 +12,8 @@ proof fn no_way_round(ice: Ice, gates: [Square], pen: Pen, from: Bank, route: [S
   claim if can_walk(ice, pen.load, from, route) { steps_on(route, gates) }
 
   if can_walk(ice, pen.load, from, route) and not steps_on(route, gates) {
-    prove every i in 0..route.size { ice.at(route[i]) >= pen.load.weight } by {
-      only_thins(ice, pen.load, route[..i], route[i])
-    }
-
     same_side(ice, gates, pen, route, route.size - 1)
   }
-}
-
-proof fn only_thins(ice: Ice, load: Load, steps: [Square], square: Square) {
-  claim left_after(ice, load, steps, square) <= ice.at(square)
 }
 
 // A route that avoids the gates is all inside the pen, or all outside it.
@@ -34,24 +26,13 @@ proof fn same_side(ice: Ice, gates: [Square], pen: Pen, route: [Square], at: Int
   require every i in 1..route.size { is_in_stride(pen.load, route[i - 1], route[i]) }
   claim pen.inside.has(route[at]) == pen.inside.has(route[0])
 
-  if at > 0 {
-    same_side(ice, gates, pen, route, at - 1)
-    prove is_in_stride(pen.load, route[at], route[at - 1])
-  }
-}
-
-proof fn stays_shut_in(ice: Ice, later: Ice, gates: [Square], pen: Pen) {
-  require is_shut_in(ice, gates, pen), is_no_thicker(later, ice)
-  claim is_shut_in(later, gates, pen)
+  if at > 0 { same_side(ice, gates, pen, route, at - 1) }
 }
 
 proof fn step_takes_its_wear(ice: Ice, load: Load, from: Bank, route: [Square], at: Int) {
   require can_walk(ice, load, from, route), 0 <= at < route.size
   claim ice.at(route[at]) >= load.weight
   claim left_after(ice, load, route, route[at]) <= ice.at(route[at]) - wear_of(load.weight)
-
-  only_thins(ice, load, route[..at], route[at])
-  sum_without(route, at, step => loss(load, step, route[at]))
 }
 
 proof fn supply_never_grows(squares: [Square], lightest: LoadWeight, ice: Ice, later: Ice) {
@@ -69,7 +50,6 @@ proof fn supply_shrinks(neck: Bottleneck, ice: Ice, later: Ice, load: Load, step
   if neck.squares.find(step) is some(at) {
     sum_without(neck.squares, at, square => spare_ice(ice.at(square), neck.lightest))
     sum_without(neck.squares, at, square => spare_ice(later.at(square), neck.lightest))
-    supply_never_grows(neck.squares.without(at), neck.lightest, ice, later)
   }
 }
 
@@ -111,21 +91,9 @@ proof fn stays_stuck(neck: Bottleneck, position: Position, move: Move, next: Pos
 
   load = weighed(position.party, move.crosser)
   from = position.party.start_of(move.crosser)
-  prove every square: Square { next.ice.at(square) <= position.ice.at(square) } by {
-    only_thins(position.ice, load, move.route, square)
-  }
-
-  prove every pen in neck.pens { is_shut_in(next.ice, neck.squares, pen) } by {
-    stays_shut_in(position.ice, next.ice, neck.squares, pen)
-  }
 
   crossing_pays_toll(neck, position.ice, next.ice, load, from, move.route)
   demand_falls_by_toll_at_most(neck, position.party, move.crosser)
-}
-
-proof fn across_is_not_stuck(neck: Bottleneck, position: Position) {
-  require position.party.is_across()
-  claim neck.demand(position.party) == 0 and neck.supply(position.ice) >= 0
 }
 
 proof fn no_plan_finishes(neck: Bottleneck, position: Position, plan: [Stage]) {
@@ -139,6 +107,7 @@ proof fn no_plan_finishes(neck: Bottleneck, position: Position, plan: [Stage]) {
       no_plan_finishes(neck, stage.next, plan[1..])
     }
   } else if position.party.is_across() {
-    across_is_not_stuck(neck, position)
+    // The plan can't end here, since a party that's across would ask nothing of the ice.
+    prove neck.demand(position.party) == 0 and neck.supply(position.ice) >= 0
   }
 }

@@ -38,12 +38,15 @@ pub fn wear_of(weight: LoadWeight) -> Wear {
   if weight >= heavy_weight { 2 } else { 1 }
 }
 
-// Squares beyond the bridge's length and width are open water.
 pub type Ice {
   pub readonly length: Length,
   pub readonly width: Width,
   thickness: [[Thickness; max_width]; max_length],
 }
+  // Squares beyond the bridge's length and width are open water, so nobody can step there.
+  claim every square: Square {
+    (square.column < @length and square.row < @width) or @thickness[square.column][square.row] == 0
+  }
 
 // Reads a map with a line for each row, and a digit or `~` for each square.
 pub fn Ice.parse(map: Str) -> Ice? {
@@ -109,8 +112,10 @@ pub spec fn can_walk(ice: Ice, load: Load, from: Bank, route: [Square]) -> Bool 
     and (every i in 0..route.size { left_after(ice, load, route[..i], route[i]) >= load.weight })
 }
 
+pub spec fn is_same_size(a: Ice, b: Ice) -> Bool { a.length == b.length and a.width == b.width }
+
 pub spec fn is_no_thicker(later: Ice, earlier: Ice) -> Bool {
-  later.length == earlier.length and every square: Square { later.at(square) <= earlier.at(square) }
+  is_same_size(later, earlier) and every square: Square { later.at(square) <= earlier.at(square) }
 }
 
 // Why a route can't be walked.
@@ -123,7 +128,7 @@ pub type Misstep =
 
 pub fn Ice.step_on(edit self, load: Load, step: Square) {
   proved require @at(step) >= load.weight
-  claim @length == old @length and @width == old @width
+  claim is_same_size(self, old self)
   claim every square: Square {
     @at(square) == max((old self).at(square) - loss(load, step, square), 0)
   }
@@ -168,6 +173,8 @@ pub fn Ice.after_walk(self, load: Load, from: Bank, route: [Square]) -> Ice {
 
 // Puts back a square's ice, for a search that asks what would happen if it never wore.
 pub fn Ice.restore(edit self, square: Square, earlier: Ice) {
+  proved require is_same_size(self, earlier)
+
   @thickness[square.column][square.row] = earlier.at(square)
 }
 

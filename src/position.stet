@@ -1,5 +1,5 @@
 // The state of a puzzle between crossings, and the move that leads from one to the next.
-import ./ice { Ice, Square, can_walk, is_no_thicker, left_after }
+import ./ice { Ice, Square, can_walk, is_no_thicker, is_same_size, left_after }
 import ./party { Crosser, Party, may_set_out, moved, weighed }
 
 pub data Position { ice: Ice, party: Party }
@@ -18,7 +18,7 @@ pub spec fn leads_to(position: Position, move: Move, next: Position) -> Bool {
   if not is_legal(position, move) { return false }
   load = weighed(position.party, move.crosser)
   next.party == moved(position.party, move.crosser)
-    and next.ice.length == position.ice.length
+    and is_same_size(next.ice, position.ice)
     and every square: Square {
       next.ice.at(square) == left_after(position.ice, load, move.route, square)
     }

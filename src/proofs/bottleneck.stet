@@ -50,6 +50,9 @@ proof fn supply_shrinks(neck: Bottleneck, ice: Ice, later: Ice, load: Load, step
   if neck.squares.find(step) is some(at) {
     sum_without(neck.squares, at, square => spare_ice(ice.at(square), neck.lightest))
     sum_without(neck.squares, at, square => spare_ice(later.at(square), neck.lightest))
+
+    // The other squares have no more to spare than they had.
+    supply_never_grows(neck.squares.without(at), neck.lightest, ice, later)
   }
 }
 

@@ -104,11 +104,16 @@ pub spec fn is_near_bank(ice: Ice, load: Load, square: Square, bank: Bank) -> Bo
   }
 }
 
-pub spec fn can_walk(ice: Ice, load: Load, from: Bank, route: [Square]) -> Bool {
+// Says that the route goes from bank to bank in the load's stride, whatever the ice on the way.
+pub spec fn spans(ice: Ice, load: Load, from: Bank, route: [Square]) -> Bool {
   route.size > 0
     and is_near_bank(ice, load, route[0], from)
     and is_near_bank(ice, load, route[route.size - 1], if from == :west { :east } else { :west })
     and (every i in 1..route.size { is_in_stride(load, route[i - 1], route[i]) })
+}
+
+pub spec fn can_walk(ice: Ice, load: Load, from: Bank, route: [Square]) -> Bool {
+  spans(ice, load, from, route)
     and (every i in 0..route.size { left_after(ice, load, route[..i], route[i]) >= load.weight })
 }
 

@@ -35,6 +35,11 @@ pub fn Bottleneck.supply(self, ice: Ice) -> Int {
 
 pub fn Bottleneck.catches(self, load: Load) -> Bool { @pens.any(pen => pen.load == load) }
 
+// Returns those of the party whom it catches.
+pub fn Bottleneck.caught(self, party: Party) -> List<Crosser> {
+  party.crossers_left().filter(crosser => @catches(party.load_of(crosser)))
+}
+
 // Returns the least that one crossing wears away from the bottleneck.
 fn Bottleneck.toll(self, load: Load) -> Int {
   claim 0 <= result <= 2
@@ -103,7 +108,8 @@ fn Pen.is_closed(self, ice: Ice, gates: [Square]) -> Bool {
   })
 }
 
-// Checks the whole argument, so that whatever proposed the bottleneck needn't be trusted.
+// Checks that the party is stuck, so that whatever proposed the bottleneck needn't be trusted. If
+// someone has no route at all, that's so whichever squares are named, so barrier.stet checks those.
 pub fn Bottleneck.stops(self, position: Position) -> Bool {
   // No moves at all, in any order, get everyone across.
   claim if result {

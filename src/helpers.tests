@@ -1,5 +1,5 @@
 import random
-import ./ice { Ice, Square, Stride }
+import ./ice { Ice, Square, Stride, max_length, max_width }
 import ./party { Crosser, Party, Traveler, Weight }
 import ./position { Move, Position }
 
@@ -25,6 +25,17 @@ pub fn traveler(
 pub fn small_position(seed: u64) -> Position {
   var rng = random.new(seed)
   (length, width) = rng.choice([(3, 1), (3, 2), (4, 2), (3, 3), (2, 3)]) else panic("not empty")
+  random_position(edit rng, length, width)
+}
+
+// Returns a position on a bridge of any size.
+pub fn large_position(seed: u64) -> Position {
+  var rng = random.new(seed)
+  (length, width) = (rng.between(1, max_length), rng.between(1, max_width))
+  random_position(edit rng, length, width)
+}
+
+fn random_position(edit rng: random.Rng, length: Int, width: Int) -> Position {
   thickest = rng.between(4, 9)
   var map = ""
   for _ in 0..width {

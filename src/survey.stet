@@ -1,5 +1,6 @@
 // Searches for bottlenecks. Nothing here is trusted: each find is checked by `Bottleneck.stops`
-// before a player sees it.
+// and `Approach.meets_barrier` before a player sees it.
+import ./barrier { Approach }
 import ./bottleneck { Bottleneck, Pen, spare_ice }
 import ./footing { Footing }
 import ./ice { Ice, Load, LoadWeight, Square, max_length, max_width }
@@ -14,14 +15,38 @@ pub fn bottlenecks(position: Position) -> List<Bottleneck> {
     every plan: List<Stage> { not gets_everyone_across(position, plan) }
   }
 
+  // Each lies across the way of those whom it catches, even if they have no route at all.
+  claim every at, neck in result {
+    if approach(position, neck, result[..at]) returns way_in { way_in.is_barred_by(neck.squares) }
+  }
+
   var found = List<Bottleneck>(), mended = SquareSet()
   while propose(position, firm: mended, mended: mended) is some(neck) {
+    invariant every at, each in found {
+      if approach(position, each, found[..at]) returns way_in { way_in.is_barred_by(each.squares) }
+    }
+
     if not neck.stops(position) { panic("the survey proposed a false bottleneck") }
+    if not approach(position, neck, found).meets_barrier(neck.squares) {
+      panic("the survey proposed a bottleneck in the wrong place")
+    }
+
     mended = mended.union(SquareSet.of(neck.squares))
+    spec earlier = found
     found.push(neck)
+    prove every at in 0..=earlier.size { found[..at] == earlier[..at] }
   }
 
   found
+}
+
+fn approach(position: Position, neck: Bottleneck, earlier: [Bottleneck]) -> Approach {
+  party = position.party
+  Approach {
+    ice: position.ice,
+    loads: neck.caught(party).map(crosser => party.load_of(crosser)),
+    mended: earlier.flat_map(other => other.squares),
+  }
 }
 
 // A quick answer for the solver, which leaves out the check.

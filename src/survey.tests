@@ -1,4 +1,4 @@
-import ./helpers { ice_of, small_position, traveler }
+import ./helpers { ice_of, large_position, small_position, traveler }
 import ./party { Traveler }
 
 fn found(map: Str, guide: Traveler, walkers: [Traveler]) -> List<Text> {
@@ -65,4 +65,20 @@ test "it finds a bottleneck whenever any set of squares is one" (seed: u64) {
 
   expect bottlenecks(position).is_empty()
     == not subsets.any(subset => is_too_weak(position, subset))
+}
+
+// The checks panic at a bad find, so try them on far more than the nine bridges.
+test "every find passes its checks, on a bridge of any size" {
+  set_time_limit(120s)
+  var stuck = 0, with_no_route = 0, with_several = 0
+  for seed in 0..6000 {
+    position = large_position(u64(seed))
+    necks = bottlenecks(position)
+    first = necks.first() else continue
+    stuck += 1
+    if first.supply(position.ice) == 0 { with_no_route += 1 }
+    if necks.size > 1 { with_several += 1 }
+  }
+
+  expect with_no_route >= 200 and stuck - with_no_route >= 200 and with_several >= 200
 }

@@ -28,8 +28,7 @@ fn crossings_by(party: Party, crosser: Crosser) -> Text {
 
 fn reason(position: Position, neck: Bottleneck) -> Text {
   party = position.party
-  caught = party.crossers_left().filter(crosser => neck.catches(party.load_of(crosser)))
-  who = listed(caught.map(crosser => crossings_by(party, crosser)))
+  who = listed(neck.caught(party).map(crosser => crossings_by(party, crosser)))
   supply = neck.supply(position.ice)
   if supply == 0 { return "It won't bear {who}, and there's no way round." }
   "There's no way round it for {who}. They would wear away {neck.demand(party)}, "

@@ -8,9 +8,10 @@ part proofs/bottleneck
 import ./ice {
   Bank, Ice, Load, LoadWeight, Square, Thickness, heavy_weight, max_length, max_width, wear_of,
 }
-import ./ice { can_walk, is_in_stride, is_near_bank, is_no_thicker, left_after, loss }
+import ./ice { can_walk, is_in_stride, is_near_bank, is_no_thicker, left_after, loss, spans }
+import ./outlook { Plan, bears, is_lost, left_if_firm, may_finish, may_lead_to, really_lost }
 import ./party { Crosser, Party, Traveler, alone, may_set_out, moved, together, weighed }
-import ./position { Move, Position, Stage, gets_everyone_across, leads_to }
+import ./position { Move, Position, Stage, can_finish }
 import ./square_set { SquareSet }
 
 // A load that can't go round the bottleneck, and all that it can reach from the west by trying to.
@@ -108,15 +109,29 @@ fn Pen.is_closed(self, ice: Ice, gates: [Square]) -> Bool {
   })
 }
 
+pub fn Bottleneck.can_wear(self, firm: SquareSet) -> Bool {
+  @squares.all(square => not firm.has(square))
+}
+
 // Checks that the party is stuck, so that whatever proposed the bottleneck needn't be trusted. If
 // someone has no route at all, that's so whichever squares are named, so barrier.stet checks those.
 pub fn Bottleneck.stops(self, position: Position) -> Bool {
   // No moves at all, in any order, get everyone across.
+  claim if result { not can_finish(position) } by {
+    stuck_is_lost(self, position, SquareSet())
+    really_lost(position, SquareSet())
+  }
+
+  // That would be so even if no other squares wore or melted.
   claim if result {
-    every plan: List<Stage> { not gets_everyone_across(position, plan) }
+    every firm: SquareSet {
+      if @can_wear(firm) { is_lost(position, firm) }
+    }
   } by {
-    prove every plan: List<Stage> { not gets_everyone_across(position, plan) } by {
-      no_plan_finishes(self, position, plan)
+    prove every firm: SquareSet {
+      if @can_wear(firm) { is_lost(position, firm) }
+    } by {
+      stuck_is_lost(self, position, firm)
     }
   }
 

@@ -44,3 +44,8 @@ pub spec fn gets_everyone_across(start: Position, plan: [Stage]) -> Bool {
   stage = plan.first() else return start.party.is_across()
   leads_to(start, stage.move, stage.next) and gets_everyone_across(stage.next, plan[1..])
 }
+
+// Says that some moves, in some order and by some routes, get everyone across.
+pub spec fn can_finish(position: Position) -> Bool {
+  any plan: List<Stage> { gets_everyone_across(position, plan) }
+}

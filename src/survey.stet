@@ -5,15 +5,13 @@ import ./bottleneck { Bottleneck, Pen, spare_ice }
 import ./footing { Footing }
 import ./ice { Ice, Load, LoadWeight, Square, max_length, max_width }
 import ./party { Party }
-import ./position { Position, Stage, gets_everyone_across }
+import ./position { Position, can_finish }
 import ./square_set { SquareSet }
 
 // Returns bottlenecks that share no square, starting with one that stops the fewest kinds of load.
 pub fn bottlenecks(position: Position) -> List<Bottleneck> {
   claim every neck in result { neck.stops(position) }
-  claim if result.size > 0 {
-    every plan: List<Stage> { not gets_everyone_across(position, plan) }
-  }
+  claim if result.size > 0 { not can_finish(position) }
 
   // Each lies across the way of those whom it catches, even if they have no route at all.
   claim every at, neck in result {

@@ -9,11 +9,11 @@ spec fn is_stuck(neck: Bottleneck, position: Position) -> Bool {
 
 proof fn no_way_round(ice: Ice, gates: [Square], pen: Pen, from: Bank, route: [Square]) {
   require is_shut_in(ice, gates, pen)
-  claim if can_walk(ice, pen.load, from, route) { steps_on(route, gates) }
+  require spans(ice, pen.load, from, route)
+  require every i in 0..route.size { ice.at(route[i]) >= pen.load.weight }
+  claim steps_on(route, gates)
 
-  if can_walk(ice, pen.load, from, route) and not steps_on(route, gates) {
-    same_side(ice, gates, pen, route, route.size - 1)
-  }
+  if not steps_on(route, gates) { same_side(ice, gates, pen, route, route.size - 1) }
 }
 
 // A route that avoids the gates is all inside the pen, or all outside it.
@@ -29,8 +29,8 @@ proof fn same_side(ice: Ice, gates: [Square], pen: Pen, route: [Square], at: Int
   if at > 0 { same_side(ice, gates, pen, route, at - 1) }
 }
 
-proof fn step_takes_its_wear(ice: Ice, load: Load, from: Bank, route: [Square], at: Int) {
-  require can_walk(ice, load, from, route), 0 <= at < route.size
+proof fn step_takes_its_wear(ice: Ice, firm: SquareSet, load: Load, route: [Square], at: Int) {
+  require bears(ice, firm, load, route), 0 <= at < route.size
   claim ice.at(route[at]) >= load.weight
   claim left_after(ice, load, route, route[at]) <= ice.at(route[at]) - wear_of(load.weight)
 }
@@ -59,6 +59,7 @@ proof fn supply_shrinks(neck: Bottleneck, ice: Ice, later: Ice, load: Load, step
 proof fn crossing_pays_toll(
   neck: Bottleneck,
   ice: Ice,
+  firm: SquareSet,
   later: Ice,
   load: Load,
   from: Bank,
@@ -68,15 +69,19 @@ proof fn crossing_pays_toll(
     pen.load.weight >= neck.lightest and is_shut_in(ice, neck.squares, pen)
   }
 
-  require can_walk(ice, load, from, route), is_no_thicker(later, ice)
-  require every square: Square { later.at(square) == left_after(ice, load, route, square) }
+  require neck.can_wear(firm), spans(ice, load, from, route), bears(ice, firm, load, route)
+  require is_no_thicker(later, ice)
+  require every square: Square {
+    later.at(square) <= left_if_firm(ice, firm, load, route, square)
+  }
+
   claim neck.supply(later) <= neck.supply(ice) - neck.toll(load)
 
   supply_never_grows(neck.squares, neck.lightest, ice, later)
   if neck.pens.find_where(pen => pen.load == load) is some(which) {
     no_way_round(ice, neck.squares, neck.pens[which], from, route)
     if route.find_where(step => neck.squares.has(step)) is some(at) {
-      step_takes_its_wear(ice, load, from, route, at)
+      step_takes_its_wear(ice, firm, load, route, at)
       supply_shrinks(neck, ice, later, load, route[at])
     }
   }
@@ -88,29 +93,46 @@ proof fn demand_falls_by_toll_at_most(neck: Bottleneck, party: Party, crosser: C
     >= neck.demand(party) - neck.toll(weighed(party, crosser))
 }
 
-proof fn stays_stuck(neck: Bottleneck, position: Position, move: Move, next: Position) {
-  require is_stuck(neck, position), leads_to(position, move, next)
+proof fn stays_stuck(
+  neck: Bottleneck,
+  position: Position,
+  firm: SquareSet,
+  move: Move,
+  next: Position,
+) {
+  require is_stuck(neck, position), neck.can_wear(firm), may_lead_to(position, firm, move, next)
   claim is_stuck(neck, next)
 
   load = weighed(position.party, move.crosser)
   from = position.party.start_of(move.crosser)
 
-  crossing_pays_toll(neck, position.ice, next.ice, load, from, move.route)
+  crossing_pays_toll(neck, position.ice, firm, next.ice, load, from, move.route)
   demand_falls_by_toll_at_most(neck, position.party, move.crosser)
 }
 
-proof fn no_plan_finishes(neck: Bottleneck, position: Position, plan: [Stage]) {
-  require is_stuck(neck, position)
-  claim not gets_everyone_across(position, plan)
+proof fn no_plan_finishes(neck: Bottleneck, position: Position, firm: SquareSet, plan: [Stage]) {
+  require is_stuck(neck, position), neck.can_wear(firm)
+  claim not may_finish(position, firm, plan)
   decreases plan.size
 
   if plan.first() is some(stage) {
-    if leads_to(position, stage.move, stage.next) {
-      stays_stuck(neck, position, stage.move, stage.next)
-      no_plan_finishes(neck, stage.next, plan[1..])
+    if may_lead_to(position, firm, stage.move, stage.next) {
+      stays_stuck(neck, position, firm, stage.move, stage.next)
+      no_plan_finishes(neck, stage.next, firm, plan[1..])
     }
   } else if position.party.is_across() {
     // The plan can't end here, since a party that's across would ask nothing of the ice.
     prove neck.demand(position.party) == 0 and neck.supply(position.ice) >= 0
   }
+}
+
+proof fn stuck_is_lost(neck: Bottleneck, position: Position, firm: SquareSet) {
+  require is_stuck(neck, position), neck.can_wear(firm)
+  claim is_lost(position, firm)
+
+  prove every plan: Plan { not may_finish(position, firm, plan.stages) } by {
+    no_plan_finishes(neck, position, firm, plan.stages)
+  }
+
+  unfold is_lost(position, firm)
 }

@@ -11,17 +11,17 @@ pub data Footing {
   ends: SquareSet,
 }
 
-pub fn Footing.new(ice: Ice, load: Load, from: Bank = :west) -> Footing {
-  claim result.stride == load.stride
-  claim every square: Square { result.ground.has(square) == (ice.at(square) >= load.weight) }
-  claim every square: Square {
-    result.starts.has(square) == (ice.has(square) and is_near_bank(ice, load, square, from))
+pub spec fn Footing.is_of(self, ice: Ice, load: Load, from: Bank) -> Bool {
+  @stride == load.stride and every square: Square {
+    @ground.has(square) == (ice.at(square) >= load.weight)
+      and @starts.has(square) == (ice.has(square) and is_near_bank(ice, load, square, from))
+      and @ends.has(square)
+        == (ice.has(square) and is_near_bank(ice, load, square, from.opposite()))
   }
+}
 
-  claim every square: Square {
-    result.ends.has(square)
-      == (ice.has(square) and is_near_bank(ice, load, square, from.opposite()))
-  }
+pub fn Footing.new(ice: Ice, load: Load, from: Bank = :west) -> Footing {
+  claim result.is_of(ice, load, from)
 
   Footing {
     stride: load.stride,

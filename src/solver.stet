@@ -1,8 +1,8 @@
 // Finds a way to get everyone across, by trying every order and every route that could matter.
-import ./footing { Footing }
-import ./ice { Misstep, Square }
+import ./ice { Misstep }
 import ./party { Crosser, Party }
 import ./position { Move, Position, Stage, gets_everyone_across, leads_to }
+import ./routes { direct_routes }
 import ./square_set { SquareSet }
 import ./survey
 
@@ -75,34 +75,4 @@ fn useful_crossers(party: Party) -> List<Crosser> {
       :guide => not has_child_to_lead
     })
     .sorted_by(crosser => -party.load_of(crosser).weight)
-}
-
-// Returns the routes from which no step can be left out, shortest first. Any other route wears and
-// melts all that one of these does and more, and thinner ice never helps.
-fn direct_routes(position: Position, crosser: Crosser) -> List<List<Square>> {
-  party = position.party
-  footing = Footing(position.ice, party.load_of(crosser), party.start_of(crosser))
-  var routes = List<List<Square>>(), steps = List<Square>()
-  extend_route(footing, footing.starts, edit steps, edit routes)
-  routes.sorted_by(route => route.size)
-}
-
-// `choices` is what the last step reaches. A later step can't land there, or it would be a detour.
-fn extend_route(
-  footing: Footing,
-  choices: SquareSet,
-  edit steps: List<Square>,
-  edit routes: List<List<Square>>,
-) {
-  for step in choices.within(footing.ground) {
-    steps.push(step)
-    if footing.ends.has(step) {
-      routes.push(steps)
-    } else {
-      reached = SquareSet.of([step]).spread(footing.stride)
-      extend_route(footing.avoiding(choices), reached, edit steps, edit routes)
-    }
-
-    _ = steps.pop()
-  }
 }

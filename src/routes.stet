@@ -1,0 +1,84 @@
+// The routes that a search has to try.
+part proofs/routes
+
+import ./footing { Footing }
+import ./ice { Bank, Ice, Load, Square, is_in_stride, is_near_bank, loss, spans }
+import ./outlook { bears, left_if_firm, may_lead_to }
+import ./party { Crosser, weighed }
+import ./position { Move, Position }
+import ./square_set { SquareSet }
+
+// Returns the routes from which no step can be left out, shortest first. Any other route wears and
+// melts all that one of these does and more, and thinner ice never helps.
+pub fn direct_routes(position: Position, crosser: Crosser) -> List<List<Square>> {
+  claim covers(position, crosser, result)
+
+  party = position.party
+  footing = Footing(position.ice, party.load_of(crosser), party.start_of(crosser))
+  var routes = List<List<Square>>(), steps = List<Square>()
+  extend_route(footing, footing.starts, edit steps, edit routes)
+  routes.sort_by(route => route.size)
+  proof direct_routes_cover(position, crosser, footing, routes)
+  routes
+}
+
+// Says that whatever the crosser can bring about, one of these routes does at least as well.
+pub spec fn covers(position: Position, crosser: Crosser, routes: [List<Square>]) -> Bool {
+  every firm: SquareSet {
+    every move: Move {
+      every next: Position {
+        if move.crosser == crosser and may_lead_to(position, firm, move, next) {
+          any route in routes { may_lead_to(position, firm, Move { crosser, route }, next) }
+        }
+      }
+    }
+  }
+}
+
+// `choices` is what the last step reaches. A later step can't land there, or it would be a detour.
+fn extend_route(
+  footing: Footing,
+  choices: SquareSet,
+  edit steps: List<Square>,
+  edit routes: List<List<Square>>,
+) {
+  claim steps == old steps
+  claim every route in old routes { routes.has(route) }
+  claim every route: List<Square> {
+    if goes_on(footing, choices, steps, route) { routes.has(route) }
+  }
+
+  for step in choices.within(footing.ground) {
+    invariant steps == old steps
+    invariant every route in old routes { routes.has(route) }
+    invariant every route: List<Square> {
+      if goes_on(footing, choices, steps, route) {
+        _rest.has(route[steps.size]) or routes.has(route)
+      }
+    }
+
+    spec before = steps
+    steps.push(step)
+    if footing.ends.has(step) {
+      routes.push(steps)
+      prove every route: List<Square> {
+        if goes_on(footing, choices, before, route) and route[before.size] == step {
+          route == steps
+        }
+      }
+    } else {
+      reached = SquareSet.of([step]).spread(footing.stride)
+      prove every route: List<Square> {
+        if goes_on(footing, choices, before, route) and route[before.size] == step {
+          goes_on(footing.avoiding(choices), reached, steps, route)
+        }
+      } by {
+        goes_on_after(footing, choices, before, route, reached)
+      }
+
+      extend_route(footing.avoiding(choices), reached, edit steps, edit routes)
+    }
+
+    _ = steps.pop()
+  }
+}

@@ -5,9 +5,8 @@
 // squares can spare, the party is stuck.
 part proofs/bottleneck
 
-import ./ice {
-  Bank, Ice, Load, LoadWeight, Square, Thickness, heavy_weight, max_length, max_width, wear_of,
-}
+import ./footing { Footing }
+import ./ice { Bank, Ice, Load, LoadWeight, Square, Thickness, heavy_weight, wear_of }
 import ./ice { can_walk, is_in_stride, is_near_bank, is_no_thicker, left_after, loss, spans }
 import ./outlook { Plan, bears, is_lost, left_if_firm, may_finish, may_lead_to, really_lost }
 import ./party { Crosser, Party, Traveler, alone, may_set_out, moved, together, weighed }
@@ -63,7 +62,7 @@ pub fn Bottleneck.demand(self, party: Party) -> Int {
 // Says that the load can only leave the pen by stepping on one of `gates`.
 spec fn is_shut_in(ice: Ice, gates: [Square], pen: Pen) -> Bool {
   (every from: Square {
-    if pen.inside.has(from) { not is_near_bank(ice, pen.load, from, :east) }
+    if pen.inside.has(from) and ice.has(from) { not is_near_bank(ice, pen.load, from, :east) }
   })
     and (every to: Square {
       if is_way_out(ice, gates, pen, to) { not is_near_bank(ice, pen.load, to, :west) }
@@ -81,32 +80,12 @@ spec fn is_way_out(ice: Ice, gates: [Square], pen: Pen, square: Square) -> Bool 
   ice.at(square) >= pen.load.weight and not pen.inside.has(square) and not gates.has(square)
 }
 
-fn every_square(holds: fn(Square) -> Bool) -> Bool {
-  claim if result {
-    every square: Square { holds(square) }
-  }
-
-  for column in 0..max_length {
-    invariant every square: Square { square.column >= column or holds(square) }
-
-    for row in 0..max_width {
-      if not holds(Square { column, row }) { return false }
-    }
-  }
-
-  true
-}
-
 fn Pen.is_closed(self, ice: Ice, gates: [Square]) -> Bool {
   claim if result { is_shut_in(ice, gates, self) }
 
-  stride = @load.stride
-  every_square(square => {
-    if @inside.has(square) { return ice.distance_to_bank(square, :east) > stride }
-    if ice.at(square) < @load.weight or gates.has(square) { return true }
-    ice.distance_to_bank(square, :west) > stride
-      and every_square(from => not @inside.has(from) or from.distance_to(square) > stride)
-  })
+  footing = Footing(ice, @load).avoiding(SquareSet.of(gates))
+  ways_out = footing.one_step_from(@inside).within(footing.ground).minus(@inside)
+  ways_out.is_empty() and @inside.within(footing.ends).is_empty()
 }
 
 pub fn Bottleneck.can_wear(self, firm: SquareSet) -> Bool {

@@ -179,6 +179,10 @@ pub fn Ice.after_walk(self, load: Load, from: Bank, route: [Square]) -> Ice {
 // Puts back a square's ice, for a search that asks what would happen if it never wore.
 pub fn Ice.restore(edit self, square: Square, earlier: Ice) {
   proved require is_same_size(self, earlier)
+  claim is_same_size(self, earlier)
+  claim every other: Square {
+    @at(other) == if other == square { earlier.at(other) } else { (old self).at(other) }
+  }
 
   @thickness[square.column][square.row] = earlier.at(square)
 }

@@ -62,12 +62,23 @@ pub fn Party.has(self, crosser: Crosser) -> Bool {
 
 // Returns each crosser who still has to make at least one crossing.
 pub fn Party.crossers_left(self) -> List<Crosser> {
+  claim every crosser: Crosser { result.has(crosser) == has_to_cross(self, crosser) }
+
   var crossers = List<Crosser>()
   for at, walker in @walkers {
+    invariant every crosser: Crosser {
+      crossers.has(crosser) == (crosser is :walker(i) and i < at and has_to_cross(self, crosser))
+    }
+
     if walker.is_waiting() { crossers.push(:walker(at)) }
   }
 
   for at, child in @children {
+    invariant every crosser: Crosser {
+      is_done = crosser is :walker(_) or (crosser is :guide_with(i) and i < at)
+      crossers.has(crosser) == (is_done and has_to_cross(self, crosser))
+    }
+
     if child.is_waiting() { crossers.push(:guide_with(at)) }
   }
 
@@ -132,6 +143,16 @@ pub spec fn may_set_out(party: Party, crosser: Crosser) -> Bool {
     :walker(at) => at < party.walkers.size and party.walkers[at].bank == :west
     :guide_with(at) =>
       at < party.children.size and party.children[at].bank == :west and party.guide.bank == :west
+  }
+}
+
+// The guide crosses alone to finish, or to fetch a child other than one who's at hand.
+pub spec fn has_to_cross(party: Party, crosser: Crosser) -> Bool {
+  children = party.children.count(child => child.bank == :west)
+  match crosser {
+    :guide => if party.guide.bank == :west { children != 1 } else { children > 0 }
+    :walker(at) => at < party.walkers.size and party.walkers[at].bank == :west
+    :guide_with(at) => at < party.children.size and party.children[at].bank == :west
   }
 }
 

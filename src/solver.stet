@@ -1,16 +1,21 @@
 // Finds a way to get everyone across, by trying every order and every route that could matter.
-import ./ice { Misstep }
-import ./party { Crosser, Party }
-import ./position { Move, Position, Stage, gets_everyone_across, leads_to }
-import ./routes { direct_routes }
+part proofs/solver
+
+import ./ice { Misstep, Square, is_no_thicker, is_same_size, left_after }
+import ./outlook { Plan, is_lost, left_if_firm, may_finish, may_lead_to, plan_fails, really_lost }
+import ./party { Crosser, Party, may_set_out, moved }
+import ./position { Move, Position, Stage, can_finish, gets_everyone_across, leads_to }
+import ./routes { covers, direct_routes }
 import ./square_set { SquareSet }
 import ./survey
 
 pub fn solve(position: Position) -> List<Stage>? {
   claim if result is some(plan) { gets_everyone_across(position, plan) }
+  claim (result is not none) == can_finish(position)
 
-  var dead_ends = Set<Position>()
-  finish(position, SquareSet(), edit dead_ends)
+  plan = search(position, SquareSet())
+  proof if plan is none { really_lost(position, SquareSet()) }
+  plan
 }
 
 // If the party can't get across, returns squares whose wearing is enough to stop it, even if all
@@ -18,26 +23,46 @@ pub fn solve(position: Position) -> List<Stage>? {
 pub fn fatal_squares(position: Position) -> SquareSet? {
   if solve(position) is not none { return none }
   all = SquareSet.on(position.ice, square => position.ice.at(square) > 0)
-  all.trimmed(wearing => {
-    var dead_ends = Set<Position>()
-    finish(position, all.minus(wearing), edit dead_ends) is none
-  })
+  all.trimmed(wearing => search(position, all.minus(wearing)) is none)
 }
 
 // Searches for a plan, supposing that the `firm` squares never wear or melt.
-fn finish(position: Position, firm: SquareSet, edit dead_ends: Set<Position>) -> List<Stage>? {
+fn search(position: Position, firm: SquareSet) -> List<Stage>? {
   claim if firm.is_empty() and result is some(plan) { gets_everyone_across(position, plan) }
+  claim if result is none { is_lost(position, firm) }
+
+  var dead_ends = Set<Position>()
+  finish(position, firm, edit dead_ends)
+}
+
+fn finish(position: Position, firm: SquareSet, edit dead_ends: Set<Position>) -> List<Stage>? {
+  proved require every dead_end in dead_ends { is_lost(dead_end, firm) }
+  claim every dead_end in dead_ends { is_lost(dead_end, firm) }
+  claim if firm.is_empty() and result is some(plan) { gets_everyone_across(position, plan) }
+  claim if result is none { is_lost(position, firm) }
 
   if position.party.is_across() { return [] }
   if dead_ends.has(position) or survey.has_bottleneck(position, firm) { return none }
-  for crosser in useful_crossers(position.party) {
-    for route in direct_routes(position, crosser) {
+  crossers = useful_crossers(position.party)
+  for at, crosser in crossers {
+    invariant every dead_end in dead_ends { is_lost(dead_end, firm) }
+    invariant every tried in crossers[..at] { always_loses(position, firm, tried) }
+
+    routes = direct_routes(position, crosser)
+    for i, route in routes {
+      invariant every dead_end in dead_ends { is_lost(dead_end, firm) }
+      invariant every tried in routes[..i] { loses(position, firm, Move { crosser, route: tried }) }
+
       move = Move { crosser, route }
       next = advance(position, move, firm) else continue
       if finish(next, firm, edit dead_ends) is some(rest) { return [Stage { move, next }] + rest }
+      proof best_outcome_is_lost(position, firm, move, next)
     }
+
+    proof other_routes_lose(position, firm, crosser, routes)
   }
 
+  proof nothing_else_helps(position, firm)
   dead_ends.add(position)
   none
 }
@@ -45,6 +70,11 @@ fn finish(position: Position, firm: SquareSet, edit dead_ends: Set<Position>) ->
 // Makes a move along a direct route. Returns none if the stove melts it from under its own carrier.
 fn advance(position: Position, move: Move, firm: SquareSet) -> Position? {
   claim if firm.is_empty() and result is some(next) { leads_to(position, move, next) }
+  claim every outcome: Position {
+    if may_lead_to(position, firm, move, outcome) {
+      result is some(next) and is_thinned(outcome, next)
+    }
+  }
 
   if firm.is_empty() {
     return position.after(move) catch e {
@@ -55,10 +85,26 @@ fn advance(position: Position, move: Move, firm: SquareSet) -> Position? {
 
   load = position.party.load_of(move.crosser)
   var ice = position.ice
-  for step in move.route {
+  for i, step in move.route {
+    invariant is_same_size(ice, position.ice)
+    invariant every square: Square {
+      ice.at(square) == left_if_firm(position.ice, firm, load, move.route[..i], square)
+    }
+
     if ice.at(step) < load.weight { return none }
     ice.step_on(load, step)
-    for square in SquareSet.of([step]).spread(1).within(firm) { ice.restore(square, position.ice) }
+    for square in SquareSet.of([step]).spread(1).within(firm) {
+      invariant is_same_size(ice, position.ice)
+      invariant every other: Square {
+        if _rest.has(other) {
+          firm.has(other)
+        } else {
+          ice.at(other) == left_if_firm(position.ice, firm, load, move.route[..=i], other)
+        }
+      }
+
+      ice.restore(square, position.ice)
+    }
   }
 
   party = position.party.after_crossing(move.crosser) catch _ { panic("the crosser is free to go") }
@@ -67,6 +113,8 @@ fn advance(position: Position, move: Move, firm: SquareSet) -> Position? {
 
 // Returns those who can set out now and bring the end nearer, heaviest first.
 fn useful_crossers(party: Party) -> List<Crosser> {
+  claim every crosser: Crosser { result.has(crosser) == is_useful(party, crosser) }
+
   has_child_to_lead = party.guide.is_waiting() and party.children.any(child => child.is_waiting())
   party.crossers_left()
     .filter(crosser => match crosser {

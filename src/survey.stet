@@ -4,6 +4,7 @@ import ./barrier { Approach }
 import ./bottleneck { Bottleneck, Pen, spare_ice }
 import ./footing { Footing }
 import ./ice { Ice, Load, LoadWeight, Square, max_length, max_width }
+import ./outlook { is_lost }
 import ./party { Party }
 import ./position { Position, can_finish }
 import ./square_set { SquareSet }
@@ -19,9 +20,16 @@ pub fn bottlenecks(position: Position) -> List<Bottleneck> {
   }
 
   var found = List<Bottleneck>(), mended = SquareSet()
-  while propose(position, firm: mended, mended: mended) is some(neck) {
-    invariant every at, each in found {
-      if approach(position, each, found[..at]) returns way_in { way_in.is_barred_by(each.squares) }
+  while propose(position, firm: mended, mended: mended) is some(cut) {
+    invariant every at, neck in found {
+      if approach(position, neck, found[..at]) returns way_in { way_in.is_barred_by(neck.squares) }
+    }
+
+    // If no square is needed, they have no route at all. The group is the smallest of which that's
+    // true, so its loads all have the same footing.
+    var neck = cut
+    if neck.squares.is_empty() {
+      neck.squares = wall(position.ice, neck.pens[0].load, mended).list()
     }
 
     if not neck.stops(position) { panic("the survey proposed a false bottleneck") }
@@ -47,9 +55,17 @@ fn approach(position: Position, neck: Bottleneck, earlier: [Bottleneck]) -> Appr
   }
 }
 
-// A quick answer for the solver, which leaves out the check.
+// Tells the solver that it needn't search. A find that failed its check would only cost time.
 pub fn has_bottleneck(position: Position, firm: SquareSet) -> Bool {
-  propose(position, firm, mended: SquareSet()) is not none
+  claim if result { is_lost(position, firm) }
+
+  neck = propose(position, firm, mended: SquareSet()) else return false
+  neck.can_wear(firm) and neck.stops(position)
+}
+
+fn footing_of(ice: Ice, load: Load, mended: SquareSet) -> Footing {
+  footing = Footing(ice, load)
+  Footing { ..footing, ground: footing.ground.union(mended) }
 }
 
 // Looks for a bottleneck, supposing that `firm` squares never wear, and `mended` ones bear
@@ -57,11 +73,7 @@ pub fn has_bottleneck(position: Position, firm: SquareSet) -> Bool {
 fn propose(position: Position, firm: SquareSet, mended: SquareSet) -> Bottleneck? {
   ice = position.ice
   for loads in groups_of(position.party) {
-    footings = loads.map(load => {
-      footing = Footing(ice, load)
-      Footing { ..footing, ground: footing.ground.union(mended) }
-    })
-
+    footings = loads.map(load => footing_of(ice, load, mended))
     lightest = loads.map(load => load.weight).min() else panic("a group isn't empty")
     var neck = Bottleneck {
       squares: [],
@@ -72,10 +84,7 @@ fn propose(position: Position, firm: SquareSet, mended: SquareSet) -> Bottleneck
     search = CutSearch(ice, footings, lightest)
     cut = search.extend(SquareSet(), firm, neck.demand(position.party) - 1) else continue
     needed = cut.trimmed(squares => search.route_round(squares) is none)
-
-    // If no square is needed, they have no route at all. The group is the smallest of which that's
-    // true, so its loads all have the same footing.
-    neck.squares = (if needed.is_empty() { wall(ice, footings[0]) } else { needed }).list()
+    neck.squares = needed.list()
     for at, footing in footings { neck.pens[at].inside = footing.avoiding(needed).reach() }
     return neck
   }
@@ -105,7 +114,8 @@ fn groups_of(party: Party) -> List<List<Load>> {
 
 // Returns the squares that stop a load which has no route at all. They're thin ice if more ice
 // there would give it one, and otherwise they include open water.
-fn wall(ice: Ice, footing: Footing) -> SquareSet {
+fn wall(ice: Ice, load: Load, mended: SquareSet) -> SquareSet {
+  footing = footing_of(ice, load, mended)
   on_any_ice = Footing {
     ..footing,
     ground: SquareSet.on(ice, square => ice.at(square) > 0).union(footing.ground),

@@ -8,7 +8,8 @@ part proofs/bottleneck
 import ./footing { Footing }
 import ./ice { Bank, Ice, Load, LoadWeight, Square, Thickness, heavy_weight, wear_of }
 import ./ice { can_walk, is_in_stride, is_near_bank, is_no_thicker, left_after, loss, spans }
-import ./outlook { Plan, bears, is_lost, left_if_firm, may_finish, may_lead_to, really_lost }
+import ./outlook { Plan, bears, is_lost, is_to_blame, left_if_firm, may_finish, may_lead_to }
+import ./outlook { really_lost }
 import ./party { Crosser, Party, Traveler, alone, may_set_out, moved, together, weighed }
 import ./position { Move, Position, Stage, can_finish }
 import ./square_set { SquareSet }
@@ -102,11 +103,7 @@ pub fn Bottleneck.stops(self, position: Position) -> Bool {
   }
 
   // That would be so even if no other squares wore or melted.
-  claim if result {
-    every firm: SquareSet {
-      if @can_wear(firm) { is_lost(position, firm) }
-    }
-  } by {
+  claim if result { is_to_blame(position, @squares) } by {
     prove every firm: SquareSet {
       if @can_wear(firm) { is_lost(position, firm) }
     } by {

@@ -57,6 +57,13 @@ pub spec fn is_lost(position: Position, firm: SquareSet) -> Bool {
   every plan: Plan { not may_finish(position, firm, plan.stages) }
 }
 
+// Says that the party would be lost even if no ice but this ever wore or melted.
+pub spec fn is_to_blame(position: Position, squares: [Square]) -> Bool {
+  every firm: SquareSet {
+    if (every square in squares { not firm.has(square) }) { is_lost(position, firm) }
+  }
+}
+
 // A party that's lost with some squares firm is lost in the real game.
 pub proof fn really_lost(position: Position, firm: SquareSet) {
   require is_lost(position, firm)

@@ -2,7 +2,8 @@
 part proofs/solver
 
 import ./ice { Misstep, Square, is_no_thicker, is_same_size, left_after }
-import ./outlook { Plan, is_lost, left_if_firm, may_finish, may_lead_to, plan_fails, really_lost }
+import ./outlook { Plan, is_lost, is_to_blame, left_if_firm, may_finish, may_lead_to }
+import ./outlook { blame, plan_fails, really_lost }
 import ./party { Crosser, Party, may_set_out, moved }
 import ./position { Move, Position, Stage, can_finish, gets_everyone_across, leads_to }
 import ./routes { covers, direct_routes }
@@ -12,6 +13,7 @@ import ./survey
 pub fn solve(position: Position) -> List<Stage>? {
   claim if result is some(plan) { gets_everyone_across(position, plan) }
   claim (result is not none) == can_finish(position)
+  claim if result is none { is_lost(position, SquareSet()) }
 
   plan = search(position, SquareSet())
   proof if plan is none { really_lost(position, SquareSet()) }
@@ -20,10 +22,16 @@ pub fn solve(position: Position) -> List<Stage>? {
 
 // If the party can't get across, returns squares whose wearing is enough to stop it, even if all
 // the other ice stayed as it is. None of them can be left out.
-pub fn fatal_squares(position: Position) -> SquareSet? {
+pub fn fatal_squares(position: Position) -> List<Square>? {
+  claim (result is none) == can_finish(position)
+  claim if result is some(squares) { is_to_blame(position, squares) }
+
   if solve(position) is not none { return none }
   all = SquareSet.on(position.ice, square => position.ice.at(square) > 0)
-  all.trimmed(wearing => search(position, all.minus(wearing)) is none)
+  fatal = all.trimmed(wearing => search(position, all.minus(wearing)) is none)
+  squares = fatal.list()
+  proof blame(position, squares, if fatal == all { SquareSet() } else { all.minus(fatal) })
+  squares
 }
 
 // Searches for a plan, supposing that the `firm` squares never wear or melt.

@@ -116,6 +116,19 @@ pub SquareSet is Iterator {
   }
 }
 
+pub fn SquareSet.list(self) -> List<Square> {
+  claim every square: Square { result.has(square) == @has(square) }
+
+  var squares = List<Square>()
+  for square in self {
+    invariant every other: Square { @has(other) == (squares.has(other) or _rest.has(other)) }
+
+    squares.push(square)
+  }
+
+  squares
+}
+
 // Returns the squares that are at most a stride from one of these.
 pub fn SquareSet.spread(self, stride: Stride) -> SquareSet {
   claim every to: Square { result.has(to) == is_within(self, stride, to) }
@@ -160,8 +173,12 @@ proof fn one_further(set: SquareSet, near: SquareSet, distance: Int) {
 
 // Drops each square that the others can do without.
 pub fn SquareSet.trimmed(self, is_enough: fn(SquareSet) -> Bool) -> SquareSet {
+  claim result == self or is_enough(result)
+
   var kept = self
   for square in self {
+    invariant kept == self or is_enough(kept)
+
     fewer = kept.minus(SquareSet.of([square]))
     if is_enough(fewer) { kept = fewer }
   }

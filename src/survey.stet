@@ -4,7 +4,7 @@ import ./barrier { Approach }
 import ./bottleneck { Bottleneck, Pen, spare_ice }
 import ./footing { Footing }
 import ./ice { Ice, Load, LoadWeight, Square, max_length, max_width }
-import ./outlook { is_lost }
+import ./outlook { is_lost, is_to_blame }
 import ./party { Party }
 import ./position { Position, can_finish }
 import ./square_set { SquareSet }
@@ -12,6 +12,7 @@ import ./square_set { SquareSet }
 // Returns bottlenecks that share no square, starting with one that stops the fewest kinds of load.
 pub fn bottlenecks(position: Position) -> List<Bottleneck> {
   claim every neck in result { neck.stops(position) }
+  claim every neck in result { is_to_blame(position, neck.squares) }
   claim if result.size > 0 { not can_finish(position) }
 
   // Each lies across the way of those whom it catches, even if they have no route at all.

@@ -2,8 +2,9 @@
 import unicode/wrapping
 import ./bottleneck { Bottleneck }
 import ./ice { Square }
+import ./outlook { is_to_blame }
 import ./party { Crosser, Party }
-import ./position { Position }
+import ./position { Position, can_finish }
 import ./solver
 import ./survey
 
@@ -48,10 +49,21 @@ fn counted(position: Position, necks: [Bottleneck]) -> Warning {
 // Counting the spare ice finds most bottlenecks, and says why. It takes a search to find those that
 // come of the stove's melting, of the order of the guide's trips, or of several places together.
 pub fn check(position: Position) -> Warning? {
+  // There's a warning exactly when no moves, in any order and by any routes, get everyone across.
+  claim (result is not none) == not can_finish(position)
+
+  // The squares that it names would stop the party even if no other ice wore or melted.
+  claim if result is some(warning) { is_to_blame(position, warning.squares) }
+
+  // If counting finds any bottlenecks, it names their squares and no others.
+  claim if result is some(warning) and survey.bottlenecks(position) returns necks {
+    necks.is_empty() or warning.squares == necks.flat_map(neck => neck.squares)
+  }
+
   necks = survey.bottlenecks(position)
   if not necks.is_empty() { return counted(position, necks) }
 
-  squares = (try solver.fatal_squares(position)).list()
+  squares = try solver.fatal_squares(position)
   text = "Bottleneck at {place(squares)}! Whatever the order and the routes, the ice there gives "
     + "out before everyone is past."
   Warning { squares, text }

@@ -15,3 +15,42 @@ proof fn real_plan_counts(position: Position, firm: SquareSet, stages: [Stage]) 
 
   if stages.first() is some(stage) { real_plan_counts(stage.next, firm, stages[1..]) }
 }
+
+// Says that all the ice that's firm in `fewer` is firm in `more`. Open water has nothing to lose.
+spec fn is_as_firm(ice: Ice, more: SquareSet, fewer: SquareSet) -> Bool {
+  every square: Square {
+    if fewer.has(square) and ice.at(square) > 0 { more.has(square) }
+  }
+}
+
+proof fn firmer_ice_helps(position: Position, fewer: SquareSet, more: SquareSet, stages: [Stage]) {
+  require is_as_firm(position.ice, more, fewer), may_finish(position, fewer, stages)
+  claim may_finish(position, more, stages)
+  decreases stages.size
+
+  if stages.first() is some(stage) {
+    prove may_lead_to(position, more, stage.move, stage.next)
+    firmer_ice_helps(stage.next, fewer, more, stages[1..])
+  }
+}
+
+// It's enough that the party is lost when all the other ice is firm.
+pub proof fn blame(position: Position, squares: [Square], rest: SquareSet) {
+  require is_lost(position, rest)
+  require every square: Square {
+    position.ice.at(square) == 0 or squares.has(square) or rest.has(square)
+  }
+
+  claim is_to_blame(position, squares)
+
+  prove every firm: SquareSet {
+    if is_as_firm(position.ice, rest, firm) { is_lost(position, firm) }
+  } by {
+    prove every plan: Plan { not may_finish(position, firm, plan.stages) } by {
+      plan_fails(position, rest, plan)
+      firmer_ice_helps(position, firm, rest, plan.stages)
+    }
+
+    unfold is_lost(position, firm)
+  }
+}

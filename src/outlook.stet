@@ -26,17 +26,19 @@ pub spec fn bears(ice: Ice, firm: SquareSet, load: Load, route: [Square]) -> Boo
   }
 }
 
-pub spec fn is_allowed(position: Position, firm: SquareSet, move: Move) -> Bool {
-  if not may_set_out(position.party, move.crosser) { return false }
-  load = weighed(position.party, move.crosser)
-  spans(position.ice, load, position.party.start_of(move.crosser), move.route)
-    and bears(position.ice, firm, load, move.route)
+// Says that the move's route goes from bank to bank in its crosser's stride.
+pub spec fn is_spanning(position: Position, move: Move) -> Bool {
+  party = position.party
+  party.has(move.crosser)
+    and spans(position.ice, weighed(party, move.crosser), party.start_of(move.crosser), move.route)
 }
 
 pub spec fn may_lead_to(position: Position, firm: SquareSet, move: Move, next: Position) -> Bool {
-  if not is_allowed(position, firm, move) { return false }
+  if not may_set_out(position.party, move.crosser) { return false }
   load = weighed(position.party, move.crosser)
-  next.party == moved(position.party, move.crosser)
+  is_spanning(position, move)
+    and bears(position.ice, firm, load, move.route)
+    and next.party == moved(position.party, move.crosser)
     and is_same_size(next.ice, position.ice)
     and every square: Square {
       next.ice.at(square) <= left_if_firm(position.ice, firm, load, move.route, square)
@@ -61,6 +63,13 @@ pub spec fn is_lost(position: Position, firm: SquareSet) -> Bool {
 pub spec fn is_to_blame(position: Position, squares: [Square]) -> Bool {
   every firm: SquareSet {
     if (every square in squares { not firm.has(square) }) { is_lost(position, firm) }
+  }
+}
+
+// Says that the blame can't be laid on these squares with any one of them left out.
+pub spec fn needs_each(position: Position, squares: [Square]) -> Bool {
+  every square in squares {
+    not is_to_blame(position, squares.filter(other => other != square))
   }
 }
 

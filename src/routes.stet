@@ -3,7 +3,7 @@ part proofs/routes
 
 import ./footing { Footing }
 import ./ice { Bank, Ice, Load, Square, is_in_stride, is_near_bank, loss, spans }
-import ./outlook { bears, left_if_firm, may_lead_to }
+import ./outlook { bears, is_spanning, left_if_firm, may_lead_to }
 import ./party { Crosser, weighed }
 import ./position { Move, Position }
 import ./square_set { SquareSet }
@@ -12,6 +12,7 @@ import ./square_set { SquareSet }
 // melts all that one of these does and more, and thinner ice never helps.
 pub fn direct_routes(position: Position, crosser: Crosser) -> List<List<Square>> {
   claim covers(position, crosser, result)
+  claim every route in result { is_spanning(position, Move { crosser, route }) }
 
   party = position.party
   footing = Footing(position.ice, party.load_of(crosser), party.start_of(crosser))
@@ -43,18 +44,19 @@ fn extend_route(
   edit routes: List<List<Square>>,
 ) {
   claim steps == old steps
-  claim every route in old routes { routes.has(route) }
   claim every route: List<Square> {
-    if goes_on(footing, choices, steps, route) { routes.has(route) }
+    routes.has(route) == ((old routes).has(route) or goes_on(footing, choices, steps, route))
   }
 
   for step in choices.within(footing.ground) {
     invariant steps == old steps
-    invariant every route in old routes { routes.has(route) }
+    invariant every square: Square {
+      if _rest.has(square) { choices.has(square) and footing.ground.has(square) }
+    }
+
     invariant every route: List<Square> {
-      if goes_on(footing, choices, steps, route) {
-        _rest.has(route[steps.size]) or routes.has(route)
-      }
+      is_done = goes_on(footing, choices, steps, route) and not _rest.has(route[steps.size])
+      routes.has(route) == ((old routes).has(route) or is_done)
     }
 
     spec before = steps
@@ -62,18 +64,16 @@ fn extend_route(
     if footing.ends.has(step) {
       routes.push(steps)
       prove every route: List<Square> {
-        if goes_on(footing, choices, before, route) and route[before.size] == step {
-          route == steps
-        }
+        (goes_on(footing, choices, before, route) and route[before.size] == step)
+          == (route == steps)
       }
     } else {
       reached = SquareSet.of([step]).spread(footing.stride)
       prove every route: List<Square> {
-        if goes_on(footing, choices, before, route) and route[before.size] == step {
-          goes_on(footing.avoiding(choices), reached, steps, route)
-        }
+        (goes_on(footing, choices, before, route) and route[before.size] == step)
+          == goes_on(footing.avoiding(choices), reached, steps, route)
       } by {
-        goes_on_after(footing, choices, before, route, reached)
+        goes_on_after(footing, choices, before, step, route, reached)
       }
 
       extend_route(footing.avoiding(choices), reached, edit steps, edit routes)

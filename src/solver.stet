@@ -1,9 +1,9 @@
 // Finds a way to get everyone across, by trying every order and every route that could matter.
 part proofs/solver
 
-import ./ice { Misstep, Square, is_no_thicker, is_same_size, left_after }
-import ./outlook { Plan, is_lost, is_to_blame, left_if_firm, may_finish, may_lead_to }
-import ./outlook { blame, plan_fails, really_lost }
+import ./ice { Misstep, Square, is_no_thicker, is_same_size }
+import ./outlook { Plan, bears, is_lost, is_spanning, is_to_blame, left_if_firm, may_finish }
+import ./outlook { may_lead_to, needs_each, blame, plan_fails, really_lost }
 import ./party { Crosser, Party, may_set_out, moved }
 import ./position { Move, Position, Stage, can_finish, gets_everyone_across, leads_to }
 import ./routes { covers, direct_routes }
@@ -24,30 +24,42 @@ pub fn solve(position: Position) -> List<Stage>? {
 // the other ice stayed as it is. None of them can be left out.
 pub fn fatal_squares(position: Position) -> List<Square>? {
   claim (result is none) == can_finish(position)
-  claim if result is some(squares) { is_to_blame(position, squares) }
+  claim if result is some(squares) {
+    is_to_blame(position, squares) and needs_each(position, squares)
+  }
 
   if solve(position) is not none { return none }
   all = SquareSet.on(position.ice, square => position.ice.at(square) > 0)
   fatal = all.trimmed(wearing => search(position, all.minus(wearing)) is none)
   squares = fatal.list()
   proof blame(position, squares, if fatal == all { SquareSet() } else { all.minus(fatal) })
+  proof each_is_needed(position, all, fatal, squares)
   squares
 }
 
 // Searches for a plan, supposing that the `firm` squares never wear or melt.
 fn search(position: Position, firm: SquareSet) -> List<Stage>? {
   claim if firm.is_empty() and result is some(plan) { gets_everyone_across(position, plan) }
-  claim if result is none { is_lost(position, firm) }
+  claim (result is none) == is_lost(position, firm)
 
   var dead_ends = Set<Position>()
-  finish(position, firm, edit dead_ends)
+  found = finish(position, firm, edit dead_ends)
+  proof if found is some(stages) and is_lost(position, firm) {
+    plan_fails(position, firm, Plan { stages })
+  }
+
+  found
 }
 
 fn finish(position: Position, firm: SquareSet, edit dead_ends: Set<Position>) -> List<Stage>? {
   proved require every dead_end in dead_ends { is_lost(dead_end, firm) }
   claim every dead_end in dead_ends { is_lost(dead_end, firm) }
   claim if firm.is_empty() and result is some(plan) { gets_everyone_across(position, plan) }
-  claim if result is none { is_lost(position, firm) }
+  claim if result is some(plan) {
+    may_finish(position, firm, plan)
+  } else {
+    is_lost(position, firm)
+  }
 
   if position.party.is_across() { return [] }
   if dead_ends.has(position) or survey.has_bottleneck(position, firm) { return none }
@@ -78,6 +90,10 @@ fn finish(position: Position, firm: SquareSet, edit dead_ends: Set<Position>) ->
 // Makes a move along a direct route. Returns none if the stove melts it from under its own carrier.
 fn advance(position: Position, move: Move, firm: SquareSet) -> Position? {
   claim if firm.is_empty() and result is some(next) { leads_to(position, move, next) }
+  claim if result is some(next) and is_spanning(position, move) {
+    may_lead_to(position, firm, move, next)
+  }
+
   claim every outcome: Position {
     if may_lead_to(position, firm, move, outcome) {
       result is some(next) and is_thinned(outcome, next)
@@ -98,6 +114,8 @@ fn advance(position: Position, move: Move, firm: SquareSet) -> Position? {
     invariant every square: Square {
       ice.at(square) == left_if_firm(position.ice, firm, load, move.route[..i], square)
     }
+
+    invariant bears(position.ice, firm, load, move.route[..i])
 
     if ice.at(step) < load.weight { return none }
     ice.step_on(load, step)

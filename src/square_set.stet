@@ -171,13 +171,29 @@ proof fn one_further(set: SquareSet, near: SquareSet, distance: Int) {
   claim every to: Square { is_by(near, to) == is_within(set, distance + 1, to) }
 }
 
+// Says that all of these squares but one are in the other set.
+pub spec fn SquareSet.is_within_but(self, exception: Square, other: SquareSet) -> Bool {
+  not other.has(exception)
+    and every square: Square { square == exception or not @has(square) or other.has(square) }
+}
+
 // Drops each square that the others can do without.
 pub fn SquareSet.trimmed(self, is_enough: fn(SquareSet) -> Bool) -> SquareSet {
   claim result == self or is_enough(result)
+  claim every square: Square {
+    if result.has(square) {
+      any tried: SquareSet { result.is_within_but(square, tried) and not is_enough(tried) }
+    }
+  }
 
   var kept = self
   for square in self {
     invariant kept == self or is_enough(kept)
+    invariant every done: Square {
+      if kept.has(done) and not _rest.has(done) {
+        any tried: SquareSet { kept.is_within_but(done, tried) and not is_enough(tried) }
+      }
+    }
 
     fewer = kept.minus(SquareSet.of([square]))
     if is_enough(fewer) { kept = fewer }

@@ -2,7 +2,7 @@
 import unicode/wrapping
 import ./bottleneck { Bottleneck }
 import ./ice { Square }
-import ./outlook { is_to_blame }
+import ./outlook { is_to_blame, needs_each }
 import ./party { Crosser, Party }
 import ./position { Position, can_finish }
 import ./solver
@@ -55,9 +55,13 @@ pub fn check(position: Position) -> Warning? {
   // The squares that it names would stop the party even if no other ice wore or melted.
   claim if result is some(warning) { is_to_blame(position, warning.squares) }
 
-  // If counting finds any bottlenecks, it names their squares and no others.
+  // It names just the bottlenecks that counting finds, or else no square that could be left out.
   claim if result is some(warning) and survey.bottlenecks(position) returns necks {
-    necks.is_empty() or warning.squares == necks.flat_map(neck => neck.squares)
+    if necks.is_empty() {
+      needs_each(position, warning.squares)
+    } else {
+      warning.squares == necks.flat_map(neck => neck.squares)
+    }
   }
 
   necks = survey.bottlenecks(position)

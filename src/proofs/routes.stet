@@ -23,15 +23,14 @@ proof fn goes_on_after(
   footing: Footing,
   choices: SquareSet,
   steps: [Square],
+  step: Square,
   route: [Square],
   reached: SquareSet,
 ) {
-  require goes_on(footing, choices, steps, route), not footing.ends.has(route[steps.size])
-  require every to: Square {
-    reached.has(to) == (route[steps.size].distance_to(to) <= footing.stride)
-  }
-
-  claim goes_on(footing.avoiding(choices), reached, steps + [route[steps.size]], route)
+  require choices.has(step), footing.ground.has(step), not footing.ends.has(step)
+  require every to: Square { reached.has(to) == (step.distance_to(to) <= footing.stride) }
+  claim (goes_on(footing, choices, steps, route) and route[steps.size] == step)
+    == goes_on(footing.avoiding(choices), reached, steps + [step], route)
 }
 
 // Says that the steps from `start` up to `end` can be left out, and the rest are still in stride.

@@ -163,3 +163,14 @@ proof fn nothing_else_helps(position: Position, firm: SquareSet) {
 
   unfold is_lost(position, firm)
 }
+
+proof fn each_is_needed(position: Position, all: SquareSet, fatal: SquareSet, squares: [Square]) {
+  require every square: Square { squares.has(square) == fatal.has(square) }
+  require every square in squares {
+    any tried: SquareSet {
+      fatal.is_within_but(square, tried) and not is_lost(position, all.minus(tried))
+    }
+  }
+
+  claim needs_each(position, squares)
+}

@@ -73,7 +73,16 @@ fn parse_count(word: Str) -> Size {
   fail mistake("Say how many crossings to take back, as in: undo 2")
 }
 
+// Says that the line's first word is undo or restart, in either case.
+pub spec fn asks_to_undo(line: Str) -> Bool {
+  word = line.lower_ascii().replace(",", " ").word_list().first() else return false
+  word == "undo" or word == "restart"
+}
+
 pub fn parse(game: Game, line: Str) -> Command {
+  claim if succeeds { (result is :undo(_)) == asks_to_undo(line) }
+  claim if succeeds and result is :cross(move) { game.position.party.has(move.crosser) }
+
   text = line.lower_ascii().replace(",", " ")
   words = text.words().list()
   match words[..] {

@@ -1,10 +1,10 @@
 // What the program says in answer to each line.
 import ./bridges { bridges }
-import ./command { Command, Mistake }
-import ./game { Game }
-import ./ice { Misstep, heavy_weight }
+import ./command { Command, Mistake, asks_to_undo }
+import ./game { Game, is_one_crossing_on, is_taken_back }
+import ./ice { Misstep, heavy_weight, is_no_thicker }
 import ./party { Holdup, Party }
-import ./position { Move }
+import ./position { Move, is_legal, leads_to }
 import ./session { Refusal, Session }
 import ./solver
 import ./view
@@ -153,6 +153,39 @@ fn report(session: Session, order: Command) -> List<Text> {
 pub data Reply { lines: List<Text>, is_last: Bool = false }
 
 pub fn respond(edit session: Session, line: Str) -> Reply {
+  claim session.games.size == old session.games.size
+
+  // No line but an undo or a restart leaves any ice thicker, on any bridge.
+  claim if not asks_to_undo(line) {
+    every at, game in session.games {
+      is_no_thicker(game.position.ice, (old session.games)[at].position.ice)
+    }
+  }
+
+  // A line changes only the open bridge: by one legal crossing, or back to just how it once was.
+  spec was = (old session).game()
+  claim every at, game in session.games {
+    if game != (old session.games)[at] {
+      at == old session.current
+        and if asks_to_undo(line) {
+          is_taken_back(game, was)
+        } else {
+          is_one_crossing_on(game, was)
+        }
+    }
+  }
+
+  // A crossing or an undo that the rules allow is made, as it was read.
+  claim if command.parse(was, line) returns :cross(move) {
+    if is_legal(was.position, move) and not was.position.party.is_across() {
+      leads_to(was.position, move, session.game().position)
+    }
+  }
+
+  claim if command.parse(was, line) returns :undo(count) {
+    if 1 <= count <= was.turns.size { session.game().turns.size == was.turns.size - count }
+  }
+
   order = command.parse(session.game(), line) catch Mistake(e) {
     return Reply { lines: [e.message] }
   }

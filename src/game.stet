@@ -35,3 +35,19 @@ pub fn Game.undo(edit self, count: Size) {
   @position = @turns[first_undone].before
   @turns.truncate(first_undone)
 }
+
+// The two ways in which a game may change, as claims state them.
+
+pub spec fn is_one_crossing_on(later: Game, earlier: Game) -> Bool {
+  turn = later.turns.last() else return false
+  later.turns == earlier.turns + [turn]
+    and turn.before == earlier.position
+    and leads_to(earlier.position, turn.move, later.position)
+}
+
+pub spec fn is_taken_back(later: Game, earlier: Game) -> Bool {
+  kept = later.turns.size
+  kept < earlier.turns.size
+    and later.turns == earlier.turns[..kept]
+    and later.position == earlier.turns[kept].before
+}

@@ -14,6 +14,11 @@ fn say(lines: [Text]) {
 }
 
 fn play() {
+  // Each line finds the session as the one before left it, so nothing else can bring ice back.
+  claim before dialog.respond(session, _) {
+    not dialog.respond called or (last dialog.respond(left, _) returned _ and left == session)
+  }
+
   var session = dialog.new_session(), input = io.stdin()
   say(dialog.greeting(session))
   while input.read_line() is some(line) {

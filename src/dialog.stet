@@ -2,9 +2,9 @@
 import ./bridges { bridges }
 import ./command { Command, Mistake, asks_to_undo }
 import ./game { Game, is_one_crossing_on, is_taken_back }
-import ./ice { Misstep, heavy_weight, is_no_thicker }
+import ./ice { Misstep, Square, heavy_weight, is_no_thicker }
 import ./party { Holdup, Party }
-import ./position { Move, is_legal, leads_to }
+import ./position { Move, Position, can_finish, is_legal, leads_to }
 import ./session { Refusal, Session }
 import ./solver
 import ./view
@@ -51,16 +51,50 @@ fn arrival(session: Session) -> List<Text> {
   ["Bridge {session.current + 1} of {bridges.size}: {bridge.title}", bridge.story] + scene(session)
 }
 
-fn scene(session: Session) -> List<Text> {
-  game = session.game()
-  alarm = warning.check(game.position)
-  var lines =
-    [""] + view.map(game, alarm?.squares else []) + [""] + view.roster(game.position.party)
-  if alarm is some(found) {
-    lines += [""] + found.lines() + ["Type undo to take a crossing back."]
+// What a scene shows of a warning: the squares to mark, and the lines to print.
+data Alarm { squares: List<Square> = [], lines: List<Text> = [] }
+
+fn alarm_at(position: Position) -> Alarm {
+  claim (result == Alarm {}) == can_finish(position)
+  claim if warning.check(position) returns some(found) {
+    result.squares == found.squares and found.lines().is_prefix_of(result.lines[1..])
   }
 
+  found = warning.check(position) else return Alarm {}
+  Alarm {
+    squares: found.squares,
+    lines: [""] + found.lines() + ["Type undo to take a crossing back."],
+  }
+}
+
+// Says that the lines have the game's map, with brackets on just the alarm's squares, and its
+// words.
+spec fn shows(lines: [Text], game: Game, alarm: Alarm) -> Bool {
+  opaque
+  (any at in 0..lines.size { view.begins_with_map(lines[at..], game, alarm.squares) })
+    and every line in alarm.lines { lines.has(line) }
+}
+
+proof fn still_shows(above: [Text], lines: [Text], game: Game, alarm: Alarm) {
+  about shows(above + lines, game, alarm)
+
+  require shows(lines, game, alarm)
+
+  claim shows(above + lines, game, alarm)
+
+  unfold shows(lines, game, alarm)
+  unfold shows(above + lines, game, alarm)
+}
+
+fn scene(session: Session) -> List<Text> {
+  claim if alarm_at(session.game().position) returns alarm { shows(result, session.game(), alarm) }
+
+  game = session.game()
+  alarm = alarm_at(game.position)
+  var lines = [""] + view.map(game, alarm.squares) + [""] + view.roster(game.position.party)
+  lines += alarm.lines
   if game.position.party.is_across() { lines += ["", victory(session)] }
+  prove view.begins_with_map(lines[1..], game, alarm.squares)
   lines
 }
 
@@ -184,6 +218,13 @@ pub fn respond(edit session: Session, line: Str) -> Reply {
 
   claim if command.parse(was, line) returns :undo(count) {
     if 1 <= count <= was.turns.size { session.game().turns.size == was.turns.size - count }
+  }
+
+  // After a look or any change, the reply shows the open bridge as it now is, and any warning.
+  claim if session != old session or command.parse(was, line) returns :look {
+    if alarm_at(session.game().position) returns alarm {
+      shows(result.lines, session.game(), alarm)
+    }
   }
 
   order = command.parse(session.game(), line) catch Mistake(e) {

@@ -9,6 +9,8 @@ data Options {}
 Options is cli.Cli
 
 fn say(lines: [Text]) {
+  claim io.printed() == lines.flat_map(line => "{line}\n".bytes) + "\n".bytes
+
   for line in lines { Console.print(line) }
   Console.print("")
 }
@@ -18,6 +20,9 @@ fn play() {
   claim before dialog.respond(session, _) {
     not dialog.respond called or (last dialog.respond(left, _) returned _ and left == session)
   }
+
+  // Every reply is printed.
+  claim after dialog.respond(_, _) returned reply { say(reply.lines) called }
 
   var session = dialog.new_session(), input = io.stdin()
   say(dialog.greeting(session))

@@ -1,7 +1,7 @@
 // Draws a game as lines of text.
 import unicode
 import ./game { Game }
-import ./ice { Ice, Load, Square, wear_of }
+import ./ice { Ice, Load, Row, Square, loss, wear_of }
 import ./party { Party, Traveler }
 
 // How a square stands out on the map.
@@ -24,18 +24,62 @@ fn cell(ice: Ice, square: Square, mark: Mark) -> Text {
   if thickness == 0 { "{mark.open}~{mark.close}" } else { "{mark.open}{thickness}{mark.close}" }
 }
 
+// The three characters that stand for a square, as claims state them.
+spec fn drawn(game: Game, weak: [Square], square: Square) -> [u8] {
+  thickness = game.position.ice.at(square)
+  figure: u8 = if thickness == 0 { '~' } else { '0' + thickness }
+  if weak.has(square) { return ['[', figure, ']'] }
+  turn = game.turns.last() else return [' ', figure, ' ']
+  if turn.move.route.has(square) { return ['(', figure, ')'] }
+  [' ', figure, if thickness < turn.before.ice.at(square) { '\'' } else { ' ' }]
+}
+
+// Says that the lines begin with the map: each square under its column's letter, in a line that
+// has its row's number and no other squares.
+pub spec fn begins_with_map(lines: [Text], game: Game, weak: [Square]) -> Bool {
+  ice = game.position.ice
+  lines.size > ice.width
+    and (every column in 0..ice.length {
+      lines[0].get(9 + 4 * column) is some(letter) and letter == 'a' + column
+    })
+    and every row in 0..ice.width { is_row(lines[row + 1], game, weak, row) }
+}
+
+spec fn is_row(line: [u8], game: Game, weak: [Square], row: Row) -> Bool {
+  length = game.position.ice.length
+  line.size == 10 + 4 * length and line[3] == '1' + row and every column in 0..length {
+    line[8 + 4 * column..11 + 4 * column] == drawn(game, weak, Square { column, row })
+  }
+}
+
 pub fn map(game: Game, weak: [Square] = []) -> List<Text> {
+  claim begins_with_map(result, game, weak)
+
   ice = game.position.ice
   var heading = " west  "
-  for column in 0..ice.length { heading.add("  {Char(u8(column) + 'a')} ") }
+  for column in 0..ice.length {
+    invariant heading.size == 7 + 4 * column
+    invariant every done in 0..column { heading[9 + 4 * done] == 'a' + done }
+
+    heading.add("  {Char(u8(column) + 'a')} ")
+  }
 
   var lines: List<Text> = ["{heading}  east"], marks = Set<Mark>()
   for row in 0..ice.width {
+    invariant lines.size == row + 1 and lines[0] == "{heading}  east"
+    invariant every done in 0..row { is_row(lines[done + 1], game, weak, done) }
+
     var line = "   {row + 1} ##"
     for column in 0..ice.length {
+      invariant line.size == 7 + 4 * column and line[3] == '1' + row
+      invariant every done in 0..column {
+        line[8 + 4 * done..11 + 4 * done] == drawn(game, weak, Square { column: done, row })
+      }
+
       square = Square { column, row }
       mark = mark_of(game, weak, square)
       marks.add(mark)
+      prove cell(ice, square, mark) == drawn(game, weak, square)
       line.add(" {cell(ice, square, mark)}")
     }
 
@@ -48,6 +92,11 @@ pub fn map(game: Game, weak: [Square] = []) -> List<Text> {
 }
 
 fn figures(load: Load) -> List<Text> {
+  // The wear that's stated is what a step removes.
+  claim every step: Square {
+    result == ["{load.weight}", "{loss(load, step, step)}", "{load.stride}"]
+  }
+
   ["{load.weight}", "{wear_of(load.weight)}", "{load.stride}"]
 }
 

@@ -1,4 +1,5 @@
 // What the program says in answer to each line.
+import ./advice
 import ./bridges { bridges }
 import ./command { Command, Mistake, asks_to_undo }
 import ./game { Game, is_one_crossing_on, is_taken_back }
@@ -6,7 +7,6 @@ import ./ice { Misstep, Square, heavy_weight, is_no_thicker }
 import ./party { Holdup, Party }
 import ./position { Move, Position, can_finish, is_legal, leads_to }
 import ./session { Refusal, Session }
-import ./solver
 import ./view
 import ./warning
 
@@ -110,14 +110,11 @@ fn victory(session: Session) -> Text {
 }
 
 fn hint(game: Game) -> Text {
-  if solver.solve(game.position) is some(plan) {
-    stage = plan.first() else return "Everyone is across already."
-    return "Try: {command.spell(game.position.party, stage.move)}"
+  match advice.advise(game) {
+    :cross(move) => "Try: {command.spell(game.position.party, move)}"
+    :take_back(count) => "They can't all get across from here. Try: undo {count}"
+    :rest => "Everyone is across already."
   }
-
-  last_chance = game.turns.find_last_where(turn => solver.solve(turn.before) is not none)
-    else panic("every bridge can be crossed from its start")
-  "They can't all get across from here. Try: undo {game.turns.size - last_chance}"
 }
 
 fn progress(game: Game) -> Str {

@@ -73,15 +73,46 @@ fn parse_count(word: Str) -> Size {
   fail mistake("Say how many crossings to take back, as in: undo 2")
 }
 
-// Says that the line's first word is undo or restart, in either case.
+// What a line means, as claims state it.
+
+spec fn words_of(line: Str) -> [[u8]] { line.lower_ascii().replace(",", " ").word_list() }
+
 pub spec fn asks_to_undo(line: Str) -> Bool {
-  word = line.lower_ascii().replace(",", " ").word_list().first() else return false
+  word = words_of(line).first() else return false
   word == "undo" or word == "restart"
+}
+
+spec fn names_route(words: [[u8]], route: [Square]) -> Bool {
+  words.size == route.size and every i, word in words {
+    word.size == 2 and word[0] == 'a' + route[i].column and word[1] == '1' + route[i].row
+  }
+}
+
+spec fn is_called(traveler: Traveler, word: [u8]) -> Bool {
+  traveler.name.equals_no_case_ascii(word)
+}
+
+// Says that the words name who makes the move, and then just its squares, in order.
+spec fn names_move(words: [[u8]], party: Party, move: Move) -> Bool {
+  if words.is_empty() or not party.has(move.crosser) { return false }
+  match move.crosser {
+    :guide => is_called(party.guide, words[0]) and names_route(words[1..], move.route)
+    :walker(at) => is_called(party.walkers[at], words[0]) and names_route(words[1..], move.route)
+    :guide_with(at) => words.size >= 3
+      and is_called(party.guide, words[0])
+      and is_called(party.children[at], words[2])
+      and names_route(words[3..], move.route)
+  }
 }
 
 pub fn parse(game: Game, line: Str) -> Command {
   claim if succeeds { (result is :undo(_)) == asks_to_undo(line) }
-  claim if succeeds and result is :cross(move) { game.position.party.has(move.crosser) }
+  claim if succeeds and result is :cross(move) {
+    names_move(words_of(line), game.position.party, move)
+  }
+
+  claim if words_of(line) == ["undo"] { succeeds and result == :undo(1) }
+  claim if words_of(line) == ["restart"] { succeeds and result == :undo(game.turns.size) }
 
   text = line.lower_ascii().replace(",", " ")
   words = text.words().list()

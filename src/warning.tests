@@ -7,6 +7,7 @@ fn said(map: Str, party: Party) -> Text {
   check(position)?.text else ""
 }
 
+const punctuation = ascii_set(",;.!")
 const ada = traveler("Ada", 2)
 
 test "there's no warning while the ice is enough" {
@@ -59,4 +60,18 @@ test "the squares that a warning names stop a player who tries everything, by th
 
   // The model gives up on thick ice, so make sure that it judged plenty of each kind.
   expect by_counting == 200 and by_search >= 100
+}
+
+test "a warning's words name just the squares that it marks, in the same order" {
+  set_time_limit(120s)
+  var warned = 0
+  for seed in 0..1500 {
+    warning = check(small_position(u64(seed))) else continue
+    words = warning.lines().join(" ")
+    named = words.words().filter_map(word => Square.parse(word.trim_chars(punctuation)))
+    expect (seed, words, named) == (seed, warning.text, warning.squares)
+    warned += 1
+  }
+
+  expect warned >= 400
 }

@@ -1,8 +1,10 @@
 #!/usr/bin/env python3
 """Plays the built program on every bridge, knowing only what it prints.
 
-Each random crossing has to leave exactly the ice that the rules say. Near the end of a game, where
-that's quick, a warning has to appear just when trying every route finds no way across.
+Each crossing has to leave exactly the ice that the rules say, with the marks that go with it, and
+has to wear what the party's table states. Other lines have to leave the ice alone, and undo has to
+bring back each earlier screen. Near the end of a game, where that's quick, a warning has to appear
+just when trying every route finds no way across.
 """
 import os
 import random
@@ -39,6 +41,31 @@ def read_ice(screen):
         for row, line in enumerate(rows)
         for column, mark in enumerate(re.findall(r"[\d~]", line))
     }
+
+
+def read_marked(screen, closing):
+    """Returns the squares of the map whose figure is followed by this character."""
+    return {
+        (column, row)
+        for row, line in enumerate(re.findall(r"##(.*)##", screen))
+        for column, mark in enumerate(re.findall(r"[\d~](.)", line))
+        if mark == closing
+    }
+
+
+def read_squares(text):
+    names = re.findall(r"\b([a-j])(\d)\b", text)
+    return [(ord(letter) - 97, int(digit) - 1) for letter, digit in names]
+
+
+def read_wear(screen, group):
+    """Returns the wear that the table states for one traveler, or for a child with the guide."""
+    pair = rf".*\n +with {group[0][0]}" if len(group) == 2 else ""
+    return int(re.search(rf"{group[-1][0]} +(?:waiting|across){pair} +\d+ +(\d)", screen)[1])
+
+
+def scene_of(screen):
+    return screen[screen.index(" west "):]
 
 
 def read_party(screen):
@@ -82,6 +109,38 @@ def crossings(ice, group, is_eastward, rng=None):
     return onward(ice, [])
 
 
+def check_crossing(before, screen, group, route):
+    """Checks the ice and the marks that a crossing leaves, against the screen before it."""
+    earlier, wear = read_ice(before), read_wear(before, group)
+    ice = dict(earlier)
+    for column, row in route:
+        assert ice[column, row] >= sum(one[1] for one in group), screen
+        ice[column, row] -= wear
+        for side in (column, row - 1), (column, row + 1):
+            if any("stove" in one[3] for one in group) and ice.get(side, 0) > 0:
+                ice[side] -= 1
+    assert read_ice(screen) == ice, screen
+
+    weak = set(read_squares(screen.partition("Bottleneck at")[2]))
+    melted = {square for square in ice if ice[square] < earlier[square]} - set(route)
+    assert bool(weak) == ("Bottleneck" in screen), screen
+    assert read_marked(screen, "]") == weak, screen
+    assert read_marked(screen, ")") == set(route) - weak, screen
+    assert read_marked(screen, "'") == melted - weak, screen
+
+
+def check_idle_line(number, screen, party, rng):
+    """Types something that makes no crossing and takes none back."""
+    name = rng.choice(party)[0]
+    other = rng.randint(1, bridge_count)  # One that's refused would look like ask's end mark.
+    ask(rng.choice([
+        "", "help", "bridges", "next", f"bridge {other}", "undo 0", "undo 99",
+        "undo 1 2", "restart now", "redo", f"{name} undo", f"{name} a1 a1 a2", f"{name} a1 z9",
+        name + " a1 a2" * 2000,
+    ]))
+    assert scene_of(ask(f"bridge {number}")) == scene_of(screen), screen
+
+
 def can_finish(ice, party, waiting):
     return not waiting or any(
         can_finish(left, party, waiting ^ set(group))
@@ -96,12 +155,17 @@ def play(number, rng):
     ask("restart")
     screen = ask("look")
     ice, party = read_ice(screen), read_party(screen)
-    waiting, judged = set(party), 0
+    waiting, judged, past = set(party), 0, []
     while waiting and "Bottleneck" not in screen:
+        before = screen
+        if rng.random() < 0.3:
+            check_idle_line(number, screen, party, rng)
         if rng.random() < 0.6:
             words = ask("hint").split()[1:]
             group = [one for one in party if one[0].lower() in words]
+            route = read_squares(" ".join(words))
             screen = ask(" ".join(words))
+            assert "Bottleneck" not in screen, screen
             ice = read_ice(screen)
         else:
             group = rng.choice(groups(party, waiting))
@@ -111,12 +175,18 @@ def play(number, rng):
             squares = " ".join(f"{chr(97 + column)}{row + 1}" for column, row in route)
             screen = ask(" with ".join(one[0] for one in group) + " " + squares)
             assert read_ice(screen) == ice, screen
+        check_crossing(before, screen, group, route)
+        past.append(before)
         waiting ^= set(group)
         assert ("Everyone is across" in screen) == (not waiting), screen
         if len(waiting) <= 2 and sum(thickness >= 2 for thickness in ice.values()) <= 17:
             assert ("Bottleneck" in screen) != can_finish(ice, party, waiting), screen
             judged += 1
-    ask("hint")
+    assert ask("hint").strip().endswith("Try: undo 1" if waiting else "across already."), screen
+    while past:
+        count = rng.randint(1, len(past))
+        assert scene_of(ask(f"undo {count}")) == scene_of(past[-count]), past[-count]
+        del past[-count:]
     return judged
 
 

@@ -7,10 +7,10 @@ part proofs/bottleneck
 
 import ./footing { Footing }
 import ./ice { Bank, Ice, Load, LoadWeight, Square, Thickness, heavy_weight, wear_of }
-import ./ice { can_walk, is_in_stride, is_near_bank, is_no_thicker, left_after, loss, spans }
+import ./ice { can_walk, is_in_stride, is_near_bank, is_no_thicker, left_after, spans }
 import ./outlook { Plan, bears, is_lost, is_to_blame, left_if_firm, may_finish, may_lead_to }
 import ./outlook { really_lost }
-import ./party { Crosser, Party, Traveler, alone, may_set_out, moved, together, weighed }
+import ./party { Crosser, Party, may_set_out, moved, weighed }
 import ./position { Move, Position, Stage, can_finish }
 import ./square_set { SquareSet }
 
@@ -107,6 +107,7 @@ pub fn Bottleneck.stops(self, position: Position) -> Bool {
     prove every firm: SquareSet {
       if @can_wear(firm) { is_lost(position, firm) }
     } by {
+      // The count looks only at these squares, so it holds whichever others are firm.
       stuck_is_lost(self, position, firm)
     }
   }

@@ -67,8 +67,7 @@ fn alarm_at(position: Position) -> Alarm {
   }
 }
 
-// Says that the lines have the game's map, with brackets on just the alarm's squares, and its
-// words.
+// Says that the lines have the alarm's words, and the game's map with brackets on just its squares.
 spec fn shows(lines: [Text], game: Game, alarm: Alarm) -> Bool {
   opaque
   (any at in 0..lines.size { view.begins_with_map(lines[at..], game, alarm.squares) })
@@ -81,9 +80,6 @@ proof fn still_shows(above: [Text], lines: [Text], game: Game, alarm: Alarm) {
   require shows(lines, game, alarm)
 
   claim shows(above + lines, game, alarm)
-
-  unfold shows(lines, game, alarm)
-  unfold shows(above + lines, game, alarm)
 }
 
 fn scene(session: Session) -> List<Text> {

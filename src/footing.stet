@@ -65,6 +65,7 @@ pub fn Footing.reach(self) -> SquareSet {
 
   var reached = SquareSet()
   loop {
+    // It only ever holds squares that can be reached. Once it stops growing, it has them all.
     invariant every square: Square {
       if reached.has(square) { @can_reach(square) }
     }

@@ -5,7 +5,7 @@
 // That helps nobody, and makes every real plan a plan here too, whichever squares are firm.
 part proofs/outlook
 
-import ./ice { Ice, Load, Square, is_no_thicker, is_same_size, left_after, spans }
+import ./ice { Ice, Load, Square, is_same_size, left_after, spans }
 import ./party { may_set_out, moved, weighed }
 import ./position { Move, Position, Stage, can_finish, gets_everyone_across }
 import ./square_set { SquareSet }
@@ -80,6 +80,5 @@ pub proof fn really_lost(position: Position, firm: SquareSet) {
 
   prove every plan: List<Stage> { not gets_everyone_across(position, plan) } by {
     real_plan_counts(position, firm, plan)
-    plan_fails(position, firm, Plan { stages: plan })
   }
 }

@@ -66,10 +66,6 @@ pub fn Party.crossers_left(self) -> List<Crosser> {
 
   var crossers = List<Crosser>()
   for at, walker in @walkers {
-    invariant every crosser: Crosser {
-      crossers.has(crosser) == (crosser is :walker(i) and i < at and has_to_cross(self, crosser))
-    }
-
     if walker.is_waiting() { crossers.push(:walker(at)) }
   }
 

@@ -49,7 +49,6 @@ fn extend_route(
   }
 
   for step in choices.within(footing.ground) {
-    invariant steps == old steps
     invariant every square: Square {
       if _rest.has(square) { choices.has(square) and footing.ground.has(square) }
     }
@@ -63,10 +62,6 @@ fn extend_route(
     steps.push(step)
     if footing.ends.has(step) {
       routes.push(steps)
-      prove every route: List<Square> {
-        (goes_on(footing, choices, before, route) and route[before.size] == step)
-          == (route == steps)
-      }
     } else {
       reached = SquareSet.of([step]).spread(footing.stride)
       prove every route: List<Square> {

@@ -1,9 +1,9 @@
 // Finds a way to get everyone across, by trying every order and every route that could matter.
 part proofs/solver
 
-import ./ice { Misstep, Square, is_no_thicker, is_same_size }
+import ./ice { Misstep, Square, is_no_thicker }
 import ./outlook { Plan, bears, is_lost, is_spanning, is_to_blame, left_if_firm, may_finish }
-import ./outlook { may_lead_to, needs_each, blame, plan_fails, really_lost }
+import ./outlook { blame, may_lead_to, needs_each, plan_fails, really_lost }
 import ./party { Crosser, Party, may_set_out, moved }
 import ./position { Move, Position, Stage, can_finish, gets_everyone_across, leads_to }
 import ./routes { covers, direct_routes }
@@ -43,12 +43,7 @@ fn search(position: Position, firm: SquareSet) -> List<Stage>? {
   claim (result is none) == is_lost(position, firm)
 
   var dead_ends = Set<Position>()
-  found = finish(position, firm, edit dead_ends)
-  proof if found is some(stages) and is_lost(position, firm) {
-    plan_fails(position, firm, Plan { stages })
-  }
-
-  found
+  finish(position, firm, edit dead_ends)
 }
 
 fn finish(position: Position, firm: SquareSet, edit dead_ends: Set<Position>) -> List<Stage>? {
@@ -65,12 +60,10 @@ fn finish(position: Position, firm: SquareSet, edit dead_ends: Set<Position>) ->
   if dead_ends.has(position) or survey.has_bottleneck(position, firm) { return none }
   crossers = useful_crossers(position.party)
   for at, crosser in crossers {
-    invariant every dead_end in dead_ends { is_lost(dead_end, firm) }
     invariant every tried in crossers[..at] { always_loses(position, firm, tried) }
 
     routes = direct_routes(position, crosser)
     for i, route in routes {
-      invariant every dead_end in dead_ends { is_lost(dead_end, firm) }
       invariant every tried in routes[..i] { loses(position, firm, Move { crosser, route: tried }) }
 
       move = Move { crosser, route }
@@ -110,7 +103,6 @@ fn advance(position: Position, move: Move, firm: SquareSet) -> Position? {
   load = position.party.load_of(move.crosser)
   var ice = position.ice
   for i, step in move.route {
-    invariant is_same_size(ice, position.ice)
     invariant every square: Square {
       ice.at(square) == left_if_firm(position.ice, firm, load, move.route[..i], square)
     }
@@ -120,7 +112,6 @@ fn advance(position: Position, move: Move, firm: SquareSet) -> Position? {
     if ice.at(step) < load.weight { return none }
     ice.step_on(load, step)
     for square in SquareSet.of([step]).spread(1).within(firm) {
-      invariant is_same_size(ice, position.ice)
       invariant every other: Square {
         if _rest.has(other) {
           firm.has(other)

@@ -33,12 +33,7 @@ pub fn SquareSet.of(squares: [Square]) -> SquareSet {
   claim every square: Square { result.has(square) == squares.has(square) }
 
   var set = SquareSet()
-  for at, square in squares {
-    invariant every other: Square { set.has(other) == squares[..at].has(other) }
-
-    set.add(square)
-  }
-
+  for square in squares { set.add(square) }
   set
 }
 
@@ -50,10 +45,6 @@ pub fn SquareSet.on(ice: Ice, is_member: fn(Square) -> Bool) -> SquareSet {
 
   var set = SquareSet()
   for column in 0..ice.length {
-    invariant every square: Square {
-      set.has(square) == (square.column < column and ice.has(square) and is_member(square))
-    }
-
     for row in 0..ice.width {
       invariant every square: Square {
         is_done = square.column < column or (square.column == column and square.row < row)
@@ -135,6 +126,7 @@ pub fn SquareSet.spread(self, stride: Stride) -> SquareSet {
 
   var set = self
   for done in 0..stride {
+    // Each pass takes in the squares that are one further away.
     invariant every to: Square { set.has(to) == is_within(self, done, to) }
 
     proof one_further(self, set, done)
@@ -188,7 +180,6 @@ pub fn SquareSet.trimmed(self, is_enough: fn(SquareSet) -> Bool) -> SquareSet {
 
   var kept = self
   for square in self {
-    invariant kept == self or is_enough(kept)
     invariant every done: Square {
       if kept.has(done) and not _rest.has(done) {
         any tried: SquareSet { kept.is_within_but(done, tried) and not is_enough(tried) }

@@ -48,9 +48,6 @@ proof fn supply_shrinks(neck: Bottleneck, ice: Ice, later: Ice, load: Load, step
   claim neck.supply(later) <= neck.supply(ice) - wear_of(load.weight)
 
   if neck.squares.find(step) is some(at) {
-    sum_without(neck.squares, at, square => spare_ice(ice.at(square), neck.lightest))
-    sum_without(neck.squares, at, square => spare_ice(later.at(square), neck.lightest))
-
     // The other squares have no more to spare than they had.
     supply_never_grows(neck.squares.without(at), neck.lightest, ice, later)
   }
@@ -133,6 +130,4 @@ proof fn stuck_is_lost(neck: Bottleneck, position: Position, firm: SquareSet) {
   prove every plan: Plan { not may_finish(position, firm, plan.stages) } by {
     no_plan_finishes(neck, position, firm, plan.stages)
   }
-
-  unfold is_lost(position, firm)
 }

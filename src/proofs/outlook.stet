@@ -4,8 +4,6 @@ part of outlook
 pub proof fn plan_fails(position: Position, firm: SquareSet, plan: Plan) {
   require is_lost(position, firm)
   claim not may_finish(position, firm, plan.stages)
-
-  unfold is_lost(position, firm)
 }
 
 proof fn real_plan_counts(position: Position, firm: SquareSet, stages: [Stage]) {
@@ -47,10 +45,7 @@ pub proof fn blame(position: Position, squares: [Square], rest: SquareSet) {
     if is_as_firm(position.ice, rest, firm) { is_lost(position, firm) }
   } by {
     prove every plan: Plan { not may_finish(position, firm, plan.stages) } by {
-      plan_fails(position, rest, plan)
       firmer_ice_helps(position, firm, rest, plan.stages)
     }
-
-    unfold is_lost(position, firm)
   }
 }

@@ -71,19 +71,11 @@ proof fn shortcut_bears(
   prove every i in 0..short.size {
     left_if_firm(ice, firm, load, short[..i], short[i]) >= load.weight
   } by {
-    if i < start {
-      prove short[..i] == route[..i]
-    } else {
+    if i >= start {
       at = i + end - start
-      prove short[..i] == route[..at][..start] + route[..at][end..]
       fewer_steps_take_less(load, route[..at], start, end, route[at])
     }
   }
-}
-
-proof fn shortcut_spans(ice: Ice, load: Load, from: Bank, route: [Square], start: Int, end: Int) {
-  require spans(ice, load, from, route), is_detour(ice, load, from, route, start, end)
-  claim spans(ice, load, from, route[..start] + route[end..])
 }
 
 proof fn shortcut_does_as_well(
@@ -104,12 +96,9 @@ proof fn shortcut_does_as_well(
   spec short = move.route[..start] + move.route[end..]
   claim may_lead_to(position, firm, Move { ..move, route: short }, next)
 
-  shortcut_spans(position.ice, load, from, move.route, start, end)
   shortcut_bears(position.ice, firm, load, move.route, start, end)
   prove every square: Square {
     next.ice.at(square) <= left_if_firm(position.ice, firm, load, short, square)
-  } by {
-    fewer_steps_take_less(load, move.route, start, end, square)
   }
 }
 
@@ -169,12 +158,6 @@ proof fn direct_goes_on(footing: Footing, ice: Ice, load: Load, from: Bank, rout
 
   prove every i in 0..route.size - 1 { not footing.ends.has(route[i]) } by {
     prove not is_detour(ice, load, from, route, i + 1, route.size)
-  }
-
-  prove every i in 0..route.size {
-    every j in i + 2..route.size { not is_in_stride(load, route[i], route[j]) }
-  } by {
-    prove not is_detour(ice, load, from, route, i + 1, j)
   }
 }
 

@@ -48,13 +48,10 @@ proof fn thinner_ice_is_lost(worse: Position, better: Position, firm: SquareSet)
   claim is_lost(worse, firm)
 
   prove every plan: Plan { not may_finish(worse, firm, plan.stages) } by {
-    plan_fails(better, firm, plan)
     if plan.stages.first() is some(stage) {
       thicker_ice_allows(worse, better, firm, stage.move, stage.next)
     }
   }
-
-  unfold is_lost(worse, firm)
 }
 
 proof fn best_outcome_is_lost(position: Position, firm: SquareSet, move: Move, best: Position) {
@@ -149,7 +146,6 @@ proof fn same_move_loses(
   require next == Position { ..stage.next, party: moved(searched.party, stage.move.crosser) }
   claim is_lost(next, firm), is_no_better(stage.next, next)
 
-  prove is_useful(searched.party, stage.move.crosser)
   prove may_lead_to(searched, firm, stage.move, next)
 }
 
@@ -160,8 +156,6 @@ proof fn nothing_else_helps(position: Position, firm: SquareSet) {
   prove every plan: Plan { not may_finish(position, firm, plan.stages) } by {
     no_plan_helps(position, position, firm, plan.stages)
   }
-
-  unfold is_lost(position, firm)
 }
 
 proof fn each_is_needed(position: Position, all: SquareSet, fatal: SquareSet, squares: [Square]) {

@@ -10,7 +10,7 @@ import ./ice { Bank, Ice, Load, LoadWeight, Square, Thickness, heavy_weight, wea
 import ./ice { can_walk, is_in_stride, is_near_bank, is_no_thicker, left_after, spans }
 import ./outlook { Plan, bears, is_lost, is_to_blame, left_if_firm, may_finish, may_lead_to }
 import ./outlook { really_lost }
-import ./party { Crosser, Party, may_set_out, moved, weighed }
+import ./party { Crosser, Party, has_to_cross, may_set_out, moved, weighed }
 import ./position { Move, Position, Stage, can_finish }
 import ./square_set { SquareSet }
 
@@ -38,6 +38,10 @@ pub fn Bottleneck.catches(self, load: Load) -> Bool { @pens.any(pen => pen.load 
 
 // Returns those of the party whom it catches.
 pub fn Bottleneck.caught(self, party: Party) -> List<Crosser> {
+  claim every crosser: Crosser {
+    result.has(crosser) == (has_to_cross(party, crosser) and @catches(weighed(party, crosser)))
+  }
+
   party.crossers_left().filter(crosser => @catches(party.load_of(crosser)))
 }
 

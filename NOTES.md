@@ -20,6 +20,7 @@
 - A move is a whole crossing, from bank to bank. Nobody waits on the ice, and a route may step on a square twice.
 - The stove stays with its carrier.
 - A warning doesn't stop play. A won bridge takes no more crossings until one is undone.
+- If someone has no route at all, the warning names the thin ice in their way. It names open water only if thicker ice wouldn't help.
 - Where counting finds several bottlenecks that share no square, all are marked, and the first is explained.
 - In a dead end, `hint` says how many crossings to undo.
 - Any bridge can be opened at any time, and one that's left stays as it was. Nothing is saved between runs.

@@ -22,15 +22,31 @@ Each square shows its thickness, and `~` is open water. Nobody can step on ice t
 `undo` takes a crossing back, `hint` suggests one, and `help` has the rules and the other commands.
 
 ## What's proved
-- Until everyone is across, a crossing is accepted exactly when the rules allow it: every step is within the stride, on ice that bears the weight at that moment. A child only goes with the guide, and only the guide goes back.
-- A crossing removes exactly the stated amounts, from just the squares stepped on and those beside the stove, and moves nobody else. A refused one changes nothing.
-- No command but undo (which `restart` also is) makes ice thicker on any bridge, and undo puts back exactly the earlier position.
-- A plan that the solver finds is legal and gets everyone across.
+These hold for any bridge and any party, whenever the program answers. It isn't proved that it always does, or how soon.
+
+**Crossings**
+- Until everyone is across, a crossing is accepted exactly when the rules allow it: every step is on the bridge, within the stride, and on ice that bears the weight at that moment. A child only goes with the guide, and only the guide goes back.
+- A crossing removes exactly the stated amounts, from just the squares stepped on and those beside the stove. It moves nobody else, and the bridge keeps its length and width. A refused one changes nothing.
+
+**Typed lines**
+- Unless a line's first word is `undo` or `restart`, it leaves no ice thicker on any bridge, and nothing changes between lines.
+- A line changes no bridge but the open one: by one legal crossing, or by an undo, which puts back exactly the earlier position.
+- A line that's read as a crossing is read as the travelers and the squares that it names.
+- After `look`, or any line that changes something, the reply has the map and any warning, and is printed. The map shows each square's thickness in its own row and column. It has brackets on just the squares that the warning names, and of the rest it marks just those that the last crossing stepped on or melted.
+
+**Warnings and hints**
+- If no order and no routes get everyone across, there's a warning.
+- A warning that says "Whatever the order and the routes" is true. The squares that it names would stop the party even if no other ice wore or melted, and that's no longer so if any one is left out.
+- A crossing that a hint picks is legal, and leaves a way for everyone. A hint says to undo only in a dead end, and by the fewest crossings that get out of it.
 
 ## What's checked as it runs
-Most warnings come from counting the ice that some squares can spare, and name the travelers who are stopped. Each is checked before it's shown, and it's proved that if the check passes, no moves in any order get everyone across. A failed check would stop the program.
+The other warnings come from counting the ice that some squares can spare. Each is checked before it's shown, and a failed check would stop the program. It's proved that if the checks pass:
+- No moves in any order get everyone across, even if no other ice wore or melted.
+- Those whom it catches have a way over the bridge, but none round the squares, and it takes every one of the squares to close it. If they have no route at all, that way is traced over thin ice too, or failing that over water, and none of the squares bears them. A place that's "also too weak" is judged as if the ones before it bore anyone.
 
 ## What's only tested
-- The warnings that say "Whatever the order and the routes" come from a search of every order and route. That these are true, that no dead end goes without a warning, and that a warning names the right squares are tested on small bridges against a player who tries everything (src/model.tests). test/random_play.py also judges endgames on the real bridges.
-- A hint is the first move of the solver's plan, and following the hints crosses every bridge.
-- Reading commands, drawing the map and wording the messages.
+- That the checks above never fail, on thousands of random bridges of every size.
+- That each of the nine bridges can be crossed, and that following the hints gets everyone over.
+- That a well-formed line is understood, apart from a plain `undo` or `restart`.
+- The words of warnings, hints and refusals, including the squares, names and numbers in them. So are the greeting, the map's legend and the party's table.
+- That the rules which the proofs use are the intended ones. A player who tries everything (src/model.tests) judges small bridges. test/random_play.py plays the built program on the real ones, and checks the ice, the stated wear, the marks, undo and the endgames' warnings from what it prints.

@@ -48,4 +48,9 @@ test "each mistake says what's wrong" {
     == "Say how many crossings to take back, as in: undo 2"
 }
 
+test "a command's other name is still a command when more follows it" {
+  word = each("exit", "rules", "?")
+  expect complaint("{word} please") == "That's more than \"{word}\" takes. Try: help"
+}
+
 test "a control character isn't echoed" { expect not complaint("\u{1b}[2J").contains("\u{1b}") }

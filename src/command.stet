@@ -73,6 +73,34 @@ fn parse_count(word: Str) -> Size {
   fail mistake("Say how many crossings to take back, as in: undo 2")
 }
 
+// Returns none if the words aren't a command, and so have to be a crossing.
+fn parse_command(game: Game, words: [Str]) -> Command? {
+  match words {
+    [] | ["look"] => :look
+    ["undo"] => :undo(1)
+    ["undo", "all"] | ["restart"] => :undo(game.turns.size)
+    ["undo", count] => :undo(parse_count(count))
+    ["bridge"] | ["bridges"] => :list
+    ["bridge", number] =>
+      :open(number.to_int() else fail mistake("Give the bridge's number, as in: bridge 2"))
+    ["next"] => :next
+    ["hint"] => :hint
+    ["help"] | ["rules"] | ["?"] => :help
+    ["quit"] | ["exit"] => :quit
+    ["look" | "undo" | "restart" | "bridge" | "bridges" | "next" | "hint" | "help" | "quit", ..] =>
+      fail mistake("That's more than {quoted(words[0])} takes. Try: help")
+    else => none
+  }
+}
+
+// A word that's a command by itself is never taken for a name, whatever follows it.
+pub proof fn command_is_no_name(game: Game, words: [Str]) {
+  require words.size > 0
+  claim if parse_command(game, words[..1]) returns some(_) {
+    not (parse_command(game, words) returns none)
+  }
+}
+
 // What a line means, as claims state it.
 
 spec fn words_of(line: Str) -> [[u8]] { line.lower_ascii().replace(",", " ").word_list() }
@@ -116,22 +144,7 @@ pub fn parse(game: Game, line: Str) -> Command {
 
   text = line.lower_ascii().replace(",", " ")
   words = text.words().list()
-  match words[..] {
-    [] | ["look"] => :look
-    ["undo"] => :undo(1)
-    ["undo", "all"] | ["restart"] => :undo(game.turns.size)
-    ["undo", count] => :undo(parse_count(count))
-    ["bridge"] | ["bridges"] => :list
-    ["bridge", number] =>
-      :open(number.to_int() else fail mistake("Give the bridge's number, as in: bridge 2"))
-    ["next"] => :next
-    ["hint"] => :hint
-    ["help"] | ["rules"] | ["?"] => :help
-    ["quit"] | ["exit"] => :quit
-    ["look" | "undo" | "restart" | "bridge" | "bridges" | "next" | "hint" | "help" | "quit", ..] =>
-      fail mistake("That's more than {quoted(words[0])} takes. Try: help")
-    else => :cross(parse_move(game, words))
-  }
+  parse_command(game, words) else :cross(parse_move(game, words))
 }
 
 pub fn spell(party: Party, move: Move) -> Text {

@@ -25,3 +25,4 @@
 - In a dead end, `hint` says how many crossings to undo.
 - Any bridge can be opened at any time, and one that's left stays as it was. Nothing is saved between runs.
 - Commands and names ignore case, commas may separate squares, and an empty line shows the ice again.
+- `exit` means `quit`, `rules` and `?` mean `help`, `undo all` means `restart`, and `bridge` by itself means `bridges`.

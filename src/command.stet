@@ -73,23 +73,37 @@ fn parse_count(word: Str) -> Size {
   fail mistake("Say how many crossings to take back, as in: undo 2")
 }
 
+// Returns what a word means by itself, if it's a command.
+fn command_named(game: Game, word: Str) -> Command? {
+  match word {
+    "look" => :look
+    "undo" => :undo(1)
+    "restart" => :undo(game.turns.size)
+    "bridge" | "bridges" => :list
+    "next" => :next
+    "hint" => :hint
+    "help" | "rules" | "?" => :help
+    "quit" | "exit" => :quit
+    else => none
+  }
+}
+
 // Returns none if the words aren't a command, and so have to be a crossing.
 fn parse_command(game: Game, words: [Str]) -> Command? {
   match words {
-    [] | ["look"] => :look
-    ["undo"] => :undo(1)
-    ["undo", "all"] | ["restart"] => :undo(game.turns.size)
+    [] => :look
+    ["undo", "all"] => :undo(game.turns.size)
     ["undo", count] => :undo(parse_count(count))
-    ["bridge"] | ["bridges"] => :list
     ["bridge", number] =>
       :open(number.to_int() else fail mistake("Give the bridge's number, as in: bridge 2"))
-    ["next"] => :next
-    ["hint"] => :hint
-    ["help"] | ["rules"] | ["?"] => :help
-    ["quit"] | ["exit"] => :quit
-    ["look" | "undo" | "restart" | "bridge" | "bridges" | "next" | "hint" | "help" | "quit", ..] =>
-      fail mistake("That's more than {quoted(words[0])} takes. Try: help")
-    else => none
+    [word, ..] => {
+      command = try command_named(game, word)
+      if words.size > 1 {
+        fail mistake("That's more than {quoted(word)} takes. Try: help")
+      }
+
+      command
+    }
   }
 }
 

@@ -31,7 +31,7 @@ These hold for any bridge and any party, whenever the program answers. It isn't 
 **Typed lines**
 - Unless a line's first word is `undo` or `restart`, it leaves no ice thicker on any bridge, and nothing changes between lines.
 - A line changes no bridge but the open one: by one legal crossing, or by an undo, which puts back exactly the earlier position.
-- A line that's read as a crossing is read as the travelers and the squares that it names.
+- A line that's read as a crossing is read as the travelers and the squares that it names. One that's read as `undo 3` or `bridge 2` takes back just that many crossings, or opens just that bridge, if there are that many.
 - After `look`, or any line that changes something, the reply has the map and any warning, and is printed. The map shows each square's thickness in its own row and column. It has brackets on just the squares that the warning names, and of the rest it marks just those that the last crossing stepped on or melted.
 
 **Warnings and hints**

@@ -124,6 +124,17 @@ pub spec fn asks_to_undo(line: Str) -> Bool {
   word == "undo" or word == "restart"
 }
 
+// Says that the words ask for just this many crossings to be taken back.
+spec fn names_count(words: [[u8]], game: Game, count: Size) -> Bool {
+  if words == ["undo"] { return count == 1 }
+  if words == ["restart"] or words == ["undo", "all"] { return count == game.turns.size }
+  words.size == 2 and parsed_int(words[1]) == count
+}
+
+spec fn names_bridge(words: [[u8]], number: Int) -> Bool {
+  words.size == 2 and words[0] == "bridge" and parsed_int(words[1]) == number
+}
+
 spec fn names_route(words: [[u8]], route: [Square]) -> Bool {
   words.size == route.size and every i, word in words {
     word.size == 2 and word[0] == 'a' + route[i].column and word[1] == '1' + route[i].row
@@ -153,6 +164,8 @@ pub fn parse(game: Game, line: Str) -> Command {
     names_move(words_of(line), game.position.party, move)
   }
 
+  claim if succeeds and result is :undo(count) { names_count(words_of(line), game, count) }
+  claim if succeeds and result is :open(number) { names_bridge(words_of(line), number) }
   claim if words_of(line) == ["undo"] { succeeds and result == :undo(1) }
   claim if words_of(line) == ["restart"] { succeeds and result == :undo(game.turns.size) }
 

@@ -202,7 +202,7 @@ pub fn respond(edit session: Session, line: Str) -> Reply {
     }
   }
 
-  // A crossing or an undo that the rules allow is made, as it was read.
+  // A crossing, an undo or a change of bridge that the rules allow is made, as it was read.
   claim if command.parse(was, line) returns :cross(move) {
     if is_legal(was.position, move) and not was.position.party.is_across() {
       leads_to(was.position, move, session.game().position)
@@ -211,6 +211,10 @@ pub fn respond(edit session: Session, line: Str) -> Reply {
 
   claim if command.parse(was, line) returns :undo(count) {
     if 1 <= count <= was.turns.size { session.game().turns.size == was.turns.size - count }
+  }
+
+  claim if command.parse(was, line) returns :open(number) {
+    if 1 <= number <= session.games.size { session.current == number - 1 }
   }
 
   // After a look or any change, the reply shows the open bridge as it now is, and any warning.

@@ -58,6 +58,10 @@ pub fn Session.obey(edit self, command: Command) {
       and @game().turns == was.turns[..was.turns.size - count]
   }
 
+  claim if command is :open(number) { succeeds == (1 <= number <= @games.size) }
+  claim if command is :open(number) and succeeds { @current == number - 1 }
+  claim if command is not (:open(_) | :next) { @current == old @current }
+
   claim if fails { self == old self }
   claim if command is not (:cross(_) | :undo(_)) { @games == old @games }
   claim every at in 0..@games.size { at == old @current or @games[at] == (old @games)[at] }

@@ -29,6 +29,7 @@ These hold for any bridge and any party, whenever the program answers. It isn't 
 - A crossing removes exactly the stated amounts, from just the squares stepped on and those beside the stove. It moves nobody else, and the bridge keeps its length and width. A refused one changes nothing.
 
 **Typed lines**
+- Each line is answered as it was typed, until `quit`, `exit` or the end of the input.
 - Unless a line's first word is `undo` or `restart`, it leaves no ice thicker on any bridge, and nothing changes between lines.
 - A line changes no bridge but the open one: by one legal crossing, or by an undo, which puts back exactly the earlier position.
 - A line that's read as a crossing is read as the travelers and the squares that it names. One that's read as `undo 3` or `bridge 2` takes back just that many crossings, or opens just that bridge, if there are that many.

@@ -124,6 +124,10 @@ pub spec fn asks_to_undo(line: Str) -> Bool {
   word == "undo" or word == "restart"
 }
 
+pub spec fn asks_to_quit(line: Str) -> Bool {
+  words_of(line) == ["quit"] or words_of(line) == ["exit"]
+}
+
 // Says that the words ask for just this many crossings to be taken back.
 spec fn names_count(words: [[u8]], game: Game, count: Size) -> Bool {
   if words == ["undo"] { return count == 1 }
@@ -160,6 +164,7 @@ spec fn names_move(words: [[u8]], party: Party, move: Move) -> Bool {
 
 pub fn parse(game: Game, line: Str) -> Command {
   claim if succeeds { (result is :undo(_)) == asks_to_undo(line) }
+  claim (succeeds and result == :quit) == asks_to_quit(line)
   claim if succeeds and result is :cross(move) {
     names_move(words_of(line), game.position.party, move)
   }

@@ -1,7 +1,7 @@
 // What the program says in answer to each line.
 import ./advice
 import ./bridges { bridges }
-import ./command { Command, Mistake, asks_to_undo }
+import ./command { Command, Mistake, asks_to_quit, asks_to_undo }
 import ./game { Game, is_one_crossing_on, is_taken_back }
 import ./ice { Misstep, Square, heavy_weight, is_no_thicker }
 import ./party { Holdup, Party }
@@ -181,6 +181,9 @@ pub data Reply { lines: List<Text>, is_last: Bool = false }
 
 pub fn respond(edit session: Session, line: Str) -> Reply {
   claim session.games.size == old session.games.size
+
+  // Nothing is saved, so a game that ended unasked would be lost.
+  claim result.is_last == asks_to_quit(line)
 
   // No line but an undo or a restart leaves any ice thicker, on any bridge.
   claim if not asks_to_undo(line) {

@@ -21,6 +21,19 @@ fn play() {
     not dialog.respond called or (last dialog.respond(left, _) returned _ and left == session)
   }
 
+  // Each line is answered as it was typed.
+  claim before dialog.respond(_, text) {
+    last io.Reader.read_line returned some(typed) and text == typed.utf8_lossy()
+  }
+
+  claim after io.Reader.read_line returned some(_) { dialog.respond called }
+
+  // It goes on until the player quits or the input ends.
+  claim if succeeds {
+    (last io.Reader.read_line returned none)
+      or (last dialog.respond returned reply and reply.is_last)
+  }
+
   // Every reply is printed.
   claim after dialog.respond(_, _) returned reply { say(reply.lines) called }
 

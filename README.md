@@ -43,7 +43,7 @@ These hold for any bridge and any party, whenever the program answers. It isn't 
 ## What's checked as it runs
 The other warnings come from counting the ice that some squares can spare. Each is checked before it's shown, and a failed check would stop the program. It's proved that if the checks pass:
 - No moves in any order get everyone across, even if no other ice wore or melted.
-- Those whom it catches have a way over the bridge, but none round the squares, and it takes every one of the squares to close it. If they have no route at all, that way is traced over thin ice too, or failing that over water, and none of the squares bears them. A place that's "also too weak" is judged as if the ones before it bore anyone.
+- At least one of those whom it catches has a way over the bridge, none of them has a way round the squares, and it takes every one of the squares to stop them all. If none has any route at all, that way is traced over thin ice too, or failing that over water, and none of the squares bears them. A place that's "also too weak" is judged as if the ones before it bore anyone.
 
 ## What's only tested
 - That the checks above never fail, on thousands of random bridges of every size.

@@ -46,7 +46,9 @@ pub spec fn Approach.is_barred_by(self, squares: [Square]) -> Bool {
   squares.size > 0
     and not @has_way(terrain, squares)
     and (every square in squares { @has_way(terrain, squares.filter(other => other != square)) })
-    and (terrain == :bearing_ice or @bear_nobody(squares))
+    and (terrain == :bearing_ice or every square in squares {
+      every load in @loads { @ice.at(square) < load.weight }
+    })
 }
 
 fn Approach.bear_nobody(self, squares: [Square]) -> Bool {

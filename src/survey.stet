@@ -5,7 +5,7 @@ import ./bottleneck { Bottleneck, Pen, spare_ice }
 import ./footing { Footing }
 import ./ice { Ice, Load, LoadWeight, Square, max_length, max_width }
 import ./outlook { is_lost, is_to_blame }
-import ./party { Party }
+import ./party { Crosser, Party, has_to_cross, weighed }
 import ./position { Position, can_finish }
 import ./square_set { SquareSet }
 
@@ -48,6 +48,18 @@ pub fn bottlenecks(position: Position) -> List<Bottleneck> {
 }
 
 fn approach(position: Position, neck: Bottleneck, earlier: [Bottleneck]) -> Approach {
+  claim result.ice == position.ice
+  claim every load: Load {
+    result.loads.has(load)
+      == (neck.catches(load) and any crosser: Crosser {
+        has_to_cross(position.party, crosser) and weighed(position.party, crosser) == load
+      })
+  }
+
+  claim every square: Square {
+    result.mended.has(square) == any other in earlier { other.squares.has(square) }
+  }
+
   party = position.party
   Approach {
     ice: position.ice,

@@ -50,4 +50,4 @@ The other warnings come from counting the ice that some squares can spare. Each 
 - That each of the nine bridges can be crossed, and that following the hints gets everyone over.
 - That a well-formed line is understood, apart from a plain `undo` or `restart`.
 - The words of warnings, hints and refusals, including the squares, names and numbers in them. So are the greeting, the map's legend and the party's table.
-- That the rules which the proofs use are the intended ones. A player who tries everything (src/model.tests) judges small bridges. test/random_play.py plays the built program on the real ones, and checks the ice, the stated wear, the marks, undo and the endgames' warnings from what it prints.
+- That the rules which the proofs use are the intended ones. A player who tries everything (src/model.tests) judges small bridges. test/random_play.py plays the built program on the real ones, and on past any warning. From what it prints, it checks the ice, the stated wear, the marks, undo, the hints, the names and numbers in warnings, and whether each endgame should have one.

@@ -4,8 +4,10 @@
 Each crossing has to leave exactly the ice that the rules say, with the marks that go with it, and
 has to wear what the party's table states. Other lines have to leave the ice alone, and undo has to
 bring back each earlier screen. Near the end of a game, where that's quick, a warning has to appear
-just when trying every route finds no way across.
+just when trying every route finds no way across. Play goes on after a warning, whose names and
+numbers have to be true of the map and the party that are shown with it.
 """
+import collections
 import os
 import random
 import re
@@ -13,11 +15,12 @@ import subprocess
 import sys
 import time
 
-GAMES_PER_BRIDGE = int(sys.argv[1]) if len(sys.argv) > 1 else 20
+GAMES_PER_BRIDGE = int(sys.argv[1]) if len(sys.argv) > 1 else 100
 program = subprocess.Popen(
     [os.environ["PROGRAM"]], stdin=subprocess.PIPE, stdout=subprocess.PIPE, text=True
 )
 slowest = (0, "")
+reasons = collections.Counter()
 
 
 def ask(line):
@@ -84,10 +87,30 @@ def groups(party, waiting):
     return found + ([[guide]] if children else [])
 
 
+def load_of(group):
+    """Returns the weight and the stride of one traveler, or of two hand in hand."""
+    return sum(one[1] for one in group), min(one[2] for one in group)
+
+
+def has_way(ice, group, avoided=()):
+    """Says whether ice that bears them leads from bank to bank, leaving aside what they wear."""
+    weight, stride = load_of(group)
+    length = max(column for column, _ in ice) + 1
+    ground = {square for square in ice if ice[square] >= weight and square not in avoided}
+    reached = {(column, row) for column, row in ground if column < stride}
+    while reached and all(column + stride < length for column, _ in reached):
+        ground -= reached
+        reached = {
+            (column, row) for column, row in ground
+            if any(abs(column - x) + abs(row - y) <= stride for x, y in reached)
+        }
+    return bool(reached)
+
+
 def crossings(ice, group, is_eastward, rng=None):
     """Yields each route that steps on no square twice, and the ice that it leaves."""
     length = max(column for column, _ in ice) + 1
-    weight, stride = sum(one[1] for one in group), min(one[2] for one in group)
+    weight, stride = load_of(group)
     home, goal = (-1, length) if is_eastward else (length, -1)
 
     def onward(ice, route):
@@ -129,6 +152,48 @@ def check_crossing(before, screen, group, route):
     assert read_marked(screen, "'") == melted - weak, screen
 
 
+def trips_left(party, waiting):
+    """Returns who makes each crossing that's still needed, under the name that a warning uses."""
+    guide = party[0]
+    children = [one for one in party if one in waiting and "child" in one[3]]
+    trips = {one[0]: [[one]] for one in waiting if one not in children + [guide]}
+    trips |= {f"{guide[0]} with {child[0]}": [[guide, child]] for child in children}
+    returns = len(children) - (guide in waiting)
+    if returns < 0:
+        trips[guide[0]] = [[guide]]
+    elif returns > 0:
+        times = f" {returns} times" if returns > 1 else ""
+        trips[f"{guide[0]} going back{times}"] = [[guide]] * returns
+    return trips
+
+
+def check_reason(screen, party, waiting):
+    """Checks what a warning says of its first bottleneck."""
+    ice, trips = read_ice(screen), trips_left(party, waiting)
+    place, _, reason = " ".join(screen.split()).partition("Bottleneck at")[2].partition("! ")
+    squares = read_squares(place)
+    if reason.startswith("Whatever the order"):
+        reasons["searched"] += 1
+        return
+
+    too_thin = re.match(r"It won't bear (.*), and there's no way round\.", reason)
+    counted = re.match(r"There's no way round it for (.*)\. They .* (\d+), .* only (\d+) ", reason)
+    names = re.split(", | and ", (too_thin or counted)[1])
+    assert len(set(names)) == len(names) and set(names) <= set(trips), screen
+    caught = [group for name in names for group in trips[name]]
+    assert not any(has_way(ice, group, squares) for group in caught), screen
+
+    # The lightest of them steps on each square until it no longer bears them.
+    lightest = min(caught, key=load_of)
+    weight, wear = load_of(lightest)[0], read_wear(screen, lightest)
+    spare = sum(wear * len(range(ice[square], weight - 1, -wear)) for square in squares)
+    needed = sum(read_wear(screen, group) for group in caught)
+    stated = (needed, 0) if too_thin else (int(counted[2]), int(counted[3]))
+    assert stated == (needed, spare) and needed > spare, screen
+    reasons["too thin" if too_thin else "counted"] += 1
+    reasons["going back"] += "going back" in reason
+
+
 def check_idle_line(number, screen, party, rng):
     """Types something that makes no crossing and takes none back."""
     name = rng.choice(party)[0]
@@ -142,6 +207,9 @@ def check_idle_line(number, screen, party, rng):
 
 
 def can_finish(ice, party, waiting):
+    # Ice only thins, so it's no use trying routes once someone has none.
+    if not all(has_way(ice, trip[0]) for trip in trips_left(party, waiting).values()):
+        return False
     return not waiting or any(
         can_finish(left, party, waiting ^ set(group))
         for group in groups(party, waiting)
@@ -155,12 +223,12 @@ def play(number, rng):
     ask("restart")
     screen = ask("look")
     ice, party = read_ice(screen), read_party(screen)
-    waiting, judged, past = set(party), 0, []
-    while waiting and "Bottleneck" not in screen:
+    waiting, judged, past, stuck_for = set(party), 0, [], 0
+    while waiting:
         before = screen
         if rng.random() < 0.3:
             check_idle_line(number, screen, party, rng)
-        if rng.random() < 0.6:
+        if not stuck_for and rng.random() < 0.6:
             words = ask("hint").split()[1:]
             group = [one for one in party if one[0].lower() in words]
             route = read_squares(" ".join(words))
@@ -168,21 +236,33 @@ def play(number, rng):
             assert "Bottleneck" not in screen, screen
             ice = read_ice(screen)
         else:
-            group = rng.choice(groups(party, waiting))
-            route, ice = next(crossings(ice, group, group[0] in waiting, rng), (None, ice))
+            # The guide may also cross to no purpose.
+            group = party[:1] if rng.random() < 0.15 else rng.choice(groups(party, waiting))
+            routes = crossings(ice, group, group[0] in waiting, rng) if has_way(ice, group) else []
+            route, ice = next(iter(routes), (None, ice))
+            if route is None and stuck_for:
+                break
             if route is None:
                 continue
             squares = " ".join(f"{chr(97 + column)}{row + 1}" for column, row in route)
             screen = ask(" with ".join(one[0] for one in group) + " " + squares)
             assert read_ice(screen) == ice, screen
         check_crossing(before, screen, group, route)
+        went = "crosses" if group[0] in waiting else "goes back"
+        assert screen.split("\n")[1] == f"{' with '.join(one[0] for one in group)} {went}.", screen
         past.append(before)
         waiting ^= set(group)
+        assert set(read_party(screen)) == waiting, screen
         assert ("Everyone is across" in screen) == (not waiting), screen
-        if len(waiting) <= 2 and sum(thickness >= 2 for thickness in ice.values()) <= 17:
+        if stuck_for or "Bottleneck" in screen:
+            stuck_for += 1
+            check_reason(screen, party, waiting)
+            assert ask("hint").strip().endswith(f"Try: undo {stuck_for}"), screen
+        is_near_end = len(waiting) <= 2 and sum(thickness >= 2 for thickness in ice.values()) <= 17
+        if is_near_end and stuck_for <= 1:
             assert ("Bottleneck" in screen) != can_finish(ice, party, waiting), screen
             judged += 1
-    assert ask("hint").strip().endswith("Try: undo 1" if waiting else "across already."), screen
+    assert waiting or ask("hint").strip().endswith("across already."), screen
     while past:
         count = rng.randint(1, len(past))
         assert scene_of(ask(f"undo {count}")) == scene_of(past[-count]), past[-count]
@@ -194,6 +274,9 @@ bridge_count = len(re.findall(r"^[> ] \d+\.", ask("bridges"), re.MULTILINE))
 rng = random.Random(1)
 judged = sum(play(n + 1, rng) for n in range(bridge_count) for _ in range(GAMES_PER_BRIDGE))
 assert judged >= bridge_count * GAMES_PER_BRIDGE // 3, judged
+for kind in "searched", "too thin", "counted", "going back":
+    assert reasons[kind] >= GAMES_PER_BRIDGE // 10, reasons
 program.stdin.close()
 assert program.wait() == 0
+print(f"checked the reasons of warnings: {dict(reasons)}")
 print(f"judged {judged} positions; the slowest answer took {slowest[0]:.2f} s: {slowest[1]}")

@@ -4,7 +4,7 @@
 - **How much does a step remove?** The spec only says "the stated amount". A step removes 1, or 2 at a weight of 4 or more, and the party's table states it for each traveler.
 - **Which squares are "alongside" the stove?** The two just above and below it on the map. Each loses 1 at every step, unless it's open water already.
 - **How does a guide fetch a child?** A child never crosses alone. The guide takes one at a time, hand in hand, so their weights add up and they go at the shorter stride. A party has one guide, and nobody else goes back.
-- **What counts as a bottleneck?** Any squares whose ice can't last for those still waiting, even if they aren't side by side. So every dead end gets a warning at once, which makes the puzzles easier than if only narrow places did.
+- **What counts as a bottleneck?** Any squares whose ice can't last for those still waiting, even if they aren't side by side. So every dead end gets a warning at once, which makes the puzzles easier than if only narrow places did. It also means that a warning can bracket most of a worn bridge, since it marks every bottleneck that counting finds. It could mark just the one that it explains.
 
 ## Rules that must always hold
 1. Nobody steps on ice thinner than their weight, or further than their stride, and any route that keeps to that is allowed.

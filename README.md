@@ -33,11 +33,11 @@ These hold for any bridge and any party, whenever the program answers. It isn't 
 - Unless a line's first word is `undo` or `restart`, it leaves no ice thicker on any bridge, and nothing changes between lines.
 - A line changes no bridge but the open one: by one legal crossing, or by an undo, which puts back exactly the earlier position.
 - A line that's read as a crossing is read as the travelers and the squares that it names. One that's read as `undo 3` or `bridge 2` takes back just that many crossings, or opens just that bridge, if there are that many.
-- After `look`, or any line that changes something, the reply has the map and any warning, and is printed. The map shows each square's thickness in its own row and column. It has brackets on just the squares that the warning names, and of the rest it marks just those that the last crossing stepped on or melted.
+- After `look`, or any line that changes something, the reply has the map and any warning, and is printed. The map shows each square's thickness in its own row and column. It has brackets only in a dead end, on just the squares that were found to blame, and of the rest it marks just those that the last crossing stepped on or melted.
 
 **Warnings and hints**
 - If no order and no routes get everyone across, there's a warning.
-- A warning that says "Whatever the order and the routes" is true. The squares that it names would stop the party even if no other ice wore or melted, and that's no longer so if any one is left out.
+- A warning that's found by search, which says "Whatever the order and the routes", is true. Its squares would stop the party even if no other ice wore or melted, and that's no longer so if any one is left out.
 - A crossing that a hint picks is legal, and leaves a way for everyone. A hint says to undo only in a dead end, and by the fewest crossings that get out of it.
 
 ## What's checked as it runs
@@ -49,5 +49,5 @@ The other warnings come from counting the ice that some squares can spare. Each 
 - That the checks above never fail, on thousands of random bridges of every size.
 - That each of the nine bridges can be crossed, and that following the hints gets everyone over.
 - That a well-formed line is understood, apart from a plain `undo` or `restart`.
-- The words of warnings, hints and refusals, including the squares, names and numbers in them. So are the greeting, the map's legend and the party's table.
+- The words of warnings, hints and refusals, including the squares, names and numbers in them, and that no other words of a reply read like a warning. So are the greeting, the map's legend and the party's table.
 - That the rules which the proofs use are the intended ones. A player who tries everything (src/model.tests) judges small bridges. test/random_play.py plays the built program on the real ones, and on past any warning. From what it prints, it checks the ice, the stated wear, the marks, undo, the hints, the names and numbers in warnings, and whether each endgame should have one.

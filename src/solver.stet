@@ -64,6 +64,7 @@ fn finish(position: Position, firm: SquareSet, edit dead_ends: Set<Position>) ->
 
     routes = direct_routes(position, crosser)
     for i, route in routes {
+      // A route is only passed over once it's known to lose.
       invariant every tried in routes[..i] { loses(position, firm, Move { crosser, route: tried }) }
 
       move = Move { crosser, route }

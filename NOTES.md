@@ -1,28 +1,37 @@
 # Notes
 
 ## Open questions about the spec
-- **How much does a step remove?** The spec only says "the stated amount". A step removes 1, or 2 at a weight of 4 or more, and the party's table states it for each traveler.
-- **Which squares are "alongside" the stove?** The two just above and below it on the map. Each loses 1 at every step, unless it's open water already.
-- **How does a guide fetch a child?** A child never crosses alone. The guide takes one at a time, hand in hand, so their weights add up and they go at the shorter stride. A party has one guide, and nobody else goes back.
-- **What counts as a bottleneck?** Any squares whose ice can't last for those still waiting, even if they aren't side by side. So every dead end gets a warning at once, which makes the puzzles easier than if only narrow places did. It also means that a warning can bracket most of a worn bridge, since it marks every bottleneck that counting finds. It could mark just the one that it explains.
+- **When does a file hold "the same starting ice and party"?** When it's well formed, and has the same ice and the same travelers in the same order, whatever the case of their names. Its title, story and crossings don't count, even a crossing that would be refused. Walkers or children in another order are "something else", so that file is kept.
+- **Is a control character in a title, a story or a file's name "shown as written"?** No. It's kept and saved, but shown as �, since a friend's file could otherwise redraw the screen.
 
 ## Rules that must always hold
-1. Nobody steps on ice thinner than their weight, or further than their stride, and any route that keeps to that is allowed.
+1. Nobody steps on ice thinner than their weight, or further than their stride, and any route that keeps to that is allowed. That goes for a file's crossings too.
 2. Each step removes exactly the stated amount, the stove melts just the squares alongside, and no other ice changes.
 3. Ice never grows back except by undo, and undo puts back exactly what was there.
 4. A child only crosses with the guide, and a crossing moves nobody but those who make it.
 5. A bottleneck warning appears only when those still waiting really can't all get past it.
-6. If they can't all get across any more, I'm told.
-7. Every bridge can be crossed, and following the hints gets everyone over.
+6. If they can't all get across any more, I'm told so, or else that the game can't tell.
+7. Every bridge, built in or loaded, can be crossed, and following the hints from its start gets everyone over.
+8. Loading what I saved gives back exactly the same bridge, position and crossings to undo.
+9. A refused load changes nothing, and no file stops the program.
+10. A save replaces only a bridge file with the same starting ice and party. One that fails leaves the old file whole.
+11. Every line is answered within five seconds. Giving up is rare, the same on every machine, and never happens on the nine bridges.
 
 ## Other rules
+- A step removes 1, or 2 at a weight of 4 or more.
+- At each step, the stove melts 1 from the squares just above and below it on the map. It stays with its carrier.
+- The guide takes one child at a time, hand in hand, so their weights add up and they go at the shorter stride. Nobody else goes back.
 - A stride is counted along plus across, so a diagonal takes 2. A long step wears only the square where it lands.
 - A move is a whole crossing, from bank to bank. Nobody waits on the ice, and a route may step on a square twice.
-- The stove stays with its carrier.
+- A bottleneck is any squares whose ice can't last for those still waiting, even if they aren't side by side.
 - A warning doesn't stop play. A won bridge takes no more crossings until one is undone.
 - If someone has no route at all, the warning names the thin ice in their way. It names open water only if thicker ice wouldn't help.
 - Where counting finds several bottlenecks that share no square, all are marked, and the first is explained.
-- In a dead end, `hint` says how many crossings to undo.
-- Any bridge can be opened at any time, and one that's left stays as it was. Nothing is saved between runs.
+- In a dead end, `hint` says how many crossings to undo. It goes back past any position that can't be judged, to one that's known to have a way across.
+- Any bridge can be opened at any time, and one that's left stays as it was. Nothing is kept between runs but what `save` writes.
 - Commands and names ignore case, commas may separate squares, and an empty line shows the ice again.
 - `exit` means `quit`, `rules` and `?` mean `help`, `undo all` means `restart`, and `bridge` by itself means `bridges`.
+- A bridge file is UTF-8, with or without a byte-order mark or CR LF, and 64 KB is 65,536 bytes. Spaces around a title or a story are dropped, and neither may be empty.
+- A line that repeats or exceeds what came before, such as a second title, a name that's taken or a row of another length, is the malformed one.
+- A `cross` line that's empty or begins with a command word is malformed. Any other fault in it is a refused crossing.
+- `load` and `save` refuse a folder, a pipe or a device.

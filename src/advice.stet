@@ -16,18 +16,17 @@ pub fn advise(game: Game) -> Advice {
 
   // It takes back enough crossings to get out of a dead end, and no more.
   claim if result is :take_back(count) {
-    kept = game.turns.size - count
+    left = game.turns.size - count
     1 <= count <= game.turns.size
-      and can_finish(game.turns[kept].before)
-      and every later in kept + 1..game.turns.size { not can_finish(game.turns[later].before) }
+      and can_finish(game.turns[left].before)
+      and every later in left + 1..game.turns.size { not can_finish(game.turns[later].before) }
   }
 
-  if solver.solve(game.position) is some(plan) {
-    stage = plan.first() else return :rest
-    return :cross(stage.move)
-  }
+  if game.position.party.is_across() { return :rest }
+  if game.is_on_plan() { return :cross(game.bridge.plan[game.turns.size].move) }
+  if solver.solve(game.position) is some(plan) { return :cross(plan[0].move) }
 
-  last_chance = game.turns.find_last_where(turn => solver.solve(turn.before) is not none)
-    else panic("every bridge can be crossed from its start")
-  :take_back(game.turns.size - last_chance)
+  var kept = game.turns.size - 1
+  while not game.was_on_plan(kept) and solver.solve(game.turns[kept].before) is none { kept -= 1 }
+  :take_back(game.turns.size - kept)
 }

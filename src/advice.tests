@@ -1,12 +1,13 @@
-import ./helpers { small_position }
+import ./helpers { game_at, small_position }
 
 // The claims say that no hint strands anyone, but not that hints bring the end any nearer.
 test "following the hints gets everyone over, with no crossing to spare" {
   var finished = 0
   for seed in 0..600 {
-    var game = Game(small_position(u64(seed)))
-    if solver.solve(game.position) is none { continue }
+    start = small_position(u64(seed))
+    if solver.solve(start) is none { continue }
 
+    var game = game_at(start)
     party = game.position.party
     waiting = (party.walkers + party.children).count(traveler => traveler.is_waiting())
     for _ in 0..waiting + party.lone_crossings_left() {

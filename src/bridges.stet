@@ -1,9 +1,9 @@
 // The puzzles, from the easiest to the hardest.
+import ./bridge { Bridge }
 import ./ice { Ice }
 import ./party { Party, Traveler }
 import ./position { Position }
-
-pub data Bridge { title: Text, story: Text, start: Position }
+import ./solver
 
 const ada = Traveler { name: "Ada", weight: 2, stride: 1 }
 const bruno = Traveler { name: "Bruno", weight: 4, stride: 1 }
@@ -14,13 +14,15 @@ const pip = Traveler { name: "Pip", weight: 1, stride: 1 }
 const kit = Traveler { name: "Kit", weight: 2, stride: 2 }
 const jo = Traveler { name: "Jo", weight: 1, stride: 2 }
 
-fn bridge(title: Str, story: Str, party: Party, map: Str) -> Bridge {
+fn built_in(title: Str, story: Str, party: Party, map: Str) -> Bridge {
   ice = Ice.parse(map) else panic("every built-in map is well formed")
-  Bridge { title, story, start: Position { ice, party } }
+  start = Position { ice, party }
+  plan = solver.solve(start) else panic("every built-in bridge can be crossed")
+  Bridge(title, Text(story), start, plan)
 }
 
 pub const bridges: List<Bridge> = [
-  bridge(
+  built_in(
     "First Ice",
     "Every crosser thins the way for the next. Who should go first?",
     Party { guide: ada, walkers: [bruno] },
@@ -29,7 +31,7 @@ pub const bridges: List<Bridge> = [
       2 4 4 5
       """,
   ),
-  bridge(
+  built_in(
     "Stepping Stones",
     "Lena's stride clears a gap, so she can leave the good ice to others.",
     Party { guide: ada, walkers: [bruno, lena] },
@@ -39,7 +41,7 @@ pub const bridges: List<Bridge> = [
       4 5 4 4 6
       """,
   ),
-  bridge(
+  built_in(
     "The Stove",
     "Mo carries the stove, which melts the ice on either side of him.",
     Party { guide: ada, walkers: [bruno, mo] },
@@ -49,7 +51,7 @@ pub const bridges: List<Bridge> = [
       ~ 6 5 5 6
       """,
   ),
-  bridge(
+  built_in(
     "Back for Pip",
     "Ada can lead only one child at a time, so she'll have to come back.",
     Party { guide: ada, children: [pip, kit] },
@@ -59,7 +61,7 @@ pub const bridges: List<Bridge> = [
       ~ 2 7 2 ~
       """,
   ),
-  bridge(
+  built_in(
     "The Hourglass",
     "Everyone needs the middle, but they needn't all come at it the same way.",
     Party { guide: ada, walkers: [bruno, lena, mo], children: [pip] },
@@ -70,7 +72,7 @@ pub const bridges: List<Bridge> = [
       8 4 ~ 2 ~ 3 8
       """,
   ),
-  bridge(
+  built_in(
     "Floes",
     "Rudi the reindeer leaps far and lands hard. Lena leads the children.",
     Party { guide: lena, walkers: [rudi], children: [kit, jo] },
@@ -81,7 +83,7 @@ pub const bridges: List<Bridge> = [
       1 ~ 5 ~ 4 2 ~ 1
       """,
   ),
-  bridge(
+  built_in(
     "A Warm Hand",
     "Mo is the guide tonight, and he won't put the stove down.",
     Party { guide: mo, walkers: [ada], children: [pip, jo] },
@@ -92,7 +94,7 @@ pub const bridges: List<Bridge> = [
       5 9 3 3 3 9
       """,
   ),
-  bridge(
+  built_in(
     "Three Small Pairs of Boots",
     "Lena has five crossings ahead of her, and Bruno has one.",
     Party { guide: lena, walkers: [bruno], children: [pip, kit, jo] },
@@ -103,7 +105,7 @@ pub const bridges: List<Bridge> = [
       ~ 5 5 ~ 2 4 ~
       """,
   ),
-  bridge(
+  built_in(
     "The Thaw",
     "Home is on the far bank, and there's next to no ice to spare.",
     Party { guide: ada, walkers: [bruno, mo, rudi], children: [pip, kit] },

@@ -1,4 +1,4 @@
-import ./helpers { ice_of, move_of, traveler }
+import ./helpers { game_at, ice_of, move_of, traveler }
 import ./position { Position }
 
 fn new_game() -> Game {
@@ -8,7 +8,7 @@ fn new_game() -> Game {
     children: [traveler("Pip", 1), traveler("Kit", 1)],
   }
 
-  Game(Position { ice: ice_of("5 5 5 / 5 5 5"), party })
+  game_at(Position { ice: ice_of("5 5 5 / 5 5 5"), party })
 }
 
 fn complaint(line: Str) -> Text {

@@ -34,7 +34,7 @@ const help = """
   help, quit
   """
 
-pub fn new_session() -> Session { Session(bridges.map(bridge => bridge.start)) }
+pub fn new_session() -> Session { Session(bridges) }
 
 pub fn greeting(session: Session) -> List<Text> {
   [
@@ -47,8 +47,10 @@ pub fn greeting(session: Session) -> List<Text> {
 }
 
 fn arrival(session: Session) -> List<Text> {
-  bridge = bridges[session.current]
-  ["Bridge {session.current + 1} of {bridges.size}: {bridge.title}", bridge.story] + scene(session)
+  bridge = session.game().bridge
+  var heading: List<Text> = ["Bridge {session.current + 1} of {session.games.size}: {bridge.title}"]
+  if bridge.story is some(story) { heading.push(story) }
+  heading + scene(session)
 }
 
 // What a scene shows of a warning: the squares to mark, and the lines to print.
@@ -119,9 +121,10 @@ fn progress(game: Game) -> Str {
 }
 
 fn bridge_list(session: Session) -> List<Text> {
-  List.filled_by(bridges.size, at => {
+  List.filled_by(session.games.size, at => {
     pointer = if at == session.current { ">" } else { " " }
-    "{pointer} {at + 1}. {bridges[at].title}{progress(session.games[at])}"
+    game = session.games[at]
+    "{pointer} {at + 1}. {game.bridge.title}{progress(game)}"
   })
 }
 
@@ -149,12 +152,12 @@ fn explain_holdup(party: Party, holdup: Holdup) -> Text {
   }
 }
 
-fn explain_refusal(refusal: Refusal) -> Text {
+fn explain_refusal(session: Session, refusal: Refusal) -> Text {
   match refusal {
     :already_won => "Everyone is across already. Type next, or restart to try it again."
     :too_few_crossings(0) => "There's nothing to undo."
     :too_few_crossings(made) => "You've only made {made.with_noun("crossing")}."
-    :no_such_bridge => "The bridges are numbered 1 to {bridges.size}."
+    :no_such_bridge => "The bridges are numbered 1 to {session.games.size}."
     :all_crossed => "You've crossed every bridge."
   }
 }
@@ -234,7 +237,7 @@ pub fn respond(edit session: Session, line: Str) -> Reply {
   session.obey(order) catch e {
     party = session.game().position.party
     message = match e {
-      Refusal(refusal) => explain_refusal(refusal)
+      Refusal(refusal) => explain_refusal(session, refusal)
       Holdup(holdup) => explain_holdup(party, holdup)
       Misstep(misstep) => {
         :cross(move) = order else panic("only a crossing can misstep")

@@ -1,12 +1,50 @@
 // One attempt at a bridge, which remembers every crossing so that it can be undone.
+import ./bridge { Bridge }
 import ./ice { is_no_thicker }
-import ./position { Move, Position, is_legal, leads_to }
+import ./position { Move, Position, can_finish, is_legal, leads_to }
 
 pub data Turn { before: Position, move: Move }
 
-pub type Game { pub readonly position: Position, pub readonly turns: List<Turn> = [] }
+pub type Game {
+  pub readonly bridge: Frozen<Bridge>,
+  pub readonly position: Position,
+  pub readonly turns: List<Turn> = [],
+}
+  // However a game was made, legal crossings lead from its bridge's start to where it stands.
+  claim is_history(@bridge.start, @turns, @position)
 
-pub fn Game.new(start: Position) -> Game { Game { position: start } }
+spec fn is_history(start: Position, turns: [Turn], now: Position) -> Bool {
+  if turns.is_empty() { return now == start }
+  last = turns[turns.size - 1]
+  turns[0].before == start
+    and (every i in 1..turns.size {
+      leads_to(turns[i - 1].before, turns[i - 1].move, turns[i].before)
+    })
+    and leads_to(last.before, last.move, now)
+}
+
+pub fn Game.new(take bridge: Bridge) -> Game {
+  Game { position: bridge.start, bridge: Frozen.of(bridge) }
+}
+
+// Returns the position after the first `made` crossings.
+pub fn Game.position_after(self, made: Size) -> read Position {
+  require made <= @turns.size
+
+  if made == @turns.size { @position } else { @turns[made].before }
+}
+
+// Says whether the first `made` crossings left what the bridge's own plan does. Such a position
+// needs no judging.
+pub fn Game.was_on_plan(self, made: Size) -> Bool {
+  require made <= @turns.size
+  claim if result { can_finish(@position_after(made)) }
+  claim if made == 0 { result }
+
+  made <= @bridge.plan.size and @position_after(made) == @bridge.planned_after(made)
+}
+
+pub fn Game.is_on_plan(self) -> Bool { @was_on_plan(@turns.size) }
 
 pub fn Game.play(edit self, move: Move) {
   require @position.party.has(move.crosser)
@@ -16,6 +54,7 @@ pub fn Game.play(edit self, move: Move) {
     @turns == old @turns + [Turn { before: old @position, move }]
   }
 
+  claim @bridge == old @bridge
   claim if fails { self == old self }
   claim is_no_thicker(@position.ice, old @position.ice)
 
@@ -30,6 +69,7 @@ pub fn Game.undo(edit self, count: Size) {
   spec kept = old @turns.size - count
   claim @position == (old @turns)[kept].before
   claim @turns == (old @turns)[..kept]
+  claim @bridge == old @bridge
 
   first_undone = @turns.size - count
   @position = @turns[first_undone].before
@@ -40,14 +80,16 @@ pub fn Game.undo(edit self, count: Size) {
 
 pub spec fn is_one_crossing_on(later: Game, earlier: Game) -> Bool {
   turn = later.turns.last() else return false
-  later.turns == earlier.turns + [turn]
+  later.bridge == earlier.bridge
+    and later.turns == earlier.turns + [turn]
     and turn.before == earlier.position
     and leads_to(earlier.position, turn.move, later.position)
 }
 
 pub spec fn is_taken_back(later: Game, earlier: Game) -> Bool {
   kept = later.turns.size
-  kept < earlier.turns.size
+  later.bridge == earlier.bridge
+    and kept < earlier.turns.size
     and later.turns == earlier.turns[..kept]
     and later.position == earlier.turns[kept].before
 }

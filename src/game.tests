@@ -1,9 +1,9 @@
-import ./helpers { ice_of, move_of, traveler }
+import ./helpers { game_at, ice_of, move_of, traveler }
 import ./party { Party }
 
 fn new_game() -> Game {
   party = Party { guide: traveler("Ada", 2), walkers: [traveler("Mo", 4, has_stove: true)] }
-  Game(Position { ice: ice_of("5 5 / 3 1"), party })
+  game_at(Position { ice: ice_of("5 5 / 3 1"), party })
 }
 
 test "undo puts back what was worn and melted, and who had crossed" {
@@ -25,4 +25,14 @@ test "a route that fails partway leaves no mark" {
   var game = new_game()
   expect game.play(move_of(:guide, "a1 a2 b2")) fails :too_thin(_, 1)
   expect game == new_game()
+}
+
+test "a game is on its bridge's plan until it takes another route, and again after an undo" {
+  var game = new_game()
+  game.play(game.bridge.plan[0].move)
+  expect game.is_on_plan()
+
+  game.undo(1)
+  game.play(move_of(:guide, "a2 a1 b1"))
+  expect not game.is_on_plan() and game.was_on_plan(0)
 }

@@ -1,7 +1,10 @@
 import random
+import ./bridge { Bridge }
+import ./game { Game }
 import ./ice { Ice, Square, Stride, max_length, max_width }
 import ./party { Crosser, Party, Traveler, Weight }
 import ./position { Move, Position }
+import ./solver
 
 // Reads a map whose rows are separated by slashes.
 pub fn ice_of(map: Str) -> Ice { Ice.parse(map.replace("/", "\n")) else panic("a bad map") }
@@ -19,6 +22,11 @@ pub fn traveler(
   has_stove: Bool = false,
 ) -> Traveler {
   Traveler { name, weight, stride, has_stove }
+}
+
+pub fn game_at(start: Position) -> Game {
+  plan = solver.solve(start) else panic("a bridge that can't be crossed")
+  Game(Bridge("Test", none, start, plan))
 }
 
 // Returns a position on a bridge of at most 9 squares, which a slow model can search in full.

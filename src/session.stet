@@ -1,19 +1,20 @@
 // A game on each bridge, one of which is open. A bridge that's left stays as it was, so that
 // nothing but an undo brings ice back.
+import ./bridge { Bridge }
 import ./command { Command }
 import ./game { Game, Turn }
 import ./ice { is_no_thicker }
-import ./position { Position, is_legal, leads_to }
+import ./position { is_legal, leads_to }
 
 pub type Session { pub readonly games: List<Game>, pub readonly current: Size = 0 }
   claim @current < @games.size
 
 pub type Refusal = already_won | too_few_crossings(made: Size) | no_such_bridge | all_crossed
 
-pub fn Session.new(starts: [Position]) -> Session {
-  proved require starts.size > 0
+pub fn Session.new(bridges: [Bridge]) -> Session {
+  proved require bridges.size > 0
 
-  Session { games: starts.map(start => Game(start)) }
+  Session { games: bridges.map(bridge => Game(bridge)) }
 }
 
 pub fn Session.game(self) -> read Game { @games[@current] }
@@ -34,6 +35,7 @@ pub fn Session.next_uncrossed(self) -> Size? {
 // This is the only way to change a session.
 pub fn Session.obey(edit self, command: Command) {
   claim @games.size == old @games.size
+  claim every at, game in @games { game.bridge == (old @games)[at].bridge }
 
   // Ice never grows back except by undo.
   claim if command is not :undo(_) {

@@ -1,4 +1,4 @@
-import ./helpers { ice_of, move_of, traveler }
+import ./helpers { game_at, ice_of, move_of, traveler }
 import ./position { Position }
 
 fn new_game() -> Game {
@@ -8,20 +8,20 @@ fn new_game() -> Game {
     children: [traveler("Kit", 2)],
   }
 
-  Game(Position { ice: ice_of("5 4 / 3 ~ / 1 9"), party })
+  game_at(Position { ice: ice_of("5 4 / 3 ~ / 4 9"), party })
 }
 
 test "the map shows the ice that's left, and what the last crossing touched" {
   var game = new_game()
   expect map(game)
-    == [" west    a   b   east", "   1 ##  5   4  ##", "   2 ##  3   ~  ##", "   3 ##  1   9  ##"]
+    == [" west    a   b   east", "   1 ##  5   4  ##", "   2 ##  3   ~  ##", "   3 ##  4   9  ##"]
 
   game.play(move_of(:walker(0), "a1 b1"))
   expect map(game) == [
     " west    a   b   east",
     "   1 ## (3) (2) ##",
     "   2 ##  2'  ~  ##",
-    "   3 ##  1   9  ##",
+    "   3 ##  4   9  ##",
     "   (n) just stepped on   n' just melted",
   ]
 }

@@ -1,0 +1,23 @@
+// A puzzle that's fit to play, since it comes with a way to get everyone across.
+import ./position { Position, Stage, gets_everyone_across }
+
+pub type Bridge {
+  pub readonly title: Text,
+  pub readonly story: Text?,
+  pub readonly start: Position,
+  pub readonly plan: List<Stage>,
+}
+  claim gets_everyone_across(@start, @plan)
+
+pub fn Bridge.new(title: Str, take story: Text?, start: Position, plan: [Stage]) -> Bridge {
+  proved require gets_everyone_across(start, plan)
+
+  Bridge { title, story, start, plan }
+}
+
+// Returns the position after the first `made` crossings of the plan.
+pub fn Bridge.planned_after(self, made: Size) -> read Position {
+  require made <= @plan.size
+
+  if made == 0 { @start } else { @plan[made - 1].next }
+}

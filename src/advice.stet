@@ -1,32 +1,54 @@
 // Decides what a hint suggests.
+import ./effort { Effort }
 import ./game { Game }
 import ./position { Move, Position, can_finish, leads_to }
 import ./solver
 
-pub type Advice = cross(Move) | take_back(count: Size) | rest
+pub type Advice =
+  | cross(Move)
+  | take_back(count: Size, is_rough: Bool)  // If it's rough, fewer might do.
+  | rest
 
+// Fails with TooHard if it can't tell whether they can still get across.
 pub fn advise(game: Game) -> Advice {
-  claim (result is :take_back(_)) == not can_finish(game.position)
-  claim if result == :rest { game.position.party.is_across() }
+  claim if game.is_on_plan() { succeeds }
+  claim if succeeds {
+    (result is :take_back(_, _)) == not can_finish(game.position)
+  }
+
+  claim if succeeds and result == :rest { game.position.party.is_across() }
 
   // A crossing that it suggests is legal, and strands nobody.
-  claim if result is :cross(move) {
+  claim if succeeds and result is :cross(move) {
     any next: Position { leads_to(game.position, move, next) and can_finish(next) }
   }
 
   // It takes back enough crossings to get out of a dead end, and no more.
-  claim if result is :take_back(count) {
-    left = game.turns.size - count
+  claim if succeeds and result is :take_back(count, is_rough) {
+    kept = game.turns.size - count
     1 <= count <= game.turns.size
-      and can_finish(game.turns[left].before)
-      and every later in left + 1..game.turns.size { not can_finish(game.turns[later].before) }
+      and can_finish(game.turns[kept].before)
+      and (is_rough
+        or every later in kept + 1..game.turns.size { not can_finish(game.turns[later].before) })
   }
 
   if game.position.party.is_across() { return :rest }
   if game.is_on_plan() { return :cross(game.bridge.plan[game.turns.size].move) }
-  if solver.solve(game.position) is some(plan) { return :cross(plan[0].move) }
 
-  var kept = game.turns.size - 1
-  while not game.was_on_plan(kept) and solver.solve(game.turns[kept].before) is none { kept -= 1 }
-  :take_back(game.turns.size - kept)
+  var effort = Effort()
+  if solver.solve(game.position, edit effort) is some(plan) { return :cross(plan[0].move) }
+
+  var made = game.turns.size - 1, has_doubts = false
+  while not game.was_on_plan(made) {
+    earlier = game.turns[made].before
+    plan = effort.share(2, (edit half) => solver.solve(earlier, edit half)) catch _ {
+      has_doubts = true
+      none
+    }
+
+    if plan is not none { break }
+    made -= 1
+  }
+
+  :take_back(game.turns.size - made, has_doubts)
 }

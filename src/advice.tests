@@ -1,11 +1,11 @@
-import ./helpers { game_at, small_position }
+import ./helpers { game_at, plan_from, small_position }
 
 // The claims say that no hint strands anyone, but not that hints bring the end any nearer.
 test "following the hints gets everyone over, with no crossing to spare" {
   var finished = 0
   for seed in 0..600 {
     start = small_position(u64(seed))
-    if solver.solve(start) is none { continue }
+    if plan_from(start) is none { continue }
 
     var game = game_at(start)
     party = game.position.party

@@ -1,5 +1,6 @@
 // The puzzles, from the easiest to the hardest.
 import ./bridge { Bridge }
+import ./effort { Effort }
 import ./ice { Ice }
 import ./party { Party, Traveler }
 import ./position { Position }
@@ -17,7 +18,9 @@ const jo = Traveler { name: "Jo", weight: 1, stride: 2 }
 fn built_in(title: Str, story: Str, party: Party, map: Str) -> Bridge {
   ice = Ice.parse(map) else panic("every built-in map is well formed")
   start = Position { ice, party }
-  plan = solver.solve(start) else panic("every built-in bridge can be crossed")
+  var effort = Effort()
+  plan = (solver.solve(start, edit effort) catch _ { none })
+    else panic("every built-in bridge can be crossed")
   Bridge(title, Text(story), start, plan)
 }
 

@@ -5,7 +5,7 @@ import ./command { Command, Mistake, asks_to_quit, asks_to_undo }
 import ./game { Game, is_one_crossing_on, is_taken_back }
 import ./ice { Misstep, Square, heavy_weight, is_no_thicker }
 import ./party { Holdup, Party }
-import ./position { Move, Position, can_finish, is_legal, leads_to }
+import ./position { Move, can_finish, is_legal, leads_to }
 import ./session { Refusal, Session }
 import ./view
 import ./warning
@@ -56,13 +56,24 @@ fn arrival(session: Session) -> List<Text> {
 // What a scene shows of a warning: the squares to mark, and the lines to print.
 data Alarm { squares: List<Square> = [], lines: List<Text> = [] }
 
-fn alarm_at(position: Position) -> Alarm {
-  claim (result == Alarm {}) == can_finish(position)
-  claim if warning.check(position) returns some(found) {
+const cannot_tell = "I can't tell if they can still get across."
+
+fn alarm_at(game: Game) -> Alarm {
+  // It's silent only if they can get across, and warns only if they can't.
+  claim if result == Alarm {} { can_finish(game.position) }
+  claim if can_finish(game.position) {
+    result == Alarm {} or result == Alarm { lines: ["", cannot_tell] }
+  }
+
+  claim if game.is_on_plan() { result == Alarm {} }
+  claim if warning.check(game.position) returns :passable(_) { result == Alarm {} }
+  claim if warning.check(game.position) returns :stuck(found) {
     result.squares == found.squares and found.lines().is_prefix_of(result.lines[1..])
   }
 
-  found = warning.check(position) else return Alarm {}
+  if game.is_on_plan() { return Alarm {} }
+  verdict = warning.check(game.position) catch _ { return Alarm { lines: ["", cannot_tell] } }
+  :stuck(found) = verdict else return Alarm {}
   Alarm {
     squares: found.squares,
     lines: [""] + found.lines() + ["Type undo to take a crossing back."],
@@ -85,10 +96,10 @@ proof fn still_shows(above: [Text], lines: [Text], game: Game, alarm: Alarm) {
 }
 
 fn scene(session: Session) -> List<Text> {
-  claim if alarm_at(session.game().position) returns alarm { shows(result, session.game(), alarm) }
+  claim if alarm_at(session.game()) returns alarm { shows(result, session.game(), alarm) }
 
   game = session.game()
-  alarm = alarm_at(game.position)
+  alarm = alarm_at(game)
   var lines = [""] + view.map(game, alarm.squares) + [""] + view.roster(game.position.party)
   lines += alarm.lines
   if game.position.party.is_across() { lines += ["", victory(session)] }
@@ -108,9 +119,10 @@ fn victory(session: Session) -> Text {
 }
 
 fn hint(game: Game) -> Text {
-  match advice.advise(game) {
+  suggestion = advice.advise(game) catch _ { return cannot_tell }
+  match suggestion {
     :cross(move) => "Try: {command.spell(game.position.party, move)}"
-    :take_back(count) => "They can't all get across from here. Try: undo {count}"
+    :take_back(count, _) => "They can't all get across from here. Try: undo {count}"
     :rest => "Everyone is across already."
   }
 }
@@ -225,9 +237,7 @@ pub fn respond(edit session: Session, line: Str) -> Reply {
 
   // After a look or any change, the reply shows the open bridge as it now is, and any warning.
   claim if session != old session or command.parse(was, line) returns :look {
-    if alarm_at(session.game().position) returns alarm {
-      shows(result.lines, session.game(), alarm)
-    }
+    if alarm_at(session.game()) returns alarm { shows(result.lines, session.game(), alarm) }
   }
 
   order = command.parse(session.game(), line) catch Mistake(e) {

@@ -4,6 +4,9 @@ part proofs/footing
 import ./ice { Bank, Ice, Load, Square, Stride, is_near_bank }
 import ./square_set { SquareSet, is_within }
 
+// What it takes to make a footing, or to find a route over one, in the units of effort.stet.
+pub const footing_effort = 6
+
 pub data Footing {
   stride: Stride,
   ground: SquareSet,  // The squares that it may step on.

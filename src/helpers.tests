@@ -1,9 +1,10 @@
 import random
 import ./bridge { Bridge }
+import ./effort { Effort }
 import ./game { Game }
 import ./ice { Ice, Square, Stride, max_length, max_width }
 import ./party { Crosser, Party, Traveler, Weight }
-import ./position { Move, Position }
+import ./position { Move, Position, Stage }
 import ./solver
 
 // Reads a map whose rows are separated by slashes.
@@ -24,8 +25,13 @@ pub fn traveler(
   Traveler { name, weight, stride, has_stove }
 }
 
+pub fn plan_from(position: Position) -> List<Stage>? {
+  var effort = Effort()
+  solver.solve(position, edit effort) catch _ { panic("too hard") }
+}
+
 pub fn game_at(start: Position) -> Game {
-  plan = solver.solve(start) else panic("a bridge that can't be crossed")
+  plan = plan_from(start) else panic("a bridge that can't be crossed")
   Game(Bridge("Test", none, start, plan))
 }
 

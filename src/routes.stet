@@ -1,23 +1,33 @@
 // The routes that a search has to try.
 part proofs/routes
 
-import ./footing { Footing }
+import ./effort { Effort }
+import ./footing { Footing, footing_effort }
 import ./ice { Bank, Ice, Load, Square, is_in_stride, is_near_bank, loss, spans }
 import ./outlook { bears, is_spanning, left_if_firm, may_lead_to }
 import ./party { Crosser, weighed }
 import ./position { Move, Position }
 import ./square_set { SquareSet }
 
+const listing_effort = 10  // To copy a route, and later to sort it.
+
 // Returns the routes from which no step can be left out, shortest first. Any other route wears and
 // melts all that one of these does and more, and thinner ice never helps.
-pub fn direct_routes(position: Position, crosser: Crosser) -> List<List<Square>> {
-  claim covers(position, crosser, result)
-  claim every route in result { is_spanning(position, Move { crosser, route }) }
+pub fn direct_routes(
+  position: Position,
+  crosser: Crosser,
+  edit effort: Effort,
+) -> List<List<Square>> {
+  claim if succeeds { covers(position, crosser, result) }
+  claim if succeeds {
+    every route in result { is_spanning(position, Move { crosser, route }) }
+  }
 
+  effort.spend(footing_effort)
   party = position.party
   footing = Footing(position.ice, party.load_of(crosser), party.start_of(crosser))
   var routes = List<List<Square>>(), steps = List<Square>()
-  extend_route(footing, footing.starts, edit steps, edit routes)
+  extend_route(footing, footing.starts, edit steps, edit routes, edit effort)
   routes.sort_by(route => route.size)
   proof direct_routes_cover(position, crosser, footing, routes)
   routes
@@ -42,10 +52,13 @@ fn extend_route(
   choices: SquareSet,
   edit steps: List<Square>,
   edit routes: List<List<Square>>,
+  edit effort: Effort,
 ) {
-  claim steps == old steps
-  claim every route: List<Square> {
-    routes.has(route) == ((old routes).has(route) or goes_on(footing, choices, steps, route))
+  claim if succeeds { steps == old steps }
+  claim if succeeds {
+    every route: List<Square> {
+      routes.has(route) == ((old routes).has(route) or goes_on(footing, choices, steps, route))
+    }
   }
 
   for step in choices.within(footing.ground) {
@@ -58,9 +71,11 @@ fn extend_route(
       routes.has(route) == ((old routes).has(route) or is_done)
     }
 
+    effort.spend(1)
     spec before = steps
     steps.push(step)
     if footing.ends.has(step) {
+      effort.spend(listing_effort)
       routes.push(steps)
     } else {
       reached = SquareSet.of([step]).spread(footing.stride)
@@ -71,7 +86,7 @@ fn extend_route(
         goes_on_after(footing, choices, before, step, route, reached)
       }
 
-      extend_route(footing.avoiding(choices), reached, edit steps, edit routes)
+      extend_route(footing.avoiding(choices), reached, edit steps, edit routes, edit effort)
     }
 
     _ = steps.pop()

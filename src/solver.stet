@@ -1,6 +1,7 @@
 // Finds a way to get everyone across, by trying every order and every route that could matter.
 part proofs/solver
 
+import ./effort { Effort }
 import ./ice { Misstep, Square, is_no_thicker }
 import ./outlook { Plan, bears, is_lost, is_spanning, is_to_blame, left_if_firm, may_finish }
 import ./outlook { blame, may_lead_to, needs_each, plan_fails, really_lost }
@@ -10,66 +11,95 @@ import ./routes { covers, direct_routes }
 import ./square_set { SquareSet }
 import ./survey
 
-pub fn solve(position: Position) -> List<Stage>? {
-  claim if result is some(plan) { gets_everyone_across(position, plan) }
-  claim (result is not none) == can_finish(position)
-  claim if result is none { is_lost(position, SquareSet()) }
+const position_effort = 20  // To copy a position, and to look it up among the dead ends.
 
-  plan = search(position, SquareSet())
+// Like every search here, this fails with TooHard if the effort runs out.
+pub fn solve(position: Position, edit effort: Effort) -> List<Stage>? {
+  claim if succeeds and result is some(plan) { gets_everyone_across(position, plan) }
+  claim if succeeds { (result is not none) == can_finish(position) }
+  claim if succeeds and result is none { is_lost(position, SquareSet()) }
+
+  plan = search(position, SquareSet(), edit effort)
   proof if plan is none { really_lost(position, SquareSet()) }
   plan
 }
 
-// If the party can't get across, returns squares whose wearing is enough to stop it, even if all
-// the other ice stayed as it is. None of them can be left out.
-pub fn fatal_squares(position: Position) -> List<Square>? {
-  claim (result is none) == can_finish(position)
-  claim if result is some(squares) {
-    is_to_blame(position, squares) and needs_each(position, squares)
+// Squares whose wearing is enough to stop the party, even if all the other ice stayed as it is.
+pub data Blame {
+  squares: List<Square>,
+  is_rough: Bool,  // Some of them are only here because it was too hard to tell if they're needed.
+}
+
+// Leaves out each square that a lost party would be lost without, as far as the effort allows.
+pub fn fatal_squares(position: Position, edit effort: Effort) -> Blame {
+  proved require is_lost(position, SquareSet())
+  claim is_to_blame(position, result.squares)
+  claim result.is_rough or needs_each(position, result.squares)
+
+  all = SquareSet.on(position.ice, square => position.ice.at(square) > 0)
+  var fatal = all, is_rough = false
+  for square in copy all {
+    fewer = fatal.minus(SquareSet.of([square]))
+    plan = effort.share(2, (edit half) => search(position, all.minus(fewer), edit half)) catch _ {
+      is_rough = true
+      continue
+    }
+
+    if plan is none { fatal = fewer }
   }
 
-  if solve(position) is not none { return none }
-  all = SquareSet.on(position.ice, square => position.ice.at(square) > 0)
-  fatal = all.trimmed(wearing => search(position, all.minus(wearing)) is none)
   squares = fatal.list()
   proof blame(position, squares, if fatal == all { SquareSet() } else { all.minus(fatal) })
-  proof each_is_needed(position, all, fatal, squares)
-  squares
+  proof if not is_rough { each_is_needed(position, all, fatal, squares) }
+  Blame { squares, is_rough }
 }
 
 // Searches for a plan, supposing that the `firm` squares never wear or melt.
-fn search(position: Position, firm: SquareSet) -> List<Stage>? {
-  claim if firm.is_empty() and result is some(plan) { gets_everyone_across(position, plan) }
-  claim (result is none) == is_lost(position, firm)
+fn search(position: Position, firm: SquareSet, edit effort: Effort) -> List<Stage>? {
+  claim if succeeds and firm.is_empty() and result is some(plan) {
+    gets_everyone_across(position, plan)
+  }
+
+  claim if succeeds { (result is none) == is_lost(position, firm) }
 
   var dead_ends = Set<Position>()
-  finish(position, firm, edit dead_ends)
+  finish(position, firm, edit dead_ends, edit effort)
 }
 
-fn finish(position: Position, firm: SquareSet, edit dead_ends: Set<Position>) -> List<Stage>? {
+fn finish(
+  position: Position,
+  firm: SquareSet,
+  edit dead_ends: Set<Position>,
+  edit effort: Effort,
+) -> List<Stage>? {
   proved require every dead_end in dead_ends { is_lost(dead_end, firm) }
   claim every dead_end in dead_ends { is_lost(dead_end, firm) }
-  claim if firm.is_empty() and result is some(plan) { gets_everyone_across(position, plan) }
-  claim if result is some(plan) {
-    may_finish(position, firm, plan)
-  } else {
-    is_lost(position, firm)
+  claim if succeeds and firm.is_empty() and result is some(plan) {
+    gets_everyone_across(position, plan)
+  }
+
+  claim if succeeds {
+    if result is some(plan) { may_finish(position, firm, plan) } else { is_lost(position, firm) }
   }
 
   if position.party.is_across() { return [] }
-  if dead_ends.has(position) or survey.has_bottleneck(position, firm) { return none }
+  if dead_ends.has(position) or survey.has_bottleneck(position, firm, edit effort) { return none }
   crossers = useful_crossers(position.party)
   for at, crosser in crossers {
     invariant every tried in crossers[..at] { always_loses(position, firm, tried) }
 
-    routes = direct_routes(position, crosser)
+    routes = direct_routes(position, crosser, edit effort)
     for i, route in routes {
       // A route is only passed over once it's known to lose.
       invariant every tried in routes[..i] { loses(position, firm, Move { crosser, route: tried }) }
 
+      effort.spend(position_effort + route.size)
       move = Move { crosser, route }
       next = advance(position, move, firm) else continue
-      if finish(next, firm, edit dead_ends) is some(rest) { return [Stage { move, next }] + rest }
+      if finish(next, firm, edit dead_ends, edit effort) is some(rest) {
+        return [Stage { move, next }] + rest
+      }
+
       proof best_outcome_is_lost(position, firm, move, next)
     }
 

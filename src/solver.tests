@@ -1,8 +1,8 @@
-import ./helpers { ice_of, small_position, traveler }
+import ./helpers { ice_of, plan_from, route_of, small_position, traveler }
 import ./model
 
 fn order_of(map: Str, party: Party) -> List<Text>? {
-  solve(Position { ice: ice_of(map), party })
+  plan_from(Position { ice: ice_of(map), party })
     .map(plan => plan.map(stage => party.name_of(stage.move.crosser)))
 }
 
@@ -23,10 +23,35 @@ test "it finds a way exactly when a player who tries everything does" {
   for seed in 0..600 {
     position = small_position(u64(seed))
     can_finish = model.can_finish(position, limit: 8000) else continue
-    expect (seed, solve(position) is not none) == (seed, can_finish)
+    expect (seed, plan_from(position) is not none) == (seed, can_finish)
     if can_finish { solved += 1 } else { stuck += 1 }
   }
 
   // The model gives up on thick ice, so make sure that it judged plenty of each kind.
   expect solved >= 200 and stuck >= 100
+}
+
+test "with too little effort it gives up, and never answers wrongly" {
+  var given_up = 0
+  for seed in 0..300 {
+    position = small_position(u64(seed))
+    var effort = Effort(seed)
+    plan = solve(position, edit effort) catch _ {
+      given_up += 1
+      continue
+    }
+
+    expect (seed, plan is none) == (seed, plan_from(position) is none)
+  }
+
+  expect 50 <= given_up <= 250
+}
+
+test "squares that are too hard to narrow down are all blamed" {
+  party = Party { guide: traveler("Ada", 2), children: [traveler("Kit", 2), traveler("Jo", 2)] }
+  position = Position { ice: ice_of("9 6 9"), party }
+  var plenty = Effort(), little = Effort(1)
+  expect fatal_squares(position, edit plenty) == Blame { squares: route_of("b1"), is_rough: false }
+  expect fatal_squares(position, edit little)
+    == Blame { squares: route_of("a1 b1 c1"), is_rough: true }
 }

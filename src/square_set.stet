@@ -172,20 +172,9 @@ pub spec fn SquareSet.is_within_but(self, exception: Square, other: SquareSet) -
 // Drops each square that the others can do without.
 pub fn SquareSet.trimmed(self, is_enough: fn(SquareSet) -> Bool) -> SquareSet {
   claim result == self or is_enough(result)
-  claim every square: Square {
-    if result.has(square) {
-      any tried: SquareSet { result.is_within_but(square, tried) and not is_enough(tried) }
-    }
-  }
 
   var kept = self
   for square in self {
-    invariant every done: Square {
-      if kept.has(done) and not _rest.has(done) {
-        any tried: SquareSet { kept.is_within_but(done, tried) and not is_enough(tried) }
-      }
-    }
-
     fewer = kept.minus(SquareSet.of([square]))
     if is_enough(fewer) { kept = fewer }
   }

@@ -2,26 +2,38 @@
 // and `Approach.meets_barrier` before a player sees it.
 import ./barrier { Approach }
 import ./bottleneck { Bottleneck, Pen, spare_ice }
-import ./footing { Footing }
+import ./effort { Effort, full_effort }
+import ./footing { Footing, footing_effort }
 import ./ice { Ice, Load, LoadWeight, Square, max_length, max_width }
 import ./outlook { is_lost, is_to_blame }
 import ./party { Crosser, Party, has_to_cross, weighed }
 import ./position { Position, can_finish }
 import ./square_set { SquareSet }
 
+// Counting has an allowance of its own, which is far more than any bridge is known to need.
+const counting_effort = full_effort / 10
+
 // Returns bottlenecks that share no square, starting with one that stops the fewest kinds of load.
 pub fn bottlenecks(position: Position) -> List<Bottleneck> {
-  claim every neck in result { neck.stops(position) }
-  claim every neck in result { is_to_blame(position, neck.squares) }
-  claim if result.size > 0 { not can_finish(position) }
-
-  // Each lies across the way of those whom it catches, even if they have no route at all.
-  claim every at, neck in result {
-    if approach(position, neck, result[..at]) returns way_in { way_in.is_barred_by(neck.squares) }
+  claim if succeeds {
+    every neck in result { neck.stops(position) }
   }
 
-  var found = List<Bottleneck>(), mended = SquareSet()
-  while propose(position, firm: mended, mended: mended) is some(cut) {
+  claim if succeeds {
+    every neck in result { is_to_blame(position, neck.squares) }
+  }
+
+  claim if succeeds and result.size > 0 { not can_finish(position) }
+
+  // Each lies across the way of those whom it catches, even if they have no route at all.
+  claim if succeeds {
+    every at, neck in result {
+      if approach(position, neck, result[..at]) returns way_in { way_in.is_barred_by(neck.squares) }
+    }
+  }
+
+  var found = List<Bottleneck>(), mended = SquareSet(), effort = Effort(counting_effort)
+  while propose(position, edit effort, firm: mended, mended: mended) is some(cut) {
     invariant every at, neck in found {
       if approach(position, neck, found[..at]) returns way_in { way_in.is_barred_by(neck.squares) }
     }
@@ -69,10 +81,10 @@ fn approach(position: Position, neck: Bottleneck, earlier: [Bottleneck]) -> Appr
 }
 
 // Tells the solver that it needn't search. A find that failed its check would only cost time.
-pub fn has_bottleneck(position: Position, firm: SquareSet) -> Bool {
-  claim if result { is_lost(position, firm) }
+pub fn has_bottleneck(position: Position, firm: SquareSet, edit effort: Effort) -> Bool {
+  claim if succeeds and result { is_lost(position, firm) }
 
-  neck = propose(position, firm, mended: SquareSet()) else return false
+  neck = propose(position, edit effort, firm, mended: SquareSet()) else return false
   neck.can_wear(firm) and neck.stops(position)
 }
 
@@ -83,9 +95,15 @@ fn footing_of(ice: Ice, load: Load, mended: SquareSet) -> Footing {
 
 // Looks for a bottleneck, supposing that `firm` squares never wear, and `mended` ones bear
 // anything.
-fn propose(position: Position, firm: SquareSet, mended: SquareSet) -> Bottleneck? {
+fn propose(
+  position: Position,
+  edit effort: Effort,
+  firm: SquareSet,
+  mended: SquareSet,
+) -> Bottleneck? {
   ice = position.ice
   for loads in groups_of(position.party) {
+    effort.spend((loads.size + 3) * footing_effort)
     footings = loads.map(load => footing_of(ice, load, mended))
     lightest = loads.map(load => load.weight).min() else panic("a group isn't empty")
     var neck = Bottleneck {
@@ -95,7 +113,9 @@ fn propose(position: Position, firm: SquareSet, mended: SquareSet) -> Bottleneck
     }
 
     search = CutSearch(ice, footings, lightest)
-    cut = search.extend(SquareSet(), firm, neck.demand(position.party) - 1) else continue
+    budget = neck.demand(position.party) - 1
+    cut = search.extend(SquareSet(), firm, budget, edit effort) else continue
+    effort.spend(cut.list().size * loads.size * footing_effort)
     needed = cut.trimmed(squares => search.route_round(squares) is none)
     neck.squares = needed.list()
     for at, footing in footings { neck.pens[at].inside = footing.avoiding(needed).reach() }
@@ -166,18 +186,23 @@ fn CutSearch.route_round(self, cut: SquareSet) -> SquareSet? {
 
 // Adds squares to the cut until there's no route round it. They can't be `barred`, and together
 // they have at most `budget` to spare.
-fn CutSearch.extend(self, cut: SquareSet, barred: SquareSet, budget: Int) -> SquareSet? {
+fn CutSearch.extend(
+  self,
+  cut: SquareSet,
+  barred: SquareSet,
+  budget: Int,
+  edit effort: Effort,
+) -> SquareSet? {
+  effort.spend(@footings.size * footing_effort)
   route = @route_round(cut) else return cut
-  if @must_exceed(cut, barred, budget) { return none }
+  if @must_exceed(cut, barred, budget, edit effort) { return none }
 
   // One of this route's squares has to be in the cut. Once one has been tried, the rest bar it.
   var tried = barred
   for square in route.minus(barred) {
     left = budget - @spare[square.column][square.row]
-    if left >= 0 and @extend(cut.union(SquareSet.of([square])), tried, left) is some(found) {
-      return found
-    }
-
+    wider = cut.union(SquareSet.of([square]))
+    if left >= 0 and @extend(wider, tried, left, edit effort) is some(found) { return found }
     tried.add(square)
   }
 
@@ -186,9 +211,16 @@ fn CutSearch.extend(self, cut: SquareSet, barred: SquareSet, budget: Int) -> Squ
 
 // Shares out the spare ice among routes round the cut. Closing them all takes at least their
 // shares, which rules out most searches at once.
-fn CutSearch.must_exceed(self, cut: SquareSet, barred: SquareSet, budget: Int) -> Bool {
+fn CutSearch.must_exceed(
+  self,
+  cut: SquareSet,
+  barred: SquareSet,
+  budget: Int,
+  edit effort: Effort,
+) -> Bool {
   var unshared = @spare, used_up = cut, total = 0
   while @route_round(used_up) is some(route) {
+    effort.spend(@footings.size * footing_effort)
     choices = route.minus(barred)
     share = choices.map(square => unshared[square.column][square.row]).min() else return true
     total += share

@@ -1,16 +1,23 @@
 // Decides whether to warn of a bottleneck, and puts it into words.
 import unicode/wrapping
 import ./bottleneck { Bottleneck }
+import ./effort { Effort }
 import ./ice { Square }
 import ./outlook { is_to_blame, needs_each }
 import ./party { Crosser, Party }
-import ./position { Position, can_finish }
+import ./position { Position, Stage, can_finish, gets_everyone_across }
 import ./solver
 import ./survey
 
 const line_width = 79.0
 
-pub data Warning { squares: List<Square>, text: Text }
+pub data Warning {
+  squares: List<Square>,
+  text: Text,
+  is_rough: Bool = false,  // It was too hard to narrow the squares down.
+}
+
+pub type Verdict = passable(plan: List<Stage>) | stuck(Warning)
 
 // Joins words as in "a, b and c".
 fn listed(words: [Text]) -> Text {
@@ -48,29 +55,33 @@ fn counted(position: Position, necks: [Bottleneck]) -> Warning {
 
 // Counting the spare ice finds most bottlenecks, and says why. It takes a search to find those that
 // come of the stove's melting, of the order of the guide's trips, or of several places together.
-pub fn check(position: Position) -> Warning? {
+// Fails with TooHard if it can't tell.
+pub fn check(position: Position) -> Verdict {
   // There's a warning exactly when no moves, in any order and by any routes, get everyone across.
-  claim (result is not none) == not can_finish(position)
+  claim if succeeds { (result is :stuck(_)) == not can_finish(position) }
+  claim if succeeds and result is :passable(plan) { gets_everyone_across(position, plan) }
 
   // The squares that it names would stop the party even if no other ice wore or melted.
-  claim if result is some(warning) { is_to_blame(position, warning.squares) }
+  claim if succeeds and result is :stuck(warning) { is_to_blame(position, warning.squares) }
 
   // It names just the bottlenecks that counting finds, or else no square that could be left out.
-  claim if result is some(warning) and survey.bottlenecks(position) returns necks {
+  claim if succeeds and result is :stuck(warning) and survey.bottlenecks(position) returns necks {
     if necks.is_empty() {
-      needs_each(position, warning.squares)
+      warning.is_rough or needs_each(position, warning.squares)
     } else {
       warning.squares == necks.flat_map(neck => neck.squares)
     }
   }
 
   necks = survey.bottlenecks(position)
-  if not necks.is_empty() { return counted(position, necks) }
+  if not necks.is_empty() { return :stuck(counted(position, necks)) }
 
-  squares = try solver.fatal_squares(position)
+  var effort = Effort()
+  if solver.solve(position, edit effort) is some(plan) { return :passable(plan) }
+  solver.Blame { squares, is_rough } = solver.fatal_squares(position, edit effort)
   text = "Bottleneck at {place(squares)}! Whatever the order and the routes, the ice there gives "
     + "out before everyone is past."
-  Warning { squares, text }
+  :stuck(Warning { squares, text, is_rough })
 }
 
 pub fn Warning.lines(self) -> List<Text> {

@@ -2,9 +2,16 @@ import ./helpers { ice_of, small_position, traveler }
 import ./model
 import ./square_set { SquareSet }
 
+// Fails the test if the position can't be judged, or its squares can't be narrowed down.
+fn warning_at(position: Position) -> Warning? {
+  :stuck(warning) = check(position) else return none
+  expect not warning.is_rough
+  warning
+}
+
 fn said(map: Str, party: Party) -> Text {
   position = Position { ice: ice_of(map), party }
-  check(position)?.text else ""
+  warning_at(position)?.text else ""
 }
 
 const punctuation = ascii_set(",;.!")
@@ -48,7 +55,7 @@ test "the squares that a warning names stop a player who tries everything, by th
   var by_counting = 0, by_search = 0
   for seed in 0..7500 {
     position = small_position(u64(seed))
-    warning = check(position) else continue
+    warning = warning_at(position) else continue
     is_counted = not survey.bottlenecks(position).is_empty()
     if is_counted and by_counting == 200 { continue }
 
@@ -66,7 +73,7 @@ test "a warning's words name just the squares that it marks, in the same order" 
   set_time_limit(120s)
   var warned = 0
   for seed in 0..1500 {
-    warning = check(small_position(u64(seed))) else continue
+    warning = warning_at(small_position(u64(seed))) else continue
     words = warning.lines().join(" ")
     named = words.words().filter_map(word => Square.parse(word.trim_chars(punctuation)))
     expect (seed, words, named) == (seed, warning.text, warning.squares)

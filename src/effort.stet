@@ -1,0 +1,33 @@
+// A limit on searching. It counts work and not time, so that every machine gives up at the same
+// point. A unit is about as much work as trying one step of a route.
+
+// What it may take to judge a position. That's about a second, and a line judges at most two.
+pub const full_effort = 36_000_000
+
+pub type Effort { pub readonly left: Size }
+
+// The effort ran out.
+pub data TooHard {}
+
+pub fn Effort.new(units: Size = full_effort) -> Effort { Effort { left: units } }
+
+pub fn Effort.spend(edit self, units: Size) {
+  if units > @left { fail TooHard {} }
+  @left -= units
+}
+
+// Lets the work spend only one in so many `parts` of what's left, so that there's still some for
+// whatever comes after it.
+pub fn Effort.share<T>(edit self, parts: Int, work: fn(edit Effort) -> T fails TooHard) -> T {
+  require parts >= 1
+
+  var portion = Effort(@left / parts)
+  @left -= portion.left
+  answer = work(edit portion) catch e {
+    @left += portion.left
+    fail e
+  }
+
+  @left += portion.left
+  answer
+}

@@ -82,6 +82,20 @@ pub fn Party.crossers_left(self) -> List<Crosser> {
   crossers
 }
 
+// Returns those who can set out now and bring the end nearer, heaviest first.
+pub fn Party.useful_crossers(self) -> List<Crosser> {
+  claim every crosser: Crosser { result.has(crosser) == is_useful(self, crosser) }
+
+  has_child_to_lead = @guide.is_waiting() and @children.any(child => child.is_waiting())
+  @crossers_left()
+    .filter(crosser => match crosser {
+      :walker(_) => true
+      :guide_with(_) => has_child_to_lead
+      :guide => not has_child_to_lead
+    })
+    .sorted_by(crosser => -@load_of(crosser).weight)
+}
+
 pub fn Party.name_of(self, crosser: Crosser) -> Text {
   require @has(crosser)
 
@@ -113,7 +127,7 @@ pub fn Party.after_crossing(self, crosser: Crosser) -> Party {
   claim succeeds == may_set_out(self, crosser)
   claim if succeeds { result == moved(self, crosser) }
 
-  var party = self
+  var party = copy self
   match crosser {
     :guide => party.guide.bank = @guide.bank.opposite()
     :walker(at) => {
@@ -150,6 +164,15 @@ pub spec fn has_to_cross(party: Party, crosser: Crosser) -> Bool {
     :walker(at) => at < party.walkers.size and party.walkers[at].bank == :west
     :guide_with(at) => at < party.children.size and party.children[at].bank == :west
   }
+}
+
+// The guide gains nothing by leaving a child behind, or by going back for nobody.
+pub spec fn is_trip_wasted(party: Party) -> Bool {
+  (party.guide.bank == :west) == any child in party.children { child.bank == :west }
+}
+
+pub spec fn is_useful(party: Party, crosser: Crosser) -> Bool {
+  may_set_out(party, crosser) and not (crosser == :guide and is_trip_wasted(party))
 }
 
 pub spec fn weighed(party: Party, crosser: Crosser) -> Load {

@@ -1,11 +1,12 @@
 // Finds a way to get everyone across, by trying every order and every route that could matter.
 part proofs/solver
 
-import ./effort { Effort }
+import ./effort { Effort, TooHard }
 import ./ice { Misstep, Square, is_no_thicker }
 import ./outlook { Plan, bears, is_lost, is_spanning, is_to_blame, left_if_firm, may_finish }
 import ./outlook { blame, may_lead_to, needs_each, plan_fails, really_lost }
-import ./party { Crosser, Party, may_set_out, moved }
+import ./party { Crosser, is_trip_wasted, is_useful, moved }
+import ./planner { Draft }
 import ./position { Move, Position, Stage, can_finish, gets_everyone_across, leads_to }
 import ./routes { covers, direct_routes }
 import ./square_set { SquareSet }
@@ -19,9 +20,30 @@ pub fn solve(position: Position, edit effort: Effort) -> List<Stage>? {
   claim if succeeds { (result is not none) == can_finish(position) }
   claim if succeeds and result is none { is_lost(position, SquareSet()) }
 
-  plan = search(position, SquareSet(), edit effort)
+  plan = effort.share(3, (edit third) => search(position, SquareSet(), edit third)) catch _ {
+    return guess(position, edit effort)
+  }
+
   proof if plan is none { really_lost(position, SquareSet()) }
   plan
+}
+
+// Asks the planner, for a bridge with too many routes to try.
+fn guess(position: Position, edit effort: Effort) -> List<Stage> {
+  claim if succeeds { gets_everyone_across(position, result) }
+
+  var draft = Draft(position) else fail TooHard {}
+  moves = effort.share(5, (edit fifth) => draft.settle(edit fifth))
+  played_out(position, moves) else fail TooHard {}
+}
+
+// Returns none unless the moves are legal and get everyone across.
+fn played_out(position: Position, moves: [Move]) -> List<Stage>? {
+  claim if result is some(plan) { gets_everyone_across(position, plan) }
+
+  move = moves.first() else return if position.party.is_across() { [] } else { none }
+  next = position.after(move) catch _ { return none }
+  [Stage { move, next }] + try played_out(next, moves[1..])
 }
 
 // Squares whose wearing is enough to stop the party, even if all the other ice stayed as it is.
@@ -84,7 +106,7 @@ fn finish(
 
   if position.party.is_across() { return [] }
   if dead_ends.has(position) or survey.has_bottleneck(position, firm, edit effort) { return none }
-  crossers = useful_crossers(position.party)
+  crossers = position.party.useful_crossers()
   for at, crosser in crossers {
     invariant every tried in crossers[..at] { always_loses(position, firm, tried) }
 
@@ -157,18 +179,4 @@ fn advance(position: Position, move: Move, firm: SquareSet) -> Position? {
 
   party = position.party.after_crossing(move.crosser) catch _ { panic("the crosser is free to go") }
   Position { ice, party }
-}
-
-// Returns those who can set out now and bring the end nearer, heaviest first.
-fn useful_crossers(party: Party) -> List<Crosser> {
-  claim every crosser: Crosser { result.has(crosser) == is_useful(party, crosser) }
-
-  has_child_to_lead = party.guide.is_waiting() and party.children.any(child => child.is_waiting())
-  party.crossers_left()
-    .filter(crosser => match crosser {
-      :walker(_) => true
-      :guide_with(_) => has_child_to_lead
-      :guide => not has_child_to_lead
-    })
-    .sorted_by(crosser => -party.load_of(crosser).weight)
 }

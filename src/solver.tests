@@ -1,5 +1,6 @@
-import ./helpers { ice_of, plan_from, route_of, small_position, traveler }
+import ./helpers { ice_of, move_of, plan_from, route_of, small_position, traveler }
 import ./model
+import ./party { Party }
 
 fn order_of(map: Str, party: Party) -> List<Text>? {
   plan_from(Position { ice: ice_of(map), party })
@@ -54,4 +55,26 @@ test "squares that are too hard to narrow down are all blamed" {
   expect fatal_squares(position, edit plenty) == Blame { squares: route_of("b1"), is_rough: false }
   expect fatal_squares(position, edit little)
     == Blame { squares: route_of("a1 b1 c1"), is_rough: true }
+}
+
+test "the largest bridge, with far too many routes to try, is crossed" {
+  row = "9 9 9 9 9 9 9 9 9 9"
+  party = Party {
+    guide: traveler("Ada", 2, stride: 3, has_stove: true),
+    walkers: [traveler("Bo", 5, stride: 2), traveler("Cy", 4), traveler("Di", 3, stride: 3)],
+    children: [1, 2, 2, 1].map(weight => traveler("Kid", weight, stride: 2)),
+  }
+
+  position = Position { ice: ice_of([row, row, row, row, row, row].join("/")), party }
+  var for_search = Effort(1_000_000), for_solve = Effort(1_000_000)
+  expect search(position, SquareSet(), edit for_search) fails TooHard {}
+  expect solve(position, edit for_solve)?.size == 10
+}
+
+test "a guess that breaks a rule, or leaves someone behind, isn't believed" {
+  party = Party { guide: traveler("Ada", 2), walkers: [traveler("Bo", 4)] }
+  position = Position { ice: ice_of("4"), party }
+  (ada, bo) = (move_of(:guide, "a1"), move_of(:walker(0), "a1"))
+  expect played_out(position, [bo, ada]) is not none
+  expect played_out(position, [ada, bo]) is none and played_out(position, [bo]) is none
 }

@@ -1,15 +1,6 @@
 // The search leaves out no move that matters. If those that it tries all lose, the party is lost.
 part of solver
 
-// The guide gains nothing by leaving a child behind, or by going back for nobody.
-spec fn is_trip_wasted(party: Party) -> Bool {
-  (party.guide.bank == :west) == any child in party.children { child.bank == :west }
-}
-
-spec fn is_useful(party: Party, crosser: Crosser) -> Bool {
-  may_set_out(party, crosser) and not (crosser == :guide and is_trip_wasted(party))
-}
-
 spec fn is_thinned(worse: Position, better: Position) -> Bool {
   worse.party == better.party and is_no_thicker(worse.ice, better.ice)
 }

@@ -36,17 +36,20 @@ pub fn advise(game: Game) -> Advice {
   if game.is_on_plan() { return :cross(game.bridge.plan[game.turns.size].move) }
 
   var effort = Effort()
-  if solver.solve(game.position, edit effort) is some(plan) { return :cross(plan[0].move) }
+  if solver.solve(game.position, edit effort) is :found(plan) { return :cross(plan[0].move) }
 
   var made = game.turns.size - 1, has_doubts = false
   while not game.was_on_plan(made) {
     earlier = game.turns[made].before
-    plan = effort.share(2, (edit half) => solver.solve(earlier, edit half)) catch _ {
+    is_way_out = effort.share(
+      2,
+      (edit half) => solver.solve(earlier, edit half) is :found(_),
+    ) catch _ {
       has_doubts = true
-      none
+      false
     }
 
-    if plan is not none { break }
+    if is_way_out { break }
     made -= 1
   }
 

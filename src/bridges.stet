@@ -19,8 +19,8 @@ fn built_in(title: Str, story: Str, party: Party, map: Str) -> Bridge {
   ice = Ice.parse(map) else panic("every built-in map is well formed")
   start = Position { ice, party }
   var effort = Effort()
-  plan = (solver.solve(start, edit effort) catch _ { none })
-    else panic("every built-in bridge can be crossed")
+  solution = solver.solve(start, edit effort) catch _ { panic("no built-in bridge is too hard") }
+  :found(plan) = solution else panic("every built-in bridge can be crossed")
   Bridge(title, Text(story), start, plan)
 }
 

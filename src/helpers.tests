@@ -27,7 +27,8 @@ pub fn traveler(
 
 pub fn plan_from(position: Position) -> List<Stage>? {
   var effort = Effort()
-  solver.solve(position, edit effort) catch _ { panic("too hard") }
+  solution = solver.solve(position, edit effort) catch _ { panic("too hard") }
+  if solution is :found(plan) { plan } else { none }
 }
 
 pub fn game_at(start: Position) -> Game {

@@ -6,7 +6,7 @@
 import random
 import ./effort { Effort }
 import ./footing { Footing }
-import ./ice { Load, Square, max_length, max_width, wear_of }
+import ./ice { Ice, Load, Square, max_length, max_width, wear_of }
 import ./party { Crosser }
 import ./position { Move, Position }
 import ./square_set { SquareSet }
@@ -185,4 +185,10 @@ pub fn Draft.settle(edit self, edit effort: Effort) -> List<Move> {
     for (square, _) in breaks { @prices.at(square) += 1 }
     for _ in 0..count { @try_order(rng.below(count), rng.below(count), edit effort) }
   }
+}
+
+// Returns the squares of this ice that have given way most often.
+pub fn Draft.trouble_spots(self, ice: Ice, count: Size) -> SquareSet {
+  squares = SquareSet.on(ice, square => @prices.at(square) > first_price).list()
+  SquareSet.of(squares.sorted_by(square => -@prices.at(square)).first_items(count))
 }

@@ -14,27 +14,47 @@ import ./survey
 
 const position_effort = 20  // To copy a position, and to look it up among the dead ends.
 
-// Like every search here, this fails with TooHard if the effort runs out.
-pub fn solve(position: Position, edit effort: Effort) -> List<Stage>? {
-  claim if succeeds and result is some(plan) { gets_everyone_across(position, plan) }
-  claim if succeeds { (result is not none) == can_finish(position) }
-  claim if succeeds and result is none { is_lost(position, SquareSet()) }
+// How many squares to suspect at a time. The fewer that wear, the fewer positions there are to try.
+const suspect_counts = [2, 4, 8]
 
-  plan = effort.share(3, (edit third) => search(position, SquareSet(), edit third)) catch _ {
-    return guess(position, edit effort)
+// A party that's lost would be so even if the `firm` squares never wore or melted.
+pub type Solution = found(plan: List<Stage>) | lost(firm: SquareSet)
+
+// Like every search here, this fails with TooHard if the effort runs out.
+pub fn solve(position: Position, edit effort: Effort) -> Solution {
+  claim if succeeds and result is :found(plan) { gets_everyone_across(position, plan) }
+  claim if succeeds { (result is :found(_)) == can_finish(position) }
+  claim if succeeds and result is :lost(firm) { is_lost(position, firm) }
+
+  solution = effort.share(3, (edit third) => try_everything(position, edit third)) catch _ {
+    try_guesses(position, edit effort)
   }
 
-  proof if plan is none { really_lost(position, SquareSet()) }
-  plan
+  proof if solution is :lost(firm) { really_lost(position, firm) }
+  solution
 }
 
-// Asks the planner, for a bridge with too many routes to try.
-fn guess(position: Position, edit effort: Effort) -> List<Stage> {
-  claim if succeeds { gets_everyone_across(position, result) }
+fn try_everything(position: Position, edit effort: Effort) -> Solution {
+  plan = search(position, SquareSet(), edit effort) else return :lost(SquareSet())
+  :found(plan)
+}
+
+// Asks the planner. If it finds no plan, the squares where it had most trouble are often enough to
+// stop the party by themselves.
+fn try_guesses(position: Position, edit effort: Effort) -> Solution {
+  claim if succeeds and result is :found(plan) { gets_everyone_across(position, plan) }
+  claim if succeeds and result is :lost(firm) { is_lost(position, firm) }
 
   var draft = Draft(position) else fail TooHard {}
-  moves = effort.share(5, (edit fifth) => draft.settle(edit fifth))
-  played_out(position, moves) else fail TooHard {}
+  moves = effort.share(8, (edit eighth) => draft.settle(edit eighth)) catch _ { [] }
+  if played_out(position, moves) is some(plan) { return :found(plan) }
+
+  for count in suspect_counts {
+    firm = SquareSet.on(position.ice, _ => true).minus(draft.trouble_spots(position.ice, count))
+    if search(position, firm, edit effort) is none { return :lost(firm) }
+  }
+
+  fail TooHard {}
 }
 
 // Returns none unless the moves are legal and get everyone across.
@@ -53,14 +73,15 @@ pub data Blame {
 }
 
 // Leaves out each square that a lost party would be lost without, as far as the effort allows.
-pub fn fatal_squares(position: Position, edit effort: Effort) -> Blame {
-  proved require is_lost(position, SquareSet())
+pub fn fatal_squares(position: Position, firm: SquareSet, edit effort: Effort) -> Blame {
+  proved require is_lost(position, firm)
   claim is_to_blame(position, result.squares)
   claim result.is_rough or needs_each(position, result.squares)
 
   all = SquareSet.on(position.ice, square => position.ice.at(square) > 0)
-  var fatal = all, is_rough = false
-  for square in copy all {
+  suspects = all.minus(firm)
+  var fatal = suspects, is_rough = false
+  for square in copy suspects {
     fewer = fatal.minus(SquareSet.of([square]))
     plan = effort.share(2, (edit half) => search(position, all.minus(fewer), edit half)) catch _ {
       is_rough = true
@@ -71,7 +92,7 @@ pub fn fatal_squares(position: Position, edit effort: Effort) -> Blame {
   }
 
   squares = fatal.list()
-  proof blame(position, squares, if fatal == all { SquareSet() } else { all.minus(fatal) })
+  proof blame(position, squares, if fatal == suspects { firm } else { all.minus(fatal) })
   proof if not is_rough { each_is_needed(position, all, fatal, squares) }
   Blame { squares, is_rough }
 }

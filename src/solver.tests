@@ -37,12 +37,12 @@ test "with too little effort it gives up, and never answers wrongly" {
   for seed in 0..300 {
     position = small_position(u64(seed))
     var effort = Effort(seed)
-    plan = solve(position, edit effort) catch _ {
+    solution = solve(position, edit effort) catch _ {
       given_up += 1
       continue
     }
 
-    expect (seed, plan is none) == (seed, plan_from(position) is none)
+    expect (seed, solution is :lost(_)) == (seed, plan_from(position) is none)
   }
 
   expect 50 <= given_up <= 250
@@ -52,8 +52,10 @@ test "squares that are too hard to narrow down are all blamed" {
   party = Party { guide: traveler("Ada", 2), children: [traveler("Kit", 2), traveler("Jo", 2)] }
   position = Position { ice: ice_of("9 6 9"), party }
   var plenty = Effort(), little = Effort(1)
-  expect fatal_squares(position, edit plenty) == Blame { squares: route_of("b1"), is_rough: false }
-  expect fatal_squares(position, edit little)
+  expect solve(position, edit plenty) == :lost(SquareSet())
+  expect fatal_squares(position, SquareSet(), edit plenty)
+    == Blame { squares: route_of("b1"), is_rough: false }
+  expect fatal_squares(position, SquareSet(), edit little)
     == Blame { squares: route_of("a1 b1 c1"), is_rough: true }
 }
 
@@ -68,7 +70,7 @@ test "the largest bridge, with far too many routes to try, is crossed" {
   position = Position { ice: ice_of([row, row, row, row, row, row].join("/")), party }
   var for_search = Effort(1_000_000), for_solve = Effort(1_000_000)
   expect search(position, SquareSet(), edit for_search) fails TooHard {}
-  expect solve(position, edit for_solve)?.size == 10
+  expect solve(position, edit for_solve) is :found(plan) and plan.size == 10
 }
 
 test "a guess that breaks a rule, or leaves someone behind, isn't believed" {
@@ -77,4 +79,15 @@ test "a guess that breaks a rule, or leaves someone behind, isn't believed" {
   (ada, bo) = (move_of(:guide, "a1"), move_of(:walker(0), "a1"))
   expect played_out(position, [bo, ada]) is not none
   expect played_out(position, [ada, bo]) is none and played_out(position, [bo]) is none
+}
+
+test "a dead end that's too large to search in full is found from the planner's trouble" {
+  party = Party { guide: traveler("Ada", 2), children: [traveler("Kit", 2), traveler("Jo", 2)] }
+  rows = ["9 9 9 9 9 9 ~ 9", "9 9 9 9 9 9 6 9", "9 9 9 9 9 9 ~ 9", "9 9 9 9 9 9 ~ 9"]
+  position = Position { ice: ice_of(rows.join("/")), party }
+  var for_search = Effort(1_000_000), for_solve = Effort(1_000_000)
+  expect search(position, SquareSet(), edit for_search) fails TooHard {}
+  :lost(firm) = solve(position, edit for_solve) else panic("g2 can't last")
+  expect fatal_squares(position, firm, edit for_solve)
+    == Blame { squares: route_of("g2"), is_rough: false }
 }

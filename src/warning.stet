@@ -77,8 +77,12 @@ pub fn check(position: Position) -> Verdict {
   if not necks.is_empty() { return :stuck(counted(position, necks)) }
 
   var effort = Effort()
-  if solver.solve(position, edit effort) is some(plan) { return :passable(plan) }
-  solver.Blame { squares, is_rough } = solver.fatal_squares(position, edit effort)
+  firm = match solver.solve(position, edit effort) {
+    :found(plan) => return :passable(plan)
+    :lost(firm) => firm
+  }
+
+  solver.Blame { squares, is_rough } = solver.fatal_squares(position, firm, edit effort)
   text = "Bottleneck at {place(squares)}! Whatever the order and the routes, the ice there gives "
     + "out before everyone is past."
   :stuck(Warning { squares, text, is_rough })

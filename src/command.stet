@@ -21,7 +21,7 @@ pub data Mistake { message: Text }
 
 fn mistake(message: Str) -> Mistake { Mistake { message } }
 
-fn quoted(word: Str) -> Text { "\"{printf.replace_control_chars(word)}\"" }
+pub fn quoted(word: Str) -> Text { "\"{printf.replace_control_chars(word)}\"" }
 
 fn find_name(travelers: [Traveler], word: Str) -> Size? {
   travelers.find_where(traveler => traveler.name.equals_no_case_ascii(word))
@@ -73,12 +73,12 @@ fn parse_count(word: Str) -> Size {
   fail mistake("Say how many crossings to take back, as in: undo 2")
 }
 
-// Returns what a word means by itself, if it's a command.
-fn command_named(game: Game, word: Str) -> Command? {
+// Returns what a word means by itself, if it's a command. `made` counts the crossings so far.
+fn command_named(made: Size, word: Str) -> Command? {
   match word {
     "look" => :look
     "undo" => :undo(1)
-    "restart" => :undo(game.turns.size)
+    "restart" => :undo(made)
     "bridge" | "bridges" => :list
     "next" => :next
     "hint" => :hint
@@ -89,15 +89,15 @@ fn command_named(game: Game, word: Str) -> Command? {
 }
 
 // Returns none if the words aren't a command, and so have to be a crossing.
-fn parse_command(game: Game, words: [Str]) -> Command? {
+fn parse_command(made: Size, words: [Str]) -> Command? {
   match words {
     [] => :look
-    ["undo", "all"] => :undo(game.turns.size)
+    ["undo", "all"] => :undo(made)
     ["undo", count] => :undo(parse_count(count))
     ["bridge", number] =>
       :open(number.to_int() else fail mistake("Give the bridge's number, as in: bridge 2"))
     [word, ..] => {
-      command = try command_named(game, word)
+      command = try command_named(made, word)
       if words.size > 1 {
         fail mistake("That's more than {quoted(word)} takes. Try: help")
       }
@@ -108,11 +108,22 @@ fn parse_command(game: Game, words: [Str]) -> Command? {
 }
 
 // A word that's a command by itself is never taken for a name, whatever follows it.
-pub proof fn command_is_no_name(game: Game, words: [Str]) {
+pub proof fn command_is_no_name(made: Size, words: [Str]) {
   require words.size > 0
-  claim if parse_command(game, words[..1]) returns some(_) {
-    not (parse_command(game, words) returns none)
+  claim if parse_command(made, words[..1]) returns some(_) {
+    not (parse_command(made, words) returns none)
   }
+}
+
+pub fn is_command_word(word: Str) -> Bool {
+  command = parse_command(0, [word.lower_ascii()]) catch _ { return true }
+  command is not none
+}
+
+// Says whether the line would be read as a crossing, or as a mistake in one.
+pub fn begins_with_name(line: Str) -> Bool {
+  text = line.replace(",", " ")
+  text.words().first() is some(word) and not is_command_word(word)
 }
 
 // What a line means, as claims state it.
@@ -176,7 +187,7 @@ pub fn parse(game: Game, line: Str) -> Command {
 
   text = line.lower_ascii().replace(",", " ")
   words = text.words().list()
-  parse_command(game, words) else :cross(parse_move(game, words))
+  parse_command(game.turns.size, words) else :cross(parse_move(game, words))
 }
 
 pub fn spell(party: Party, move: Move) -> Text {

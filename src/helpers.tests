@@ -7,6 +7,18 @@ import ./party { Crosser, Party, Traveler, Weight }
 import ./position { Move, Position, Stage }
 import ./solver
 
+pub const thin_channel = """
+  title Thin Channel
+  story Who goes first?
+  guide Ada 2 1
+  walker Mo 3 1 stove
+  child Pip 1 1
+  ice 4 5 3 ~
+  ice 5 6 6 5
+  cross mo a2 b2 c2 d2
+
+  """
+
 // Reads a map whose rows are separated by slashes.
 pub fn ice_of(map: Str) -> Ice { Ice.parse(map.replace("/", "\n")) else panic("a bad map") }
 

@@ -1,0 +1,46 @@
+// Turns a bridge file into a game, by the same judge and the same rules as typed play.
+import ./bridge { Bridge }
+import ./bridge_file { BridgeFile, Flaw }
+import ./command
+import ./game { Game }
+import ./position { can_finish }
+import ./refusal { obey_or_explain }
+import ./session { Session }
+import ./warning { Warning }
+
+// The party can't get across, even from the start.
+pub data Impassable { warning: Warning }
+
+pub fn game_from(file: BridgeFile) -> Game {
+  claim if succeeds {
+    bridge = result.bridge
+    bridge.title == file.title and bridge.story == file.story and bridge.start == file.start
+  }
+
+  claim if succeeds {
+    can_finish(file.start) and result.turns.size == file.crossings.size
+  }
+
+  claim if fails Impassable(_) { not can_finish(file.start) }
+
+  verdict = warning.check(file.start) catch _ { fail Flaw { reason: "it's too hard to judge." } }
+  plan = match verdict {
+    :passable(plan) => plan
+    :stuck(warning) => fail Impassable { warning }
+  }
+
+  var replay = Session([Bridge(file.title, file.story, file.start, plan)])
+  for crossing in file.crossings {
+    cross(edit replay, crossing.text) catch e {
+      fail Flaw { reason: e.message, line_number: crossing.line_number }
+    }
+  }
+
+  replay.game()
+}
+
+fn cross(edit replay: Session, line: Str) {
+  order = command.parse(replay.game(), line)
+  if order is not :cross(_) { panic("a file's crossing begins with a name") }
+  obey_or_explain(edit replay, order)
+}

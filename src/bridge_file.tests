@@ -65,6 +65,7 @@ test "no name is a command word" {
     "rules",
     "quit",
     "EXIT",
+    "load",
     "With",
   )
   expect with_lines("child {name} 1 1")
@@ -90,8 +91,9 @@ test "the ice has up to six equal rows of up to ten squares" {
 }
 
 test "a crossing can't be a command" {
-  expect with_lines("cross {each("", ",", "undo", ", RESTART", "bridge 2", "quit now", "?")}")
-    == "4: a crossing begins with a name."
+  expect with_lines(
+    "cross {each("", ",", "undo", ", RESTART", "bridge 2", "load x", "quit now", "?")}"
+  ) == "4: a crossing begins with a name."
 }
 
 test "the first malformed line comes before anything that's lacking" {

@@ -9,6 +9,7 @@ pub type Command =
   | cross(Move)
   | undo(count: Size)
   | open(number: Int)
+  | load(file: Text)
   | next
   | look
   | hint
@@ -73,6 +74,16 @@ fn parse_count(word: Str) -> Size {
   fail mistake("Say how many crossings to take back, as in: undo 2")
 }
 
+// Returns the rest of the line, with its case, spaces and commas.
+fn parse_file(verb: Str, line: Str) -> Text {
+  typed = line.trim()
+  if typed.words().first() is some(word) and word.equals_no_case_ascii(verb) and word != typed {
+    return typed[word.size..].trim()
+  }
+
+  fail mistake("Say which file to {verb}, as in: {verb} thin.ice")
+}
+
 // Returns what a word means by itself, if it's a command. `made` counts the crossings so far.
 fn command_named(made: Size, word: Str) -> Command? {
   match word {
@@ -89,9 +100,10 @@ fn command_named(made: Size, word: Str) -> Command? {
 }
 
 // Returns none if the words aren't a command, and so have to be a crossing.
-fn parse_command(made: Size, words: [Str]) -> Command? {
+fn parse_command(made: Size, line: Str, words: [Str]) -> Command? {
   match words {
     [] => :look
+    ["load", ..] => :load(parse_file("load", line))
     ["undo", "all"] => :undo(made)
     ["undo", count] => :undo(parse_count(count))
     ["bridge", number] =>
@@ -108,15 +120,15 @@ fn parse_command(made: Size, words: [Str]) -> Command? {
 }
 
 // A word that's a command by itself is never taken for a name, whatever follows it.
-pub proof fn command_is_no_name(made: Size, words: [Str]) {
+pub proof fn command_is_no_name(made: Size, line: Str, words: [Str]) {
   require words.size > 0
-  claim if parse_command(made, words[..1]) returns some(_) {
-    not (parse_command(made, words) returns none)
+  claim if parse_command(made, line, words[..1]) returns some(_) {
+    not (parse_command(made, line, words) returns none)
   }
 }
 
 pub fn is_command_word(word: Str) -> Bool {
-  command = parse_command(0, [word.lower_ascii()]) catch _ { return true }
+  command = parse_command(0, word, [word.lower_ascii()]) catch _ { return true }
   command is not none
 }
 
@@ -133,6 +145,10 @@ spec fn words_of(line: Str) -> [[u8]] { line.lower_ascii().replace(",", " ").wor
 pub spec fn asks_to_undo(line: Str) -> Bool {
   word = words_of(line).first() else return false
   word == "undo" or word == "restart"
+}
+
+pub spec fn asks_to_load(line: Str) -> Bool {
+  words_of(line).first() is some(word) and word == "load"
 }
 
 pub spec fn asks_to_quit(line: Str) -> Bool {
@@ -175,6 +191,7 @@ spec fn names_move(words: [[u8]], party: Party, move: Move) -> Bool {
 
 pub fn parse(game: Game, line: Str) -> Command {
   claim if succeeds { (result is :undo(_)) == asks_to_undo(line) }
+  claim if succeeds { (result is :load(_)) == asks_to_load(line) }
   claim (succeeds and result == :quit) == asks_to_quit(line)
   claim if succeeds and result is :cross(move) {
     names_move(words_of(line), game.position.party, move)
@@ -187,7 +204,7 @@ pub fn parse(game: Game, line: Str) -> Command {
 
   text = line.lower_ascii().replace(",", " ")
   words = text.words().list()
-  parse_command(game.turns.size, words) else :cross(parse_move(game, words))
+  parse_command(game.turns.size, line, words) else :cross(parse_move(game, words))
 }
 
 pub fn spell(party: Party, move: Move) -> Text {

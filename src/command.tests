@@ -35,6 +35,13 @@ test "the other commands" {
   expect parse(game, "bridge 2") == :open(2) and parse(game, "bridges") == :list
 }
 
+test "a file is the rest of the line, with its case, spaces and commas" {
+  expect parse(new_game(), " LOAD \t My  Bridge, v2.ice \r") == :load("My  Bridge, v2.ice")
+  expect parse(new_game(), "load ,") == :load(",")
+  expect complaint(each("load", "Load ", "load,x", ", load x"))
+    == "Say which file to load, as in: load thin.ice"
+}
+
 test "each mistake says what's wrong" {
   expect complaint("zed a1") == `"zed" isn't a command or one of this party. Try: help`
   expect complaint("pip a1") == "Pip is too young to cross alone. Begin with: ada with pip"

@@ -1,13 +1,16 @@
 // What the program says in answer to each line.
 import ./advice
+import ./bridge_file { Flaw }
 import ./bridges { bridges }
-import ./command { Command, Mistake, asks_to_quit, asks_to_undo }
+import ./command { Command, Mistake, asks_to_load, asks_to_quit, asks_to_undo }
 import ./game { Game, is_one_crossing_on, is_taken_back }
 import ./ice { Square, heavy_weight, is_no_thicker }
+import ./loading { Impassable }
 import ./position { can_finish, is_legal, leads_to }
 import ./refusal { obey_or_explain }
 import ./session { Session }
-import ./view
+import ./storage
+import ./view { printable }
 import ./warning
 
 const help = """
@@ -31,7 +34,23 @@ const help = """
   look                    show the ice again
   bridges                 list the bridges
   next, bridge 2          go to another, leaving this one as it is
+  load FILE               add the bridge in a file to the list, and open it
   help, quit
+
+  A bridge file has these lines, in any order:
+
+  title Thin Channel      up to 79 characters
+  story Who goes first?   the same, and it may be left out
+  guide Ada 2 1           a name, a weight (1 to 9) and a stride (1 to 3)
+  walker Mo 3 1 stove     up to eight travelers in all, and one stove
+  child Pip 1 1           names have 1 to 12 letters, and aren't commands
+  ice 4 5 3 ~             1 to 6 equal rows of 1 to 10 squares,
+  ice 5 6 6 5             as they were before any crossing
+  cross mo a2 b2 c2 d2    each crossing so far, as you'd type it
+
+  A file is at most 64 KB, and loads only if its party can get across from the
+  start. A few bridges are too hard to judge in time, and those don't load. If
+  a later position is too hard, I'll say that I can't tell, and you can play on.
   """
 
 pub fn new_session() -> Session { Session(bridges) }
@@ -48,8 +67,9 @@ pub fn greeting(session: Session) -> List<Text> {
 
 fn arrival(session: Session) -> List<Text> {
   bridge = session.game().bridge
-  var heading: List<Text> = ["Bridge {session.current + 1} of {session.games.size}: {bridge.title}"]
-  if bridge.story is some(story) { heading.push(story) }
+  title = printable(bridge.title)
+  var heading: List<Text> = ["Bridge {session.current + 1} of {session.games.size}: {title}"]
+  if bridge.story is some(story) { heading.push(printable(story)) }
   heading + scene(session)
 }
 
@@ -136,8 +156,28 @@ fn bridge_list(session: Session) -> List<Text> {
   List.filled_by(session.games.size, at => {
     pointer = if at == session.current { ">" } else { " " }
     game = session.games[at]
-    "{pointer} {at + 1}. {game.bridge.title}{progress(game)}"
+    "{pointer} {at + 1}. {printable(game.bridge.title)}{progress(game)}"
   })
+}
+
+fn cannot(verb: Str, file: Str, flaw: Flaw) -> Text {
+  line = if flaw.line_number is some(number) { ", line {number}" } else { "" }
+  "Can't {verb} {printable(file)}{line}: {flaw.reason}"
+}
+
+// What to print about a file that doesn't load.
+data Rejection { lines: List<Text> }
+
+fn load(file: Str) -> Game {
+  loading.game_from(bridge_file.parse(storage.fetch(file))) catch e {
+    lines: List<Text> = match e {
+      Flaw(flaw) => [cannot("load", file, flaw)]
+      Impassable(stuck) => [cannot("load", file, Flaw { reason: "the party can't get across." })]
+        + stuck.warning.lines()
+    }
+
+    fail Rejection { lines }
+  }
 }
 
 // Describes a command that has just been obeyed.
@@ -150,7 +190,7 @@ fn report(session: Session, order: Command) -> List<Text> {
         + scene(session)
     }
     :undo(count) => ["Took back {count.with_noun("crossing")}."] + scene(session)
-    :open(_) | :next | :look => arrival(session)
+    :open(_) | :load(_) | :next | :look => arrival(session)
     :hint => [hint(session.game())]
     :list => bridge_list(session)
     :help => help.lines().map(line => Text(line))
@@ -161,21 +201,30 @@ fn report(session: Session, order: Command) -> List<Text> {
 pub data Reply { lines: List<Text>, is_last: Bool = false }
 
 pub fn respond(edit session: Session, line: Str) -> Reply {
-  claim session.games.size == old session.games.size
+  // Only a load adds a bridge, and it leaves the others as they were. A refused one changes
+  // nothing.
+  claim if asks_to_load(line) {
+    session == old session
+      or (session.current == old session.games.size
+        and session.games == old session.games + [session.game()])
+  } else {
+    session.games.size == old session.games.size
+  }
 
-  // Nothing is saved, so a game that ended unasked would be lost.
+  // Nothing is saved unasked, so a game that ended unasked would be lost.
   claim result.is_last == asks_to_quit(line)
 
   // No line but an undo or a restart leaves any ice thicker, on any bridge.
   claim if not asks_to_undo(line) {
-    every at, game in session.games {
-      is_no_thicker(game.position.ice, (old session.games)[at].position.ice)
+    every at, game in old session.games {
+      is_no_thicker(session.games[at].position.ice, game.position.ice)
     }
   }
 
   // A line changes only the open bridge: by one legal crossing, or back to just how it once was.
   spec was = (old session).game()
-  claim every at, game in session.games {
+  claim every at in 0..old session.games.size {
+    game = session.games[at]
     if game != (old session.games)[at] {
       at == old session.current
         and if asks_to_undo(line) {
@@ -208,6 +257,11 @@ pub fn respond(edit session: Session, line: Str) -> Reply {
 
   order = command.parse(session.game(), line) catch Mistake(e) {
     return Reply { lines: [e.message] }
+  }
+
+  if order is :load(file) {
+    loaded = load(file) catch e { return Reply { lines: e.lines } }
+    session.add(loaded)
   }
 
   obey_or_explain(edit session, order) catch e { return Reply { lines: [e.message] } }

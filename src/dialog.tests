@@ -1,3 +1,10 @@
+import system { FakeDisk }
+import ./helpers { thin_channel }
+
+with Fs, Disk, FileInfo, FileControl = FakeDisk.new()
+
+fn put(file: Str, contents: [u8]) { Fs.files[file] = contents }
+
 // Types the lines in a new session, and returns the answer to the last.
 fn answer(script: Str) -> List<Text> {
   var session = new_session(), lines = List<Text>()
@@ -96,4 +103,46 @@ test "following the hints crosses every bridge, with no warning on the way" {
 
   expect screen[screen.size - 1].ends_with("That was the last bridge, and the party is home.")
   expect respond(edit session, "next").lines == ["You've crossed every bridge."]
+}
+
+test "a load opens its bridge as `bridge N` would, at the end of the list, every time" {
+  put("thin.ice", thin_channel)
+  expect answer("load thin.ice") == answer("load thin.ice; bridge 1; bridge 10")
+  expect answer("load thin.ice")[..2] == ["Bridge 10 of 10: Thin Channel", "Who goes first?"]
+  expect answer("load thin.ice; restart; load thin.ice; bridges")[9..]
+    == ["  10. Thin Channel", "> 11. Thin Channel (begun)"]
+  expect answer("load thin.ice; bridge 9; next")[0] == "Bridge 10 of 10: Thin Channel"
+  expect answer("load thin.ice; bridge 11") == ["The bridges are numbered 1 to 10."]
+}
+
+test "a title is shown as written, but for control characters, and a story may be left out" {
+  put("odd", "title Één\t\u{1b}[2J\nguide Ada 1 1\nice 1")
+  expect answer("load odd")[..3] == ["Bridge 10 of 10: Één\t\u{fffd}[2J", "", " west    a   east"]
+  expect answer("load odd; bridges").last() == "> 10. Één\t\u{fffd}[2J"
+}
+
+test "a refused load says why, and changes nothing" {
+  put("bad", "\nice 0")
+  put("bare", "title T")
+  put("most", "\n".repeat(65_536))
+  put("huge", "\n".repeat(65_537))
+  put("folder/short", "title T\nguide Ada 2 1\nice 6 1 6\ncross ada a1")
+  put("cheat", "{thin_channel}cross mo a1")
+  (file, reason) = each(
+    ("gone", ": there's no such file."),
+    ("folder", ": it's a folder."),
+    ("huge", ": it's larger than 64 KB."),
+    ("most", ": it has no title."),
+    ("bad", ", line 2: a square is 1 to 9 or ~, and \"0\" isn't."),
+    ("bare", ": it has no guide."),
+    ("cheat", ", line 9: Mo is already across. Only Ada can go back."),
+    (
+      "folder/short",
+      ": the party can't get across.\nBottleneck at b1! It won't bear Ada, and there's no way round.",
+    ),
+  )
+
+  var session = new_session()
+  expect respond(edit session, "load {file}").lines.join("\n") == "Can't load {file}{reason}"
+  expect session == new_session()
 }

@@ -32,7 +32,15 @@ pub fn Session.next_uncrossed(self) -> Size? {
   none
 }
 
-// This is the only way to change a session.
+// Puts a game at the end of the list, and opens it.
+pub fn Session.add(edit self, take game: Game) {
+  claim @games == old @games + [old game] and @current == old @games.size
+
+  @games.push(game)
+  @current = @games.size - 1
+}
+
+// This is the only way to change a game that's in a session.
 pub fn Session.obey(edit self, command: Command) {
   claim @games.size == old @games.size
   claim every at, game in @games { game.bridge == (old @games)[at].bridge }
@@ -83,6 +91,6 @@ pub fn Session.obey(edit self, command: Command) {
       @current = number - 1
     }
     :next => @current = @next_uncrossed() else fail Refusal.all_crossed
-    :look | :hint | :list | :help | :quit => {}
+    :load(_) | :look | :hint | :list | :help | :quit => {}
   }
 }

@@ -1,4 +1,5 @@
 // Draws a game as lines of text.
+import printf
 import unicode
 import ./game { Game }
 import ./ice { Ice, Load, Row, Square, loss, wear_of }
@@ -10,6 +11,11 @@ table Mark | open: Str | close: Str | meaning: Str {
   stepped  | "("       | ")"        | "(n) just stepped on"
   melted   | " "       | "'"        | "n' just melted"
   weak     | "["       | "]"        | "[n] bottleneck"
+}
+
+// Keeps text from a file from moving the cursor or redrawing the screen.
+pub fn printable(text: Str) -> Text {
+  text.split('\t').map(part => printf.replace_control_chars(part)).join("\t")
 }
 
 fn mark_of(game: Game, weak: [Square], square: Square) -> Mark {

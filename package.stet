@@ -4,6 +4,6 @@ stet 55 sha384:26ddffcae810c9e652173bd82c143449b901fbec22662ef3d37be99e9c436ea6b
 limits src/main.stet
   may run nothing
   // The player can type any file's name.
-  may read anything
+  may edit anything
   only src/storage may use files except files.read
   only src/storage, src/main may use files.read

@@ -66,6 +66,7 @@ test "no name is a command word" {
     "quit",
     "EXIT",
     "load",
+    "Save",
     "With",
   )
   expect with_lines("child {name} 1 1")
@@ -92,7 +93,7 @@ test "the ice has up to six equal rows of up to ten squares" {
 
 test "a crossing can't be a command" {
   expect with_lines(
-    "cross {each("", ",", "undo", ", RESTART", "bridge 2", "load x", "quit now", "?")}"
+    "cross {each("", ",", "undo", ", RESTART", "bridge 2", "load x", "save x", "quit now", "?")}"
   ) == "4: a crossing begins with a name."
 }
 

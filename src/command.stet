@@ -10,6 +10,7 @@ pub type Command =
   | undo(count: Size)
   | open(number: Int)
   | load(file: Text)
+  | save(file: Text)
   | next
   | look
   | hint
@@ -104,6 +105,7 @@ fn parse_command(made: Size, line: Str, words: [Str]) -> Command? {
   match words {
     [] => :look
     ["load", ..] => :load(parse_file("load", line))
+    ["save", ..] => :save(parse_file("save", line))
     ["undo", "all"] => :undo(made)
     ["undo", count] => :undo(parse_count(count))
     ["bridge", number] =>

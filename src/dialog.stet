@@ -35,6 +35,8 @@ const help = """
   bridges                 list the bridges
   next, bridge 2          go to another, leaving this one as it is
   load FILE               add the bridge in a file to the list, and open it
+  save FILE               write this bridge and its crossings to a new file,
+                          or over one with the same starting ice and party
   help, quit
 
   A bridge file has these lines, in any order:
@@ -180,7 +182,13 @@ fn load(file: Str) -> Game {
   }
 }
 
-// Describes a command that has just been obeyed.
+fn save(game: Game, file: Str) -> Text {
+  storage.store(file, game) catch e { return cannot("save", file, e) }
+  crossings = game.turns.size.with_noun("crossing")
+  "Saved {printable(game.bridge.title)} to {printable(file)}, with {crossings}."
+}
+
+// Answers a command that the session has just obeyed.
 fn report(session: Session, order: Command) -> List<Text> {
   party = session.game().position.party
   match order {
@@ -191,6 +199,7 @@ fn report(session: Session, order: Command) -> List<Text> {
     }
     :undo(count) => ["Took back {count.with_noun("crossing")}."] + scene(session)
     :open(_) | :load(_) | :next | :look => arrival(session)
+    :save(file) => [save(session.game(), file)]
     :hint => [hint(session.game())]
     :list => bridge_list(session)
     :help => help.lines().map(line => Text(line))

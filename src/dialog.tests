@@ -146,3 +146,68 @@ test "a refused load says why, and changes nothing" {
   expect respond(edit session, "load {file}").lines.join("\n") == "Can't load {file}{reason}"
   expect session == new_session()
 }
+
+test "a save has the crossings that weren't undone, and loads as it was" {
+  expect answer("{first_bridge}; undo; save My Game, 1")
+    == ["Saved First Ice to My Game, 1, with 1 crossing."]
+  later = each("look", "undo", "hint", "ada a2 b2 c2 d2")
+  expect answer("load My Game, 1; {later}").filter(line => not line.starts_with("Bridge "))
+    == answer("{bruno_first}; {later}").filter(line => not line.starts_with("Bridge "))
+}
+
+test "a save replaces a file with the same starting ice and party" {
+  put("thin.ice", thin_channel)
+  (from, to) = each(("Thin", "Other"), ("Pip", "PIP"), ("mo a2", "nobody"), ("\n", "\r\n\r\n"))
+  put("old", thin_channel.replace(from, to))
+  expect answer("load thin.ice; save old") == ["Saved Thin Channel to old, with 1 crossing."]
+  expect Fs.files["old"] == thin_channel.bytes
+}
+
+test "a save leaves any other file as it was" {
+  put("thin.ice", thin_channel)
+  other = each(
+    "",
+    "Buy milk.\n",
+    "{thin_channel}Buy milk.\n",
+    "{thin_channel}{"\n".repeat(65_536)}",
+    "{thin_channel}child Kit 1 1\n",
+    thin_channel.replace("title Thin Channel", ""),
+    thin_channel.replace("3 ~", "3 1"),
+    thin_channel.replace("Pip", "Kit"),
+    thin_channel.replace("Pip 1 1", "Pip 1 2"),
+    thin_channel.replace("Ada 2", "Ada 1"),
+    thin_channel.replace("child", "walker"),
+    thin_channel.replace(" stove", ""),
+  )
+
+  put("other", other)
+  expect answer("load thin.ice; save other") == ["Can't save other: it holds something else."]
+  expect Fs.files["other"] == other.bytes
+}
+
+test "a save that fails says why, and leaves the old file whole" {
+  put("games/thin.ice", thin_channel)
+  expect answer("save games") == ["Can't save games: it's a folder."]
+  expect answer("save gone/x") == ["Can't save gone/x: there's no such folder."]
+
+  Fs.free_bytes = 0
+  expect answer("load games/thin.ice; undo; save games/thin.ice")
+    == ["Can't save games/thin.ice: the disk is full."]
+  expect Fs.files["games/thin.ice"] == thin_channel.bytes
+}
+
+test "a save leaves the old file or the new, wherever the disk fails or the power goes" {
+  put("thin.ice", thin_channel)
+  var session = new_session()
+  for line in ["load thin.ice", "undo"] { _ = respond(edit session, line) }
+  if each(true, false) {
+    Fs.failing_changes = [each(0..10)]
+  } else {
+    Disk.power_loss_after = each(0..10)
+  }
+
+  is_saved = respond(edit session, "save thin.ice").lines[0].starts_with("Saved")
+  Disk.restart(each(0..5))
+  expect Fs.files["thin.ice"] == bridge_file.write(session.game()).bytes
+    or (not is_saved and Fs.files["thin.ice"] == thin_channel.bytes)
+}

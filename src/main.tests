@@ -1,4 +1,4 @@
-import server/scenarios { becomes_true, run_command, start_command }
+import server/scenarios { becomes_true, check_concurrent, run_command, start_command }
 
 test "it plays until quit or the end of the input" with scenarios {
   scenarios.run(main, autostart: false, () => {
@@ -18,5 +18,11 @@ test "it answers each line as it's typed" with scenarios {
     expect becomes_true(1s, () => process.terminal_output().contains("nothing to undo"))
     process.type_text("quit\n")
     expect process.wait_for_exit(1s) == 0
+  })
+}
+
+test "of two runs that save different bridges to one file, only one does" with scenarios {
+  scenarios.run(main, autostart: false, () => {
+    check_concurrent("", "", first_input: "save a.ice", second_input: "next\nsave a.ice")
   })
 }

@@ -91,6 +91,6 @@ pub fn Session.obey(edit self, command: Command) {
       @current = number - 1
     }
     :next => @current = @next_uncrossed() else fail Refusal.all_crossed
-    :load(_) | :look | :hint | :list | :help | :quit => {}
+    :load(_) | :save(_) | :look | :hint | :list | :help | :quit => {}
   }
 }

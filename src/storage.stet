@@ -2,6 +2,10 @@
 import io
 import system { FsError }
 import ./bridge_file { Flaw, max_file_bytes }
+import ./game { Game }
+
+const lock_wait = 2s  // For another run that's saving the same file.
+const something_else = Flaw { reason: "it holds something else." }
 
 fn flaw_of(reason: FsError) -> Flaw {
   Flaw {
@@ -11,6 +15,8 @@ fn flaw_of(reason: FsError) -> Flaw {
       :not_file => "it isn't an ordinary file."
       :too_large => "it's larger than {max_file_bytes / 1024} KB."
       :denied => "you don't have permission."
+      :full => "the disk is full."
+      :read_only => "the disk is read-only."
       :invalid => "that isn't a usable name."
       :busy | :changed => "something else is using it."
       else => "the disk gave an error ({reason.name.replace("_", " ")})."
@@ -32,4 +38,39 @@ pub fn fetch(file: Str) -> List<u8> {
   claim never uses files except [files.read]
 
   io.read(ordinary_path(file), max_file_bytes) catch e { fail flaw_of(e.reason) }
+}
+
+// Returns what to write over a file's `contents`, which are none if it's new.
+fn replacement(contents: [u8]?, game: Game) -> List<u8> {
+  claim if contents is some(bytes) {
+    succeeds == bridge_file.has_start(bytes, game.bridge.start)
+  } else {
+    succeeds
+  }
+
+  claim if succeeds { result == bridge_file.write(game).bytes }
+
+  if contents is some(bytes) and not bridge_file.has_start(bytes, game.bridge.start) {
+    fail something_else
+  }
+
+  bridge_file.write(game).into_bytes()
+}
+
+// The old file is replaced all at once, or else left whole.
+pub fn store(file: Str, game: Game) {
+  claim never uses files except [files.read, io.update]
+
+  io.update(
+    ordinary_path(file),
+    max_file_bytes,
+    lock_wait,
+    contents => replacement(contents, game),
+  ) catch io.Error(e) {
+    fail match e.reason {
+      :too_large => something_else
+      :missing | :not_folder => Flaw { reason: "there's no such folder." }
+      else => flaw_of(e.reason)
+    }
+  }
 }

@@ -1,15 +1,19 @@
 // A limit on searching. It counts work and not time, so that every machine gives up at the same
 // point. A unit is about as much work as trying one step of a route.
 
-// What it may take to judge a position. That's about a second, and a line judges at most two.
-pub const full_effort = 36_000_000
+// What each part of judging a position may take. On a recent machine, each is under a second. The
+// costliest positions known on the nine bridges need a fortieth of the allowance for solving,
+// and under half of that for narrowing.
+pub const counting_effort = 20_000_000
+pub const solving_effort = 36_000_000
+pub const narrowing_effort = 60_000_000
 
 pub type Effort { pub readonly left: Size }
 
 // The effort ran out.
 pub data TooHard {}
 
-pub fn Effort.new(units: Size = full_effort) -> Effort { Effort { left: units } }
+pub fn Effort.new(units: Size = solving_effort) -> Effort { Effort { left: units } }
 
 pub fn Effort.spend(edit self, units: Size) {
   if units > @left { fail TooHard {} }

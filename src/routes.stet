@@ -9,7 +9,7 @@ import ./party { Crosser, weighed }
 import ./position { Move, Position }
 import ./square_set { SquareSet }
 
-const listing_effort = 10  // To copy a route, and later to sort it.
+const listing_effort = 10  // To keep a route and sort it, apart from copying its steps.
 
 // Returns the routes from which no step can be left out, shortest first. Any other route wears and
 // melts all that one of these does and more, and thinner ice never helps.
@@ -75,7 +75,7 @@ fn extend_route(
     spec before = steps
     steps.push(step)
     if footing.ends.has(step) {
-      effort.spend(listing_effort)
+      effort.spend(listing_effort + steps.size)
       routes.push(steps)
     } else {
       reached = SquareSet.of([step]).spread(footing.stride)

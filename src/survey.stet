@@ -2,16 +2,13 @@
 // and `Approach.meets_barrier` before a player sees it.
 import ./barrier { Approach }
 import ./bottleneck { Bottleneck, Pen, spare_ice }
-import ./effort { Effort, full_effort }
+import ./effort { Effort, counting_effort }
 import ./footing { Footing, footing_effort }
 import ./ice { Ice, Load, LoadWeight, Square, max_length, max_width }
 import ./outlook { is_lost, is_to_blame }
 import ./party { Crosser, Party, has_to_cross, weighed }
 import ./position { Position, can_finish }
 import ./square_set { SquareSet }
-
-// Counting has an allowance of its own, which is far more than any bridge is known to need.
-const counting_effort = full_effort / 10
 
 // Returns bottlenecks that share no square, starting with one that stops the fewest kinds of load.
 pub fn bottlenecks(position: Position) -> List<Bottleneck> {

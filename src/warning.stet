@@ -1,7 +1,7 @@
 // Decides whether to warn of a bottleneck, and puts it into words.
 import unicode/wrapping
 import ./bottleneck { Bottleneck }
-import ./effort { Effort }
+import ./effort { Effort, narrowing_effort }
 import ./ice { Square }
 import ./outlook { is_to_blame, needs_each }
 import ./party { Crosser, Party }
@@ -82,6 +82,7 @@ pub fn check(position: Position) -> Verdict {
     :lost(firm) => firm
   }
 
+  effort = Effort(narrowing_effort)
   solver.Blame { squares, is_rough } = solver.fatal_squares(position, firm, edit effort)
   text = "Bottleneck at {place(squares)}! Whatever the order and the routes, the ice there gives "
     + "out before everyone is past."

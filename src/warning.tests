@@ -1,4 +1,6 @@
-import ./helpers { ice_of, small_position, traveler }
+import ./bridges { bridges }
+import ./effort { solving_effort }
+import ./helpers { ice_of, move_of, small_position, traveler }
 import ./model
 import ./square_set { SquareSet }
 
@@ -81,4 +83,12 @@ test "a warning's words name just the squares that it marks, in the same order" 
   }
 
   expect warned >= 400
+}
+
+test "the costliest dead end known on the nine bridges is judged with ease, and narrowed in full" {
+  set_time_limit(120s)
+  position = bridges[7].start.after(move_of(:guide, "b4 c4 d3 e2 f1 g1"))
+  var tenth = Effort(solving_effort / 10)
+  expect solver.solve(position, edit tenth) == :lost(SquareSet())
+  expect warning_at(position) is not none
 }

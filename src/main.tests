@@ -1,4 +1,6 @@
 import server/scenarios { becomes_true, check_concurrent, run_command, start_command }
+import server/scenarios { CommandResult, write_file }
+import ./helpers { thin_channel }
 
 test "it plays until quit or the end of the input" with scenarios {
   scenarios.run(main, autostart: false, () => {
@@ -24,5 +26,340 @@ test "it answers each line as it's typed" with scenarios {
 test "of two runs that save different bridges to one file, only one does" with scenarios {
   scenarios.run(main, autostart: false, () => {
     check_concurrent("", "", first_input: "save a.ice", second_input: "next\nsave a.ice")
+  })
+}
+
+const opening = """
+  WHAT THE ICE WILL BEAR
+  Get everyone to the east bank. Nobody can step on ice thinner than their weight.
+  Type a name and the squares to step on, as in: ada a1 b1 b2 ...
+  Type help for the rules and the other commands.
+
+  Bridge 1 of 9: First Ice
+  Every crosser thins the way for the next. Who should go first?
+
+   west    a   b   c   d   east
+     1 ##  4   5   3   ~  ##
+     2 ##  2   4   4   5  ##
+
+                     weight  wear  stride
+     Ada    waiting       2     1       1  guide
+     Bruno  waiting       4     2       1
+  """
+
+// Checks all that a run prints after its opening screen.
+fn expect_run(input: Str, replies: Str) {
+  expect run_command("", input: input)
+    == CommandResult { exit_code: 0, stdout: "{opening}\n\n{replies}\n\n" }
+}
+
+test "a loaded bridge is played to the end, and listed" with scenarios {
+  scenarios.run(main, autostart: false, () => {
+    write_file("thin.ice", thin_channel)
+    expect_run(
+      "load thin.ice\nada with pip a2 b2 c2 d2\nbridges\nnext\n",
+      """
+        Bridge 10 of 10: Thin Channel
+        Who goes first?
+
+         west    a   b   c   d   east
+           1 ##  3'  4'  2'  ~  ##
+           2 ## (4) (5) (5) (4) ##
+           (n) just stepped on   n' just melted
+
+                          weight  wear  stride
+           Ada  waiting        2     1       1  guide
+           Mo   across         3     1       1  has the stove
+           Pip  waiting        1     1       1  child
+                with Ada       3     1       1
+
+        Ada with Pip crosses.
+
+         west    a   b   c   d   east
+           1 ##  3   4   2   ~  ##
+           2 ## (3) (4) (4) (3) ##
+           (n) just stepped on
+
+                          weight  wear  stride
+           Ada  across         2     1       1  guide
+           Mo   across         3     1       1  has the stove
+           Pip  across         1     1       1  child
+                with Ada       3     1       1
+
+        Everyone is across, in 2 crossings! Type next for another bridge.
+
+          1. First Ice
+          2. Stepping Stones
+          3. The Stove
+          4. Back for Pip
+          5. The Hourglass
+          6. Floes
+          7. A Warm Hand
+          8. Three Small Pairs of Boots
+          9. The Thaw
+        > 10. Thin Channel (crossed)
+
+        Bridge 1 of 10: First Ice
+        Every crosser thins the way for the next. Who should go first?
+
+         west    a   b   c   d   east
+           1 ##  4   5   3   ~  ##
+           2 ##  2   4   4   5  ##
+
+                           weight  wear  stride
+           Ada    waiting       2     1       1  guide
+           Bruno  waiting       4     2       1
+        """,
+    )
+  })
+}
+
+test "a file's lines come in any order and any case" with scenarios {
+  scenarios.run(main, autostart: false, () => {
+    write_file(
+      "My Bridge, v2.ice",
+      """
+        cross ZED b1
+
+        ice ~ 5 ~
+        Walker Zed 4 2
+        TITLE Two Hops
+        ice 1 1 1
+        walker Al 1 1
+        cross mckay, B1
+        guide McKay 2 2
+
+        """,
+    )
+    expect_run(
+      "LOAD  My Bridge, v2.ice \nundo\n",
+      """
+        Bridge 10 of 10: Two Hops
+
+         west    a   b   c   east
+           1 ##  ~  (2)  ~  ##
+           2 ##  1   1   1  ##
+           (n) just stepped on
+
+                           weight  wear  stride
+           McKay  across        2     1       2  guide
+           Zed    across        4     2       2
+           Al     waiting       1     1       1
+
+        Took back 1 crossing.
+
+         west    a   b   c   east
+           1 ##  ~  (3)  ~  ##
+           2 ##  1   1   1  ##
+           (n) just stepped on
+
+                           weight  wear  stride
+           McKay  waiting       2     1       2  guide
+           Zed    across        4     2       2
+           Al     waiting       1     1       1
+        """,
+    )
+  })
+}
+
+test "each load adds a bridge" with scenarios {
+  scenarios.run(main, autostart: false, () => {
+    write_file("thin.ice", thin_channel)
+    expect_run(
+      "load thin.ice\nrestart\nload thin.ice\nbridges\nbridge 12\n",
+      """
+        Bridge 10 of 10: Thin Channel
+        Who goes first?
+
+         west    a   b   c   d   east
+           1 ##  3'  4'  2'  ~  ##
+           2 ## (4) (5) (5) (4) ##
+           (n) just stepped on   n' just melted
+
+                          weight  wear  stride
+           Ada  waiting        2     1       1  guide
+           Mo   across         3     1       1  has the stove
+           Pip  waiting        1     1       1  child
+                with Ada       3     1       1
+
+        Took back 1 crossing.
+
+         west    a   b   c   d   east
+           1 ##  4   5   3   ~  ##
+           2 ##  5   6   6   5  ##
+
+                          weight  wear  stride
+           Ada  waiting        2     1       1  guide
+           Mo   waiting        3     1       1  has the stove
+           Pip  waiting        1     1       1  child
+                with Ada       3     1       1
+
+        Bridge 11 of 11: Thin Channel
+        Who goes first?
+
+         west    a   b   c   d   east
+           1 ##  3'  4'  2'  ~  ##
+           2 ## (4) (5) (5) (4) ##
+           (n) just stepped on   n' just melted
+
+                          weight  wear  stride
+           Ada  waiting        2     1       1  guide
+           Mo   across         3     1       1  has the stove
+           Pip  waiting        1     1       1  child
+                with Ada       3     1       1
+
+          1. First Ice
+          2. Stepping Stones
+          3. The Stove
+          4. Back for Pip
+          5. The Hourglass
+          6. Floes
+          7. A Warm Hand
+          8. Three Small Pairs of Boots
+          9. The Thaw
+          10. Thin Channel
+        > 11. Thin Channel (begun)
+
+        The bridges are numbered 1 to 11.
+        """,
+    )
+  })
+}
+
+test "a bridge that can't be crossed, or isn't there, isn't added" with scenarios {
+  scenarios.run(main, autostart: false, () => {
+    write_file(
+      "short.ice",
+      """
+        title One Short
+        guide Ada 2 1
+        walker Bruno 4 1
+        ice 6 3 6
+        cross bruno a1 b1 c1
+
+        """,
+    )
+    expect_run(
+      "load short.ice\nload gone.ice\nbridges\n",
+      """
+        Can't load short.ice: the party can't get across.
+        Bottleneck at b1! It won't bear Bruno, and there's no way round.
+
+        Can't load gone.ice: there's no such file.
+
+        > 1. First Ice
+          2. Stepping Stones
+          3. The Stove
+          4. Back for Pip
+          5. The Hourglass
+          6. Floes
+          7. A Warm Hand
+          8. Three Small Pairs of Boots
+          9. The Thaw
+        """,
+    )
+  })
+}
+
+test "a file can't cheat" with scenarios {
+  scenarios.run(main, autostart: false, () => {
+    write_file("cheat.ice", "{thin_channel}\ncross ada with pip a1 b1 c1 c2 d2\n")
+    expect_run(
+      "load cheat.ice\nbridges\n",
+      """
+        Can't load cheat.ice, line 10: Ada with Pip would break through at c1: 2 of ice won't bear a weight of 3.
+
+        > 1. First Ice
+          2. Stepping Stones
+          3. The Stove
+          4. Back for Pip
+          5. The Hourglass
+          6. Floes
+          7. A Warm Hand
+          8. Three Small Pairs of Boots
+          9. The Thaw
+        """,
+    )
+  })
+}
+
+test "a game is saved only over its own bridge, and a later run loads it" with scenarios {
+  scenarios.run(main, autostart: false, () => {
+    write_file("notes.txt", "Buy milk.\n")
+    write_file("thin.ice", thin_channel)
+    expect_run(
+      "save notes.txt\nsave thin.ice\nsave first.ice\nada a1 b1 b2 c2 d2\nsave first.ice\n",
+      """
+        Can't save notes.txt: it holds something else.
+
+        Can't save thin.ice: it holds something else.
+
+        Saved First Ice to first.ice, with 0 crossings.
+
+        Ada crosses.
+
+         west    a   b   c   d   east
+           1 ## [3] (4) [3]  ~  ##
+           2 ## [2] [3] [3] (4) ##
+           (n) just stepped on   [n] bottleneck
+
+                           weight  wear  stride
+           Ada    across        2     1       1  guide
+           Bruno  waiting       4     2       1
+
+        Bottleneck at a1 and a2! It won't bear Bruno, and there's no way round. Also
+        too weak: b2 and c1; c2.
+        Type undo to take a crossing back.
+
+        Saved First Ice to first.ice, with 1 crossing.
+        """,
+    )
+
+    expect_run(
+      "load first.ice\nhint\nundo\nload thin.ice\n",
+      """
+        Bridge 10 of 10: First Ice
+        Every crosser thins the way for the next. Who should go first?
+
+         west    a   b   c   d   east
+           1 ## [3] (4) [3]  ~  ##
+           2 ## [2] [3] [3] (4) ##
+           (n) just stepped on   [n] bottleneck
+
+                           weight  wear  stride
+           Ada    across        2     1       1  guide
+           Bruno  waiting       4     2       1
+
+        Bottleneck at a1 and a2! It won't bear Bruno, and there's no way round. Also
+        too weak: b2 and c1; c2.
+        Type undo to take a crossing back.
+
+        They can't all get across from here. Try: undo 1
+
+        Took back 1 crossing.
+
+         west    a   b   c   d   east
+           1 ##  4   5   3   ~  ##
+           2 ##  2   4   4   5  ##
+
+                           weight  wear  stride
+           Ada    waiting       2     1       1  guide
+           Bruno  waiting       4     2       1
+
+        Bridge 11 of 11: Thin Channel
+        Who goes first?
+
+         west    a   b   c   d   east
+           1 ##  3'  4'  2'  ~  ##
+           2 ## (4) (5) (5) (4) ##
+           (n) just stepped on   n' just melted
+
+                          weight  wear  stride
+           Ada  waiting        2     1       1  guide
+           Mo   across         3     1       1  has the stove
+           Pip  waiting        1     1       1  child
+                with Ada       3     1       1
+        """,
+    )
   })
 }

@@ -1,0 +1,168 @@
+#!/usr/bin/env python3
+"""Gives the built program the largest, hardest and oddest files. Each line has five seconds."""
+import collections
+import os
+import pathlib
+import random
+import subprocess
+import sys
+import time
+
+RANDOM_BRIDGES = int(sys.argv[1]) if len(sys.argv) > 1 else 300
+CANT_TELL = "I can't tell if they can still get across."
+program = subprocess.Popen(
+    [os.environ["PROGRAM"]], stdin=subprocess.PIPE, stdout=subprocess.PIPE, text=True
+)
+slowest = 0
+
+
+def ask(line):
+    """Returns the answer to a line. A line that's always refused marks where it ends."""
+    global slowest
+    started = time.monotonic()
+    program.stdin.write(line + "\nbridge 0\n")
+    program.stdin.flush()
+    answer = ""
+    while not (printed := program.stdout.readline()).startswith("The bridges are numbered"):
+        assert printed, f"the program ended after {line!r}"
+        answer += printed
+    slowest = max(slowest, time.monotonic() - started)
+    assert slowest < 5, line
+    return answer.strip()
+
+
+def load(lines):
+    """Loads a file of these lines, which have slashes between them."""
+    pathlib.Path("a.ice").write_text("".join(line.strip() + "\n" for line in lines.split("/")))
+    return ask("load a.ice")
+
+
+def scene_of(screen):
+    return screen[screen.index(" west "):]
+
+
+def follow_hints():
+    """Follows the hints to a win, and returns the scenes on the way."""
+    scenes = [scene_of(ask("look"))]
+    while (hint := ask("hint")).startswith("Try: "):
+        scenes.append(scene_of(ask(hint[5:])))
+        assert len(scenes) <= 14, scenes
+    assert hint == "Everyone is across already.", hint
+    assert not any("Bottleneck" in scene or CANT_TELL in scene for scene in scenes), scenes
+    return scenes
+
+
+def check_slow_bridges():
+    assert load("""title Slow / guide Ada 3 2 / walker Bo 4 2 / walker Cy 4 1 / walker Di 4 2 /
+        child Ed 1 2 / child Flo 2 2 stove /
+        ice 5 2 2 9 5 9 5 8 / ice 6 8 6 9 8 8 ~ 5 / ice 8 8 3 ~ 4 ~ ~ 9 / ice 3 5 5 9 5 ~ 7 6
+    """).startswith("Bridge 10 of 10: Slow")
+    follow_hints()
+    assert load("""title Slower / guide Ada 1 1 / walker Bo 3 3 / walker Cy 2 1 stove /
+        child Di 1 1 / child Ed 2 1 / child Flo 2 1 /
+        ice 6 5 4 6 ~ 8 6 6 / ice 5 ~ 3 ~ 8 6 ~ 3 / ice 6 ~ ~ 7 4 8 7 4 / ice 3 9 7 4 4 7 9 3 /
+        ice 7 3 6 9 6 ~ 5 9
+    """).startswith("Can't load a.ice: the party can't get across.\nBottleneck at a4 and b5!")
+
+
+def check_giving_up():
+    """If a better search comes to judge these bridges, find others that it can't."""
+    before = ask("bridges")
+    assert load("""title Fog / guide Ada 2 1 / walker Bo 5 3 / walker Cy 5 1 stove /
+        walker Di 2 2 / child Ed 2 2 / child Flo 1 1 / cross nobody /
+        ice 7 5 9 ~ 8 7 7 7 5 8 / ice 6 7 6 7 7 5 9 8 6 7 / ice ~ 8 9 5 7 ~ ~ ~ 5 7 /
+        ice 9 7 5 6 ~ 5 ~ 5 7 9 / ice 9 8 ~ 5 ~ ~ 7 7 6 6 / ice 5 5 8 7 8 ~ 7 7 9 5
+    """) == "Can't load a.ice: it's too hard to judge."
+    assert ask("bridges") == before
+
+    row = "a2 b2 c2 d2 e2 f2 g2 h2 i2 j2"
+    screen = load(f"""title Mist / guide Ada 1 1 / walker Bo 1 2 / walker Cy 5 3 stove /
+        walker Di 1 2 / child Ed 2 1 / child Flo 1 1 / cross cy {row} /
+        ice ~ ~ 5 7 6 6 7 ~ ~ 5 / ice 9 5 5 7 5 5 8 7 9 5 / ice 5 7 5 ~ 9 ~ 9 7 6 7 /
+        ice 6 8 7 6 ~ ~ 8 9 7 9 / ice 9 6 ~ ~ 8 9 ~ 9 8 6 / ice 8 7 8 ~ 8 5 5 9 5 9
+    """)
+    assert screen.endswith("\n\n" + CANT_TELL) and "[" not in screen, screen
+    assert ask("hint") == CANT_TELL
+
+    # Play goes on, and a hint goes back past the position that can't be judged.
+    assert "Bottleneck" in ask(f"bo {row}")
+    assert ask("hint") == "They can't all get across from here. Try: undo 2"
+    assert ask("undo").endswith(CANT_TELL)
+    ask("undo")
+    follow_hints()
+
+
+def check_long_games():
+    """The guide goes to and fro until three columns are open water."""
+    west, east = "c{0} f{0} h{0}", "h{0} f{0} c{0}"
+    party = "title Long / guide Ada 1 3 / walker Bo 9 1 /" + "ice 9 9 9 9 9 9 9 9 9 9 /" * 6
+    routes = [(east if turn % 2 else west).format(turn % 6 + 1) for turn in range(54)]
+    assert "Bottleneck" in load(party + "/".join(f"cross ada {route}" for route in routes))
+    assert ask("hint") == "They can't all get across from here. Try: undo 49"
+    assert ask("save long.ice") == "Saved Long to long.ice, with 54 crossings."
+
+    # A file of 64 KB, nearly all of it one route.
+    screen = load(party + "cross ada" + " a1 a2" * 10_880)
+    assert screen == "Can't load a.ice, line 10: Ada would step into open water at a1.", screen
+
+
+def check_other_files():
+    os.mkfifo("pipe")
+    for verb in "load", "save":
+        for name in "pipe", "/dev/zero", "/dev/stdin":
+            assert ask(f"{verb} {name}") == f"Can't {verb} {name}: it isn't an ordinary file."
+        assert ask(f"{verb} .") == f"Can't {verb} .: it's a folder."
+        assert ask(f"{verb} a\0b") == f"Can't {verb} a\ufffdb: that isn't a usable name."
+        assert ask(f"{verb} {'x' * 5000}").endswith(": that isn't a usable name.")
+    with open("vast", "w") as vast:
+        vast.truncate(1 << 30)
+    assert ask("load vast") == "Can't load vast: it's larger than 64 KB."
+    assert ask("save vast") == "Can't save vast: it holds something else."
+
+
+def random_bridge(rng, is_largest):
+    length, width, count = (10, 6, 8) if is_largest else (rng.randint(1, n) for n in (10, 6, 8))
+    lines, thinnest, stove = [], rng.randint(1, 9), rng.randrange(count + 2)
+    for at in range(count):
+        role = rng.choice(["walker", "child"]) if at else "guide"
+        weight = rng.randint(1, {"guide": 3, "walker": 6, "child": 2}[role])
+        name, stride = "ABCDEFGH"[at] * 12, rng.choice([1, 1, 1, 2, 2, 3])
+        lines.append(f"{role} {name} {weight} {stride}" + " stove" * (at == stove))
+    for _ in range(width):
+        marks = ["~" if rng.random() < 0.12 else rng.randint(thinnest, 9) for _ in range(length)]
+        lines.append("ice " + " ".join(map(str, marks)))
+    rng.shuffle(lines)
+    return "/".join(["title Random"] + lines)
+
+
+def check_random_bridges():
+    """Each that loads is crossed by its hints, and is then saved, loaded and undone."""
+    rng, outcomes = random.Random(1), collections.Counter()
+    for number in range(RANDOM_BRIDGES):
+        screen = load(random_bridge(rng, is_largest=number % 4 == 0))
+        if screen == "Can't load a.ice: it's too hard to judge.":
+            outcomes["too hard"] += 1
+        elif screen.startswith("Can't load a.ice: the party can't get across.\nBottleneck at "):
+            outcomes["impassable"] += 1
+        else:
+            assert screen.startswith("Bridge "), screen
+            outcomes["crossed"] += 1
+            scenes = follow_hints()
+            assert ask("save a.ice").startswith(f"Saved Random to a.ice, with {len(scenes) - 1} ")
+            assert scene_of(ask("load a.ice")) == scenes.pop()
+            while scenes:
+                assert scene_of(ask("undo")) == scenes.pop()
+    assert outcomes["too hard"] <= RANDOM_BRIDGES // 100, outcomes
+    assert min(outcomes["crossed"], outcomes["impassable"]) >= RANDOM_BRIDGES // 5, outcomes
+    return dict(outcomes)
+
+
+ask("look")
+check_slow_bridges()
+check_giving_up()
+check_long_games()
+check_other_files()
+outcomes = check_random_bridges()
+program.stdin.close()
+assert program.wait() == 0
+print(f"random bridges: {outcomes}; the slowest answer took {slowest:.2f} s")

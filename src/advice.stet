@@ -1,6 +1,8 @@
 // Decides what a hint suggests.
+import ./bridge { Bridge, rest_of_plan_works }
 import ./effort { Effort }
 import ./game { Game }
+import ./ice { squares_settle_ice }
 import ./position { Move, Position, can_finish, leads_to }
 import ./solver
 
@@ -11,7 +13,13 @@ pub type Advice =
 
 // Fails with TooHard if it can't tell whether they can still get across.
 pub fn advise(game: Game) -> Advice {
-  claim if game.is_on_plan() { succeeds }
+  claim if game.position.party.is_across() { succeeds and result == :rest }
+  claim if game.is_on_plan() and not game.position.party.is_across() {
+    succeeds
+      and game.bridge.plan.get(game.turns.size) is some(stage)
+      and result == :cross(stage.move)
+  }
+
   claim if succeeds {
     (result is :take_back(_, _)) == not can_finish(game.position)
   }
@@ -33,7 +41,11 @@ pub fn advise(game: Game) -> Advice {
   }
 
   if game.position.party.is_across() { return :rest }
-  if game.is_on_plan() { return :cross(game.bridge.plan[game.turns.size].move) }
+  if game.is_on_plan() {
+    proof rest_of_plan_works(game.bridge, game.turns.size)
+    proof rest_of_plan_works(game.bridge, game.turns.size + 1)
+    return :cross(game.bridge.plan[game.turns.size].move)
+  }
 
   var effort = Effort()
   if solver.solve(game.position, edit effort) is :found(plan) { return :cross(plan[0].move) }
@@ -54,4 +66,23 @@ pub fn advise(game: Game) -> Advice {
   }
 
   :take_back(game.turns.size - made, has_doubts)
+}
+
+// The game never calls this. It states that following the hints from the start of any bridge gets
+// everyone over, in no more crossings than its plan has.
+pub fn hints_get_everyone_over(bridge: Bridge) -> Bool {
+  claim succeeds and result
+
+  var game = Game(bridge)
+  for made in 0..bridge.plan.size {
+    invariant game.bridge == bridge and game.turns.size == made and game.is_on_plan()
+
+    :cross(move) = advise(game) else return game.position.party.is_across()
+    proof rest_of_plan_works(bridge, made)
+    game.play(move)
+    proof squares_settle_ice(game.position.ice, bridge.plan[made].next.ice)
+  }
+
+  proof rest_of_plan_works(bridge, bridge.plan.size)
+  game.position.party.is_across()
 }

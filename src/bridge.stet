@@ -1,5 +1,5 @@
 // A puzzle that's fit to play, since it comes with a way to get everyone across.
-import ./position { Position, Stage, gets_everyone_across }
+import ./position { Position, Stage, can_finish, gets_everyone_across }
 
 pub type Bridge {
   pub readonly title: Text,
@@ -20,4 +20,12 @@ pub fn Bridge.planned_after(self, made: Size) -> read Position {
   require made <= @plan.size
 
   if made == 0 { @start } else { @plan[made - 1].next }
+}
+
+pub proof fn rest_of_plan_works(bridge: Bridge, made: Size) {
+  require made <= bridge.plan.size
+  claim gets_everyone_across(bridge.planned_after(made), bridge.plan[made..])
+  claim can_finish(bridge.planned_after(made))
+
+  if made > 0 { rest_of_plan_works(bridge, made - 1) }
 }

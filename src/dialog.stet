@@ -220,6 +220,14 @@ pub fn respond(edit session: Session, line: Str) -> Reply {
     session.games.size == old session.games.size
   }
 
+  // No file is written but the one that a save names, and that gets the open game.
+  claim never uses files except [files.read, storage.store]
+  claim before storage.store(file, saved) {
+    saved == (old session).game()
+      and command.parse(saved, line) returns :save(named)
+      and named == file
+  }
+
   // Nothing is saved unasked, so a game that ended unasked would be lost.
   claim result.is_last == asks_to_quit(line)
 

@@ -1,5 +1,5 @@
 // One attempt at a bridge, which remembers every crossing so that it can be undone.
-import ./bridge { Bridge }
+import ./bridge { Bridge, rest_of_plan_works }
 import ./ice { is_no_thicker }
 import ./position { Move, Position, can_finish, is_legal, leads_to }
 
@@ -41,6 +41,7 @@ pub fn Game.was_on_plan(self, made: Size) -> Bool {
   claim if result { can_finish(@position_after(made)) }
   claim if made == 0 { result }
 
+  proof if made <= @bridge.plan.size { rest_of_plan_works(@bridge, made) }
   made <= @bridge.plan.size and @position_after(made) == @bridge.planned_after(made)
 }
 

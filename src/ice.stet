@@ -123,6 +123,22 @@ pub spec fn is_no_thicker(later: Ice, earlier: Ice) -> Bool {
   is_same_size(later, earlier) and every square: Square { later.at(square) <= earlier.at(square) }
 }
 
+pub proof fn squares_settle_ice(a: Ice, b: Ice) {
+  require is_same_size(a, b), every square: Square { a.at(square) == b.at(square) }
+  claim a == b
+
+  prove every column in 0..max_length {
+    every row in 0..max_width { a.thickness[column][row] == b.thickness[column][row] }
+  } by {
+    square_matches(a, b, Square { column, row })
+  }
+}
+
+proof fn square_matches(a: Ice, b: Ice, square: Square) {
+  require every other: Square { a.at(other) == b.at(other) }
+  claim a.thickness[square.column][square.row] == b.thickness[square.column][square.row]
+}
+
 // Why a route can't be walked.
 pub type Misstep =
   | no_route

@@ -82,6 +82,15 @@ pub fn fatal_squares(position: Position, firm: SquareSet, edit effort: Effort) -
   suspects = all.minus(firm)
   var fatal = suspects, is_rough = false
   for square in copy suspects {
+    // Each square that's been kept was needed, even with more of the others wearing.
+    invariant is_rough or every kept: Square {
+      if fatal.has(kept) and not _rest.has(kept) {
+        any tried: SquareSet {
+          fatal.is_within_but(kept, tried) and not is_lost(position, all.minus(tried))
+        }
+      }
+    }
+
     fewer = fatal.minus(SquareSet.of([square]))
     plan = effort.share(2, (edit half) => search(position, all.minus(fewer), edit half)) catch _ {
       is_rough = true

@@ -191,6 +191,7 @@ test "a save that fails says why, and leaves the old file whole" {
   expect answer("save gone/x") == ["Can't save gone/x: there's no such folder."]
 
   Fs.free_bytes = 0
+  expect answer("save games/thin.ice") == ["Can't save games/thin.ice: it holds something else."]
   expect answer("load games/thin.ice; undo; save games/thin.ice")
     == ["Can't save games/thin.ice: the disk is full."]
   expect Fs.files["games/thin.ice"] == thin_channel.bytes

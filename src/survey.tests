@@ -1,3 +1,4 @@
+import random
 import ./helpers { ice_of, large_position, small_position, traveler }
 import ./party { Traveler }
 
@@ -81,4 +82,21 @@ test "every find passes its checks, on a bridge of any size" {
   }
 
   expect with_no_route >= 200 and stuck - with_no_route >= 200 and with_several >= 200
+}
+
+test "every find passes its checks, with any weights that a file allows" {
+  set_time_limit(120s)
+  var too_heavy_for_any_ice = 0
+  for seed in 0..3000 {
+    var position = large_position(u64(seed)), rng = random.new(seed)
+    edit party = position.party
+    party.guide.weight = rng.between(1, 9)
+    for edit walker in party.walkers { walker.weight = rng.between(1, 9) }
+    for edit child in party.children { child.weight = rng.between(1, 9) }
+    is_too_heavy = party.crossers_left().any(crosser => party.load_of(crosser).weight > 9)
+    expect bottlenecks(position).size > 0 or not is_too_heavy
+    if is_too_heavy { too_heavy_for_any_ice += 1 }
+  }
+
+  expect too_heavy_for_any_ice >= 200
 }

@@ -185,6 +185,12 @@ test "a save leaves any other file as it was" {
   expect Fs.files["other"] == other.bytes
 }
 
+test "a file that holds something else is said to, even where nothing can be written" {
+  put("notes", "Buy milk.\n")
+  Fs.failing_changes = [0]
+  expect answer("save notes") == ["Can't save notes: it holds something else."]
+}
+
 test "a save that fails says why, and leaves the old file whole" {
   put("games/thin.ice", thin_channel)
   expect answer("save games") == ["Can't save games: it's a folder."]

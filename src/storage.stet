@@ -61,12 +61,13 @@ fn replacement(contents: [u8]?, game: Game) -> List<u8> {
 pub fn store(file: Str, game: Game) {
   claim never uses files except [files.read, io.update]
 
-  io.update(
-    ordinary_path(file),
-    max_file_bytes,
-    lock_wait,
-    contents => replacement(contents, game),
-  ) catch io.Error(e) {
+  {
+    path = ordinary_path(file)
+
+    // An update fails before it looks if it can't write in the folder, so look first too.
+    if io.exists(path) { _ = replacement(io.read(path, max_file_bytes), game) }
+    io.update(path, max_file_bytes, lock_wait, contents => replacement(contents, game))
+  } catch io.Error(e) {
     fail match e.reason {
       :too_large => something_else
       :missing | :not_folder => Flaw { reason: "there's no such folder." }

@@ -88,6 +88,10 @@ fn alarm_at(game: Game) -> Alarm {
   }
 
   claim if game.is_on_plan() { result == Alarm {} }
+  claim if not game.is_on_plan() and warning.check(game.position) fails _ {
+    result == Alarm { lines: ["", cannot_tell] }
+  }
+
   claim if warning.check(game.position) returns :passable(_) { result == Alarm {} }
   claim if warning.check(game.position) returns :stuck(found) {
     result.squares == found.squares and found.lines().is_prefix_of(result.lines[1..])

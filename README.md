@@ -1,6 +1,6 @@
 # What the Ice Will Bear
 
-A route puzzle for the terminal. Get a whole party over a melting ice bridge, where every crosser thins the way for those who follow. There are nine bridges.
+A route puzzle for the terminal. Get a whole party over a melting ice bridge, where every crosser thins the way for those who follow. There are nine bridges, and you can make your own.
 
     stet build
     tmp/main
@@ -21,24 +21,53 @@ Each square shows its thickness, and `~` is open water. Nobody can step on ice t
 
 `undo` takes a crossing back, `hint` suggests one, and `help` has the rules and the other commands.
 
+## Bridge files
+    title Thin Channel
+    story Who goes first?
+    guide Ada 2 1
+    walker Mo 3 1 stove
+    child Pip 1 1
+    ice 4 5 3 ~
+    ice 5 6 6 5
+    cross mo a2 b2 c2 d2
+
+Lines come in any order, and blank ones are skipped. Rows, walkers, children and crossings keep their order. Case is ignored, but text is shown as written. A file is at most 64 KB.
+- There's one title, and perhaps one story, each of up to 79 characters.
+- A traveler has a name, a weight (1 to 9), a stride (1 to 3) and perhaps `stove`. A party has one guide, at most eight travelers and at most one stove. Names are 1 to 12 letters, a to z, all different, and never a command word or `with`.
+- The ice is as it was before any crossing. It has 1 to 6 equal rows of 1 to 10 squares, each 1 to 9 or `~`.
+- A crossing is written as you'd type it. The crossings may end in a dead end or a win.
+
+`load FILE` adds the bridge to the end of the list, makes its crossings and opens it. From then on it's like any other. FILE is the rest of the line, and may have spaces and commas. A refused load changes nothing. It gives the first that applies of: a malformed line, something that's lacking or can't be read, a party that can't get across from the start, and a refused crossing.
+
+`save FILE` writes the open bridge, with the crossings that haven't been undone. It replaces a file only if that's a bridge file with the same starting ice and party. A save that fails says why, and leaves the old file whole.
+
+## Hard bridges
+Every line is answered within five seconds, so the search may give up. It counts its work and not the time, so it gives up on the same positions on every machine.
+- If the start can't be judged, the load is refused as too hard to judge. That happens to about 1 random bridge in 1,000, and to 15 in 1,000 of the very largest, with 60 squares and eight travelers.
+- If a later position can't be, play goes on, with `I can't tell if they can still get across.` in place of a warning or a hint. That never happens while you follow the hints from the start.
+- A warning may name more squares than it needs, and a hint may undo more crossings than it needs, if it's too hard to find the fewest.
+
 ## What's proved
-These hold for any bridge and any party, whenever the program answers. It isn't proved that it always does, or how soon.
+These hold for any bridge and any party, whenever the program answers. It isn't proved that it always does, how soon, or how seldom it gives up.
 
 **Crossings**
 - Until everyone is across, a crossing is accepted exactly when the rules allow it: every step is on the bridge, within the stride, and on ice that bears the weight at that moment. A child only goes with the guide, and only the guide goes back.
 - A crossing removes exactly the stated amounts, from just the squares stepped on and those beside the stove. It moves nobody else, and the bridge keeps its length and width. A refused one changes nothing.
+- In every game, even one from a file, legal crossings lead from the bridge's start to where it stands.
 
 **Typed lines**
 - Each line is answered as it was typed, until `quit`, `exit` or the end of the input.
 - Unless a line's first word is `undo` or `restart`, it leaves no ice thicker on any bridge, and nothing changes between lines.
 - A line changes no bridge but the open one: by one legal crossing, or by an undo, which puts back exactly the earlier position.
+- Only a load adds a bridge, and it leaves the others as they were. No file is written but by a line that's read as a save.
 - A line that's read as a crossing is read as the travelers and the squares that it names. One that's read as `undo 3` or `bridge 2` takes back just that many crossings, or opens just that bridge, if there are that many.
 - After `look`, or any line that changes something, the reply has the map and any warning, and is printed. The map shows each square's thickness in its own row and column. It has brackets only in a dead end, on just the squares that were found to blame, and of the rest it marks just those that the last crossing stepped on or melted.
 
 **Warnings and hints**
-- If no order and no routes get everyone across, there's a warning.
-- A warning that's found by search, which says "Whatever the order and the routes", is true. Its squares would stop the party even if no other ice wore or melted, and that's no longer so if any one is left out.
-- A crossing that a hint picks is legal, and leaves a way for everyone. A hint says to undo only in a dead end, and by the fewest crossings that get out of it.
+- Every bridge, built in or loaded, can be crossed, and following the hints from its start gets everyone over. A file is said to have a party that can't get across only if that's true.
+- If no order and no routes get everyone across, there's a warning, or else the game says that it can't tell.
+- A warning that's found by search, which says "Whatever the order and the routes", is true. Its squares would stop the party even if no other ice wore or melted, and unless narrowing them was too hard, that's no longer so if any one is left out.
+- A crossing that a hint picks is legal, and leaves a way for everyone. A hint says to undo only in a dead end, and by enough crossings to get out of it. Those are the fewest, unless an earlier position was too hard to judge.
 
 ## What's checked as it runs
 The other warnings come from counting the ice that some squares can spare. Each is checked before it's shown, and a failed check would stop the program. It's proved that if the checks pass:
@@ -47,7 +76,10 @@ The other warnings come from counting the ice that some squares can spare. Each 
 
 ## What's only tested
 - That the checks above never fail, on thousands of random bridges of every size.
-- That each of the nine bridges can be crossed, and that following the hints gets everyone over.
+- That loading what was saved gives back the same bridge, position and crossings to undo, on random games. So are the rest of reading a file, the order of the refusals, and that a refused load changes nothing.
+- That a save leaves any other file alone, and leaves the old file or the new when the disk fails, the power goes or two runs save at once.
+- That each line takes under five seconds, that no file stops the program, and that giving up is rare. test/bridge_files.py tries hard, large, odd and random files on the built program.
+- That the search never gives up on the nine bridges. The costliest position found there by random play takes a fortieth of its allowance.
 - That a well-formed line is understood, apart from a plain `undo` or `restart`.
 - The words of warnings, hints and refusals, including the squares, names and numbers in them, and that no other words of a reply read like a warning. So are the greeting, the map's legend and the party's table.
 - That the rules which the proofs use are the intended ones. A player who tries everything (src/model.tests) judges small bridges. test/random_play.py plays the built program on the real ones, and on past any warning. From what it prints, it checks the ice, the stated wear, the marks, undo, the hints, the names and numbers in warnings, and whether each endgame should have one.

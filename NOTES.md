@@ -1,21 +1,22 @@
 # Notes
 
 ## Open questions about the spec
-- **When does a file hold "the same starting ice and party"?** When it's well formed, and has the same ice and the same travelers in the same order, whatever the case of their names. Its title, story and crossings don't count, even a crossing that would be refused. Walkers or children in another order are "something else", so that file is kept.
-- **Is a control character in a title, a story or a file's name "shown as written"?** No. It's kept and saved, but shown as �, since a friend's file could otherwise redraw the screen.
+- **Does a load count as an undo, when its bridge has been played further than the file?** Yes. It takes that bridge's crossings back, as `restart` would, and makes the file's, so its ice can be thicker than before. What wasn't saved is lost, with no message.
+- **What should a hint say when five seconds aren't enough to find the way out?** That takes a long run of crossings on a hard bridge. It says to undo as far as it got, in the usual words, so there the game may still warn or be unable to tell.
 
 ## Rules that must always hold
 1. Nobody steps on ice thinner than their weight, or further than their stride, and any route that keeps to that is allowed. That goes for a file's crossings too.
 2. Each step removes exactly the stated amount, the stove melts just the squares alongside, and no other ice changes.
-3. Ice never grows back except by undo, and undo puts back exactly what was there.
+3. Ice never grows back except by undo, and undo puts back exactly what was there. A load into a bridge's place undoes all its crossings, and then makes the file's.
 4. A child only crosses with the guide, and a crossing moves nobody but those who make it.
 5. A bottleneck warning appears only when those still waiting really can't all get past it.
 6. If they can't all get across any more, I'm told so, or else that the game can't tell.
 7. Every bridge, built in or loaded, can be crossed, and following the hints from its start gets everyone over.
 8. Loading what I saved gives back exactly the same bridge, position and crossings to undo.
-9. A refused load changes nothing, and no file stops the program.
+9. A load leaves every other bridge as it was, a refused one changes nothing, and no file stops the program.
 10. A save replaces only a bridge file with the same starting ice and party. One that fails leaves the old file whole.
 11. Every line is answered within five seconds. Giving up is rare, the same on every machine, and never happens on the nine bridges.
+12. A hint never undoes past a position from which the game knows a way across.
 
 ## Other rules
 - A step removes 1, or 2 at a weight of 4 or more.
@@ -27,10 +28,12 @@
 - A warning doesn't stop play. A won bridge takes no more crossings until one is undone.
 - If someone has no route at all, the warning names the thin ice in their way. It names open water only if thicker ice wouldn't help.
 - Where counting finds several bottlenecks that share no square, all are marked, and the first is explained.
-- In a dead end, `hint` says how many crossings to undo. It goes back past any position that can't be judged, to one that's known to have a way across.
+- In a dead end, `hint` says to undo the fewest crossings that reach a position with a known way across. It goes back past a position only if the game, standing there, would warn or say that it can't tell.
 - Any bridge can be opened at any time, and one that's left stays as it was. Nothing is kept between runs but what `save` writes.
 - Commands and names ignore case, commas may separate squares, and an empty line shows the ice again.
 - `exit` means `quit`, `rules` and `?` mean `help`, `undo all` means `restart`, and `bridge` by itself means `bridges`.
+- For `load` and `save`, "the same starting ice and party" means the same ice and the same travelers in the same order, whatever the case of their names. The title, the story, the crossings and the file's name don't count. A file that `save` replaces has to be well formed, though its crossings needn't be legal.
+- A control character in a title, a story or a file's name is kept and saved, but shown as �.
 - A bridge file is UTF-8, with or without a byte-order mark or CR LF, and 64 KB is 65,536 bytes. Spaces around a title or a story are dropped, and neither may be empty.
 - A line that repeats or exceeds what came before, such as a second title, a name that's taken or a row of another length, is the malformed one.
 - A `cross` line that's empty or begins with a command word is malformed. Any other fault in it is a refused crossing.

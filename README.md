@@ -37,7 +37,9 @@ Lines come in any order, and blank ones are skipped. Rows, walkers, children and
 - The ice is as it was before any crossing. It has 1 to 6 equal rows of 1 to 10 squares, each 1 to 9 or `~`.
 - A crossing is written as you'd type it. The crossings may end in a dead end or a win.
 
-`load FILE` adds the bridge to the end of the list, makes its crossings and opens it. From then on it's like any other. FILE is the rest of the line, and may have spaces and commas. A refused load changes nothing. It gives the first that applies of: a malformed line, something that's lacking or can't be read, a party that can't get across from the start, and a refused crossing.
+`load FILE` makes the file's crossings and opens its bridge. If the list has a bridge with the same starting ice and party, built in or loaded, the file takes its place: it keeps its number, and gets the file's title, story, spelling of names and crossings, instead of any that you'd made there. Any other bridge is added at the end. "The same" means the same ice and the same travelers in the same order, whatever the case of their names.
+
+FILE is the rest of the line, and may have spaces and commas. A refused load changes nothing. It gives the first that applies of: a malformed line, something that's lacking or can't be read, a party that can't get across from the start, and a refused crossing.
 
 `save FILE` writes the open bridge, with the crossings that haven't been undone. It replaces a file only if that's a bridge file with the same starting ice and party. A save that fails says why, and leaves the old file whole.
 

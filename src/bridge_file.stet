@@ -180,5 +180,5 @@ pub fn write(game: Game) -> Text {
 // Says whether this is a bridge file with that starting ice and party, whatever the names' case.
 pub fn has_start(contents: [u8], start: Position) -> Bool {
   file = parse(contents) catch _ { return false }
-  start_lines(file.start).equals_no_case_ascii(start_lines(start))
+  file.start.is_like(start)
 }

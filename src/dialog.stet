@@ -8,7 +8,7 @@ import ./ice { Square, heavy_weight, is_no_thicker }
 import ./loading { Impassable }
 import ./position { can_finish, is_legal, leads_to }
 import ./refusal { obey_or_explain }
-import ./session { Session }
+import ./session { Session, is_one_load_on }
 import ./storage
 import ./view { printable }
 import ./warning
@@ -34,7 +34,8 @@ const help = """
   look                    show the ice again
   bridges                 list the bridges
   next, bridge 2          go to another, leaving this one as it is
-  load FILE               add the bridge in a file to the list, and open it
+  load FILE               open the bridge in a file, in place of the one with
+                          the same starting ice and party, or else as a new one
   save FILE               write this bridge and its crossings to a new file,
                           or over one with the same starting ice and party
   help, quit
@@ -214,12 +215,14 @@ fn report(session: Session, order: Command) -> List<Text> {
 pub data Reply { lines: List<Text>, is_last: Bool = false }
 
 pub fn respond(edit session: Session, line: Str) -> Reply {
-  // Only a load adds a bridge, and it leaves the others as they were. A refused one changes
-  // nothing.
+  // Only a load adds or replaces a bridge, and it leaves the others as they were. A refused one
+  // changes nothing.
   claim if asks_to_load(line) {
-    session == old session
-      or (session.current == old session.games.size
-        and session.games == old session.games + [session.game()])
+    if last load returned loaded {
+      session.game() == loaded and is_one_load_on(session, old session)
+    } else {
+      session == old session
+    }
   } else {
     session.games.size == old session.games.size
   }
@@ -235,18 +238,26 @@ pub fn respond(edit session: Session, line: Str) -> Reply {
   // Nothing is saved unasked, so a game that ended unasked would be lost.
   claim result.is_last == asks_to_quit(line)
 
-  // No line but an undo or a restart leaves any ice thicker, on any bridge.
+  // No line but an undo or a restart leaves any ice thicker, on any bridge but one that it loads.
   claim if not asks_to_undo(line) {
     every at, game in old session.games {
-      is_no_thicker(session.games[at].position.ice, game.position.ice)
+      (asks_to_load(line) and at == session.current)
+        or is_no_thicker(session.games[at].position.ice, game.position.ice)
     }
   }
 
-  // A line changes only the open bridge: by one legal crossing, or back to just how it once was.
+  // Even a load leaves each bridge its starting ice. A game's ice is what its crossings leave of
+  // that, so a load brings back none that a restart wouldn't.
+  claim every at, game in old session.games {
+    session.games[at].bridge.start.ice == game.bridge.start.ice
+  }
+
+  // Any other line changes only the open bridge: by one legal crossing, or back to just how it
+  // once was.
   spec was = (old session).game()
   claim every at in 0..old session.games.size {
     game = session.games[at]
-    if game != (old session.games)[at] {
+    if game != (old session.games)[at] and not asks_to_load(line) {
       at == old session.current
         and if asks_to_undo(line) {
           is_taken_back(game, was)
@@ -282,7 +293,7 @@ pub fn respond(edit session: Session, line: Str) -> Reply {
 
   if order is :load(file) {
     loaded = load(file) catch e { return Reply { lines: e.lines } }
-    session.add(loaded)
+    session.put(loaded)
   }
 
   obey_or_explain(edit session, order) catch e { return Reply { lines: [e.message] } }

@@ -105,14 +105,65 @@ test "following the hints crosses every bridge, with no warning on the way" {
   expect respond(edit session, "next").lines == ["You've crossed every bridge."]
 }
 
-test "a load opens its bridge as `bridge N` would, at the end of the list, every time" {
+test "a load opens its bridge as `bridge N` would, at the end of the list if it's new" {
   put("thin.ice", thin_channel)
   expect answer("load thin.ice") == answer("load thin.ice; bridge 1; bridge 10")
   expect answer("load thin.ice")[..2] == ["Bridge 10 of 10: Thin Channel", "Who goes first?"]
   expect answer("load thin.ice; restart; load thin.ice; bridges")[9..]
-    == ["  10. Thin Channel", "> 11. Thin Channel (begun)"]
+    == ["> 10. Thin Channel (begun)"]
   expect answer("load thin.ice; bridge 9; next")[0] == "Bridge 10 of 10: Thin Channel"
   expect answer("load thin.ice; bridge 11") == ["The bridges are numbered 1 to 10."]
+}
+
+test "a save goes back to its bridge's place, however far that was played, and moves no other" {
+  var session = new_session()
+  for line in "{bruno_first}; save first; bridge 3; bruno a2 b2 b3 c3 d3 e3".split(';') {
+    _ = respond(edit session, line)
+  }
+
+  saved = session.games
+  since = each("undo", "ada a2 b2 c2 d2", "restart; ada a1 b1 b2 c2 d2")
+  for line in "bridge 1; {since}; {each("look", "next")}".split(';') {
+    _ = respond(edit session, line)
+  }
+
+  expect respond(edit session, "load first").lines == answer("{bruno_first}; bridge 1")
+  expect session.games == saved and session.current == 0
+}
+
+test "each of the nine bridges loads into its own place, with the same hints" {
+  var session = new_session()
+  for line in ["bridge {each(1..=bridges.size)}", "save mine"] { _ = respond(edit session, line) }
+  var next_day = new_session()
+  _ = respond(edit next_day, "load mine")
+  expect next_day == session
+}
+
+test "a load takes a bridge's place just when a save of that bridge would replace the file" {
+  (from, to, is_same) = each(
+    ("Thin", "Other", true),
+    ("story Who goes first?", "", true),
+    ("cross mo a2 b2 c2 d2", "", true),
+    ("Ada", "ADA", true),
+    ("Mo", "mo", true),
+    ("Pip", "pIP", true),
+    ("3 ~", "3 1", false),
+    ("9 9 9 9", "9 9 9 9\nice ~ ~ ~ ~", false),
+    ("Pip", "Jo", false),
+    ("Pip 1 1", "Pip 1 2", false),
+    ("Ada 2", "Ada 1", false),
+    ("child Pip", "walker Pip", false),
+    (" stove", "", false),
+    ("child Kit 1 1", "", false),
+    ("Pip 1 1\nchild Kit", "Kit 1 1\nchild Pip", false),
+  )
+
+  original = thin_channel.replace("Pip 1 1", "Pip 1 1\nchild Kit 1 1").replace("5 6 6 5", "9 9 9 9")
+  put("thin.ice", original)
+  put("other", original.replace(from, to))
+  heading = answer("load thin.ice; load other")[0]
+  expect heading.starts_with(if is_same { "Bridge 10 of 10:" } else { "Bridge 11 of 11:" })
+  expect answer("load thin.ice; save other")[0].starts_with("Saved") == is_same
 }
 
 test "a title is shown as written, but for control characters, and a story may be left out" {
@@ -151,8 +202,7 @@ test "a save has the crossings that weren't undone, and loads as it was" {
   expect answer("{first_bridge}; undo; save My Game, 1")
     == ["Saved First Ice to My Game, 1, with 1 crossing."]
   later = each("look", "undo", "hint", "ada a2 b2 c2 d2")
-  expect answer("load My Game, 1; {later}").filter(line => not line.starts_with("Bridge "))
-    == answer("{bruno_first}; {later}").filter(line => not line.starts_with("Bridge "))
+  expect answer("load My Game, 1; {later}") == answer("{bruno_first}; {later}")
 }
 
 test "a save replaces a file with the same starting ice and party" {

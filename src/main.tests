@@ -162,7 +162,7 @@ test "a file's lines come in any order and any case" with scenarios {
   })
 }
 
-test "each load adds a bridge" with scenarios {
+test "a file that's loaded again adds no copy" with scenarios {
   scenarios.run(main, autostart: false, () => {
     write_file("thin.ice", thin_channel)
     expect_run(
@@ -194,7 +194,7 @@ test "each load adds a bridge" with scenarios {
            Pip  waiting        1     1       1  child
                 with Ada       3     1       1
 
-        Bridge 11 of 11: Thin Channel
+        Bridge 10 of 10: Thin Channel
         Who goes first?
 
          west    a   b   c   d   east
@@ -217,10 +217,9 @@ test "each load adds a bridge" with scenarios {
           7. A Warm Hand
           8. Three Small Pairs of Boots
           9. The Thaw
-          10. Thin Channel
-        > 11. Thin Channel (begun)
+        > 10. Thin Channel (begun)
 
-        The bridges are numbered 1 to 11.
+        The bridges are numbered 1 to 10.
         """,
     )
   })
@@ -318,7 +317,7 @@ test "a game is saved only over its own bridge, and a later run loads it" with s
     expect_run(
       "load first.ice\nhint\nundo\nload thin.ice\n",
       """
-        Bridge 10 of 10: First Ice
+        Bridge 1 of 9: First Ice
         Every crosser thins the way for the next. Who should go first?
 
          west    a   b   c   d   east
@@ -346,7 +345,7 @@ test "a game is saved only over its own bridge, and a later run loads it" with s
            Ada    waiting       2     1       1  guide
            Bruno  waiting       4     2       1
 
-        Bridge 11 of 11: Thin Channel
+        Bridge 10 of 10: Thin Channel
         Who goes first?
 
          west    a   b   c   d   east

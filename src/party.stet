@@ -45,6 +45,16 @@ pub fn Party.is_across(self) -> Bool {
     or @children.any(child => child.is_waiting()))
 }
 
+fn Traveler.in_lower_case(self) -> Traveler { Traveler { ..self, name: @name.lower_ascii() } }
+
+pub fn Party.in_lower_case(self) -> Party {
+  Party {
+    guide: @guide.in_lower_case(),
+    walkers: @walkers.map(walker => walker.in_lower_case()),
+    children: @children.map(child => child.in_lower_case()),
+  }
+}
+
 // Returns how often the guide still has to cross without a child: back for each one that's left
 // behind, or over just once if there's none to lead.
 pub fn Party.lone_crossings_left(self) -> Size {

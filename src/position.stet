@@ -4,6 +4,12 @@ import ./party { Crosser, Party, may_set_out, moved, weighed }
 
 pub data Position { ice: Ice, party: Party }
 
+// Says whether both have the same ice and the same travelers in the same order, whatever the case
+// of their names.
+pub fn Position.is_like(self, other: Position) -> Bool {
+  @ice == other.ice and @party.in_lower_case() == other.party.in_lower_case()
+}
+
 pub data Move { crosser: Crosser, route: List<Square> }
 
 pub spec fn is_legal(position: Position, move: Move) -> Bool {

@@ -1,5 +1,5 @@
 // A game on each bridge, one of which is open. A bridge that's left stays as it was, so that
-// nothing but an undo brings ice back.
+// nothing brings ice back but an undo, or a load that starts that bridge again.
 import ./bridge { Bridge }
 import ./command { Command }
 import ./game { Game, Turn }
@@ -32,15 +32,35 @@ pub fn Session.next_uncrossed(self) -> Size? {
   none
 }
 
-// Puts a game at the end of the list, and opens it.
-pub fn Session.add(edit self, take game: Game) {
-  claim @games == old @games + [old game] and @current == old @games.size
+// Opens a game in place of the one with the same starting ice and party, or else at the end of the
+// list.
+pub fn Session.put(edit self, take game: Game) {
+  claim @game() == old game and is_one_load_on(self, old self)
 
-  @games.push(game)
-  @current = @games.size - 1
+  if @games.find_where(other => other.bridge.start.is_like(game.bridge.start)) is some(at) {
+    @games[at] = game
+    @current = at
+  } else {
+    @games.push(game)
+    @current = @games.size - 1
+  }
 }
 
-// This is the only way to change a game that's in a session.
+// Says that only the open game is new. It took the place of one with the same starting ice and
+// party, and was added at the end only if there was none.
+pub spec fn is_one_load_on(later: Session, earlier: Session) -> Bool {
+  start = later.game().bridge.start
+  if earlier.games.get(later.current) is some(replaced) {
+    replaced.bridge.start.is_like(start)
+      and later.games.size == earlier.games.size
+      and every at, game in earlier.games { at == later.current or later.games[at] == game }
+  } else {
+    later.games == earlier.games + [later.game()]
+      and every game in earlier.games { not game.bridge.start.is_like(start) }
+  }
+}
+
+// This is the only way to change a game that's in a session, short of replacing it.
 pub fn Session.obey(edit self, command: Command) {
   claim @games.size == old @games.size
   claim every at, game in @games { game.bridge == (old @games)[at].bridge }

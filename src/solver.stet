@@ -25,13 +25,39 @@ pub fn solve(position: Position, edit effort: Effort) -> Solution {
   claim if succeeds and result is :found(plan) { gets_everyone_across(position, plan) }
   claim if succeeds { (result is :found(_)) == can_finish(position) }
   claim if succeeds and result is :lost(firm) { is_lost(position, firm) }
+  claim if old effort == Effort() { (succeeds and result is :found(_)) == finds_plan(position) }
 
-  solution = effort.share(3, (edit third) => try_everything(position, edit third)) catch _ {
-    try_guesses(position, edit effort)
+  solution: Solution = match seek_plan(position, edit effort) {
+    :settled(answer) => answer
+    :unsettled(draft) => :lost(try_suspects(position, draft, edit effort))
   }
 
   proof if solution is :lost(firm) { really_lost(position, firm) }
   solution
+}
+
+// Says whether `solve` finds a plan with its usual effort. That takes under half as much to tell,
+// since the rest can only go to show that there's none.
+pub fn finds_plan(position: Position) -> Bool {
+  claim if result { can_finish(position) }
+
+  var effort = Effort()
+  attempt = seek_plan(position, edit effort) catch _ { return false }
+  attempt is :settled(:found(_))
+}
+
+type Attempt = settled(Solution) | unsettled(Draft)
+
+// Tries everything, and if that's too much, asks the planner.
+fn seek_plan(position: Position, edit effort: Effort) -> Attempt {
+  claim if succeeds and result is :settled(:found(plan)) { gets_everyone_across(position, plan) }
+  claim if succeeds and result is :settled(:lost(firm)) { is_lost(position, firm) }
+
+  solution = effort.share(3, (edit third) => try_everything(position, edit third)) catch _ {
+    return ask_planner(position, edit effort)
+  }
+
+  :settled(solution)
 }
 
 fn try_everything(position: Position, edit effort: Effort) -> Solution {
@@ -39,19 +65,21 @@ fn try_everything(position: Position, edit effort: Effort) -> Solution {
   :found(plan)
 }
 
-// Asks the planner. If it finds no plan, the squares where it had most trouble are often enough to
-// stop the party by themselves.
-fn try_guesses(position: Position, edit effort: Effort) -> Solution {
-  claim if succeeds and result is :found(plan) { gets_everyone_across(position, plan) }
-  claim if succeeds and result is :lost(firm) { is_lost(position, firm) }
-
+fn ask_planner(position: Position, edit effort: Effort) -> Attempt {
   var draft = Draft(position) else fail TooHard {}
   moves = effort.share(8, (edit eighth) => draft.settle(edit eighth)) catch _ { [] }
-  if played_out(position, moves) is some(plan) { return :found(plan) }
+  plan = played_out(position, moves) else return :unsettled(draft)
+  :settled(:found(plan))
+}
+
+// The squares where the planner had most trouble are often enough to stop the party by themselves.
+// Returns the others, which may as well be firm.
+fn try_suspects(position: Position, draft: Draft, edit effort: Effort) -> SquareSet {
+  claim if succeeds { is_lost(position, result) }
 
   for count in suspect_counts {
     firm = SquareSet.on(position.ice, _ => true).minus(draft.trouble_spots(position.ice, count))
-    if search(position, firm, edit effort) is none { return :lost(firm) }
+    if search(position, firm, edit effort) is none { return firm }
   }
 
   fail TooHard {}

@@ -1,4 +1,4 @@
-import ./helpers { ice_of, move_of, plan_from, route_of, small_position, traveler }
+import ./helpers { ice_of, large_position, move_of, plan_from, route_of, small_position, traveler }
 import ./model
 import ./party { Party }
 
@@ -90,4 +90,14 @@ test "a dead end that's too large to search in full is found from the planner's 
   :lost(firm) = solve(position, edit for_solve) else panic("g2 can't last")
   expect fatal_squares(position, firm, edit for_solve)
     == Blame { squares: route_of("g2"), is_rough: false }
+}
+
+test "it says that it finds a plan just when it does" {
+  set_time_limit(120s)
+  for seed in 0..100 {
+    position = large_position(u64(seed))
+    var effort = Effort()
+    is_found = (solve(position, edit effort) is :found(_)) catch _ { false }
+    expect (seed, finds_plan(position)) == (seed, is_found)
+  }
 }

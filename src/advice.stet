@@ -1,15 +1,16 @@
 // Decides what a hint suggests.
 import ./bridge { Bridge, rest_of_plan_works }
-import ./effort { Effort }
+import ./effort { Effort, glancing_effort }
 import ./game { Game }
 import ./ice { squares_settle_ice }
 import ./position { Move, Position, can_finish, leads_to }
 import ./solver
 
-pub type Advice =
-  | cross(Move)
-  | take_back(count: Size, is_rough: Bool)  // If it's rough, fewer might do.
-  | rest
+// A hint has five seconds, and a hard position takes about an eighth of a second to judge. A game
+// with no wasted trip has at most 13 crossings, so it never needs this many.
+const max_positions_judged = 16
+
+pub type Advice = cross(Move) | take_back(count: Size) | rest
 
 // Fails with TooHard if it can't tell whether they can still get across.
 pub fn advise(game: Game) -> Advice {
@@ -20,9 +21,7 @@ pub fn advise(game: Game) -> Advice {
       and result == :cross(stage.move)
   }
 
-  claim if succeeds {
-    (result is :take_back(_, _)) == not can_finish(game.position)
-  }
+  claim if succeeds { (result is :take_back(_)) == not can_finish(game.position) }
 
   claim if succeeds and result == :rest { game.position.party.is_across() }
 
@@ -31,13 +30,13 @@ pub fn advise(game: Game) -> Advice {
     any next: Position { leads_to(game.position, move, next) and can_finish(next) }
   }
 
-  // It takes back enough crossings to get out of a dead end, and no more.
-  claim if succeeds and result is :take_back(count, is_rough) {
+  // It never goes back past a position with a known way across. It stops at one, unless it has run
+  // out of positions that it may judge.
+  claim if succeeds and result is :take_back(count) {
     kept = game.turns.size - count
     1 <= count <= game.turns.size
-      and can_finish(game.turns[kept].before)
-      and (is_rough
-        or every later in kept + 1..game.turns.size { not can_finish(game.turns[later].before) })
+      and (every later in kept + 1..game.turns.size { not knows_way(game, later) })
+      and (knows_way(game, kept) or count > max_positions_judged)
   }
 
   if game.position.party.is_across() { return :rest }
@@ -50,22 +49,39 @@ pub fn advise(game: Game) -> Advice {
   var effort = Effort()
   if solver.solve(game.position, edit effort) is :found(plan) { return :cross(plan[0].move) }
 
-  var made = game.turns.size - 1, has_doubts = false
-  while not game.was_on_plan(made) {
-    earlier = game.turns[made].before
-    is_way_out = effort.share(
-      2,
-      (edit half) => solver.solve(earlier, edit half) is :found(_),
-    ) catch _ {
-      has_doubts = true
-      false
-    }
-
-    if is_way_out { break }
+  var made = early_dead_end(game) - 1
+  for _ in 0..max_positions_judged {
+    if knows_way(game, made) { break }
     made -= 1
   }
 
-  :take_back(game.turns.size - made, has_doubts)
+  :take_back(game.turns.size - made)
+}
+
+// Says whether the game would know a way across, if it stood after its first `made` crossings.
+fn knows_way(game: Game, made: Size) -> Bool {
+  require made <= game.turns.size
+  claim if result { can_finish(game.position_after(made)) }
+
+  game.was_on_plan(made) or solver.finds_plan(game.position_after(made))
+}
+
+// Returns a number of crossings from which on a lost game was lost. It's the first such number,
+// unless a quick search couldn't tell. Every position after a dead end is one, so this can bisect.
+fn early_dead_end(game: Game) -> Size {
+  proved require not can_finish(game.position)
+  claim 1 <= result <= game.turns.size
+  claim every made in result..=game.turns.size { not can_finish(game.position_after(made)) }
+
+  var hopeful = 0, lost = game.turns.size
+  while lost - hopeful > 1 {
+    middle = (hopeful + lost) / 2
+    var effort = Effort(glancing_effort)
+    is_lost = (solver.solve(game.position_after(middle), edit effort) is :lost(_)) catch _ { false }
+    if is_lost { lost = middle } else { hopeful = middle }
+  }
+
+  lost
 }
 
 // The game never calls this. It states that following the hints from the start of any bridge gets

@@ -1,4 +1,6 @@
-import ./helpers { game_at, plan_from, small_position }
+import random
+import ./helpers { game_at, plan_from, small_position, wander }
+import ./warning
 
 // The claims say that no hint strands anyone, but not that hints bring the end any nearer.
 test "following the hints gets everyone over, with no crossing to spare" {
@@ -20,4 +22,28 @@ test "following the hints gets everyone over, with no crossing to spare" {
   }
 
   expect finished >= 200
+}
+
+test "a hint undoes as many crossings as a player would, who undid each that left a warning" {
+  set_time_limit(120s)
+  var deep_ones = 0
+  for seed in 0..1500 {
+    start = small_position(u64(seed))
+    if plan_from(start) is none { continue }
+
+    var game = game_at(start), rng = random.new(u64(seed))
+    for _ in 0..3 { wander(edit game, edit rng) }
+    :take_back(count) = advise(game) else continue
+
+    var undone = 0
+    while warning.check(game.position) is :stuck(_) {
+      game.undo(1)
+      undone += 1
+    }
+
+    expect (seed, count) == (seed, undone)
+    if count >= 3 { deep_ones += 1 }
+  }
+
+  expect deep_ones >= 50
 }

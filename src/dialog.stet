@@ -149,7 +149,7 @@ fn hint(game: Game) -> Text {
   suggestion = advice.advise(game) catch _ { return cannot_tell }
   match suggestion {
     :cross(move) => "Try: {command.spell(game.position.party, move)}"
-    :take_back(count, _) => "They can't all get across from here. Try: undo {count}"
+    :take_back(count) => "They can't all get across from here. Try: undo {count}"
     :rest => "Everyone is across already."
   }
 }

@@ -8,6 +8,9 @@ pub const counting_effort = 20_000_000
 pub const solving_effort = 36_000_000
 pub const narrowing_effort = 60_000_000
 
+// What a hint may spend on each position as it bisects a game, to find where it was lost.
+pub const glancing_effort = solving_effort / 3
+
 pub type Effort { pub readonly left: Size }
 
 // The effort ran out.

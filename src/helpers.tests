@@ -5,6 +5,7 @@ import ./game { Game }
 import ./ice { Ice, Square, Stride, max_length, max_width }
 import ./party { Crosser, Party, Traveler, Weight }
 import ./position { Move, Position, Stage }
+import ./routes { direct_routes }
 import ./solver
 
 pub const thin_channel = """
@@ -46,6 +47,19 @@ pub fn plan_from(position: Position) -> List<Stage>? {
 pub fn game_at(start: Position) -> Game {
   plan = plan_from(start) else panic("a bridge that can't be crossed")
   Game(Bridge("Test", none, start, plan))
+}
+
+// Makes crossings at random, some with a detour, until nobody finds a route.
+pub fn wander(edit game: Game, edit rng: random.Rng) {
+  for _ in 0..rng.below(12) {
+    if game.position.party.is_across() { return }
+    crosser = rng.choice(game.position.party.crossers_left() + [:guide]) else panic("not empty")
+    var effort = Effort()
+    var route = rng.choice(direct_routes(game.position, crosser, edit effort)) else continue
+    if rng.chance(0.3) { route.insert(0, route[0]) }
+    game.play(Move { crosser, route }) catch _ {}
+    if game.turns.size > 0 and rng.chance(0.1) { game.undo(1) }
+  }
 }
 
 // Returns a position on a bridge of at most 9 squares, which a slow model can search in full.

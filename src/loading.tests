@@ -1,10 +1,7 @@
 import random
 import ./bridges { bridges }
 import ./dialog
-import ./effort { Effort }
-import ./helpers { thin_channel }
-import ./position { Move }
-import ./routes { direct_routes }
+import ./helpers { thin_channel, wander }
 
 fn load(contents: Str) -> Game { game_from(bridge_file.parse(contents)) }
 
@@ -29,19 +26,6 @@ test "a refused crossing gets the words that typing it would" {
 
 test "a bridge that can't be crossed is refused before its crossings are looked at" {
   expect load("title T\ncross zed\nguide Ada 2 1\nice 9 1") fails Impassable { .. }
-}
-
-// Makes crossings at random, some with a detour, until nobody finds a route.
-fn wander(edit game: Game, edit rng: random.Rng) {
-  for _ in 0..rng.below(12) {
-    if game.position.party.is_across() { return }
-    crosser = rng.choice(game.position.party.crossers_left() + [:guide]) else panic("not empty")
-    var effort = Effort()
-    var route = rng.choice(direct_routes(game.position, crosser, edit effort)) else continue
-    if rng.chance(0.3) { route.insert(0, route[0]) }
-    game.play(Move { crosser, route }) catch _ {}
-    if game.turns.size > 0 and rng.chance(0.1) { game.undo(1) }
-  }
 }
 
 test "any game reads back exactly, with its crossings to undo" (seed: u64) {

@@ -1,5 +1,9 @@
 #!/usr/bin/env python3
-"""Gives the built program the largest, hardest and oddest files. Each line has five seconds."""
+"""Gives the built program the largest, hardest and oddest files. Each line has five seconds.
+
+That's for an optimized build, so run it by `stet test --scripts` with --thorough or --optimized.
+Without either, the program is a development build, which is four times slower.
+"""
 import collections
 import os
 import pathlib
@@ -27,7 +31,7 @@ def ask(line):
         assert printed, f"the program ended after {line!r}"
         answer += printed
     slowest = max(slowest, time.monotonic() - started)
-    assert slowest < 5, line
+    assert slowest < 5, f"{line!r} took {slowest:.1f} s. Is the build optimized?"
     return answer.strip()
 
 
@@ -106,6 +110,48 @@ def check_long_games():
     assert screen == "Can't load a.ice, line 10: Ada would step into open water at a1.", screen
 
 
+def load_trips(bridge, routes):
+    """Loads a bridge on which Ada has gone to and fro, by routes that have commas between them."""
+    return load(bridge + "/".join(f"cross ada {route.strip()}" for route in routes.split(",")))
+
+
+def check_long_dead_ends():
+    """A hint has many hard positions to go back over, and too little time to judge them all."""
+    # Each of 25 dead ends takes a long search.
+    assert "Bottleneck" in load_trips("""
+        title Deep / guide Ada 1 3 / child Bo 3 3 / walker Co 4 3 / walker Do 2 3 / child Eo 1 1 /
+        walker Fo 4 1 stove / ice 4 9 4 6 7 4 4 5 / ice 4 5 9 5 9 7 ~ ~ / ice 9 5 9 4 7 ~ 8 9 /
+        ice 8 8 5 4 4 6 7 7 / ice 4 5 ~ 4 9 9 7 6 / ice 5 8 7 ~ 9 6 ~ 8 /
+    """, """
+        c2 f2, f4 c4, c2 f2, f4 c4, c4 f4, f4 c4, c4 f4, f6 c6, c2 f2, f1 c1, c1 f1, f1 c1, c1 f1,
+        f4 e3 b3, c6 f6, f2 c2, c2 f2, f2 c2, c2 f2, f6 c6, c6 f6, f6 c6, c6 f6, h3 e3 c2,
+        c6 d5 f5, g1 e1 c2, b1 d1 g1, g1 e2 c3, c3 e2 g1, f5 d5 b5, a5 d5 f5, f5 d5 a5, c3 e3 g4,
+        h6 e6 b6, c3 e4 f5, g5 e4 c3
+    """)
+    assert ask("hint") == "They can't all get across from here. Try: undo 27"
+    assert "Bottleneck" in ask("undo 26")
+    screen = ask("undo")
+    assert "Bottleneck" not in screen and CANT_TELL not in screen, screen
+    assert ask("hint").startswith("Try: ")
+
+    # None of 36 positions can be judged. The hint stops short, since the next might have a way.
+    assert "Bottleneck" in load_trips("""
+        title Haze / guide Ada 1 3 / child Bo 2 2 / child Co 1 3 / walker Do 2 1 /
+        walker Eo 5 1 stove / child Fo 3 1 / walker Go 4 1 / walker Ho 3 1 /
+        ice 4 6 6 9 4 8 8 7 8 / ice 7 7 7 7 ~ 5 5 8 4 / ice ~ 9 2 7 9 9 8 ~ 9 /
+        ice 6 6 8 9 9 5 9 5 4 / ice 7 5 7 9 4 7 ~ 5 7 / ice 9 4 5 4 6 6 5 9 5 /
+    """, """
+        c5 e4 g4, g4 d4 c6, c6 e6 h6, g6 d6 c6, c6 d6 g6, g6 d6 c6, b5 d6 g6, g6 e6 b6, b6 e6 h6,
+        h6 e6 b6, b6 e6 h6, g4 d4 c3, c3 e4 g3, h6 e6 c5, c5 f5 h4, g1 d1 b1, c4 e5 h5, h5 e5 b5,
+        b5 e5 h5, h5 e5 b5, c4 f4 h5, g4 d4 b5, a4 d4 g4, h6 f5 c5, c5 f5 h6, h6 f5 c5, c5 f5 h6,
+        i4 f4 c4, c4 f4 i4, i4 f4 c4, c4 f4 i4, h4 e4 c4, c4 e4 h4, h4 e4 b4, b4 e4 h4, g4 e4 b4,
+        b4 e4 g4, g4 e4 b4, b4 d4 g4, g1 e1 b1
+    """)
+    assert ask("hint") == "They can't all get across from here. Try: undo 17"
+    for _ in range(17):
+        assert ask("undo").endswith(CANT_TELL)
+
+
 def check_other_files():
     os.mkfifo("pipe")
     for verb in "load", "save":
@@ -161,6 +207,7 @@ ask("look")
 check_slow_bridges()
 check_giving_up()
 check_long_games()
+check_long_dead_ends()
 check_other_files()
 outcomes = check_random_bridges()
 program.stdin.close()

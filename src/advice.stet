@@ -3,8 +3,10 @@ import ./bridge { Bridge, rest_of_plan_works }
 import ./effort { Effort, glancing_effort }
 import ./game { Game }
 import ./ice { squares_settle_ice }
+import ./outlook { is_lost, really_lost, stays_lost }
 import ./position { Move, Position, can_finish, leads_to }
 import ./solver
+import ./square_set { SquareSet }
 
 // A hint has five seconds, and a hard position takes about an eighth of a second to judge. A game
 // with no wasted trip has at most 13 crossings, so it never needs this many.
@@ -30,12 +32,14 @@ pub fn advise(game: Game) -> Advice {
     any next: Position { leads_to(game.position, move, next) and can_finish(next) }
   }
 
+  claim if succeeds and result is :cross(_) { knows_way(game, game.turns.size) }
+
   // It never goes back past a position with a known way across. It stops at one, unless it has run
   // out of positions that it may judge.
   claim if succeeds and result is :take_back(count) {
     kept = game.turns.size - count
     1 <= count <= game.turns.size
-      and (every later in kept + 1..game.turns.size { not knows_way(game, later) })
+      and (every later in kept + 1..game.turns.size { may_pass(game, later) })
       and (knows_way(game, kept) or count > max_positions_judged)
   }
 
@@ -50,7 +54,10 @@ pub fn advise(game: Game) -> Advice {
   if solver.solve(game.position, edit effort) is :found(plan) { return :cross(plan[0].move) }
 
   var made = early_dead_end(game) - 1
-  for _ in 0..max_positions_judged {
+  for judged in 0..max_positions_judged {
+    invariant 0 <= made < game.turns.size - judged
+    invariant every later in made + 1..game.turns.size { may_pass(game, later) }
+
     if knows_way(game, made) { break }
     made -= 1
   }
@@ -59,11 +66,16 @@ pub fn advise(game: Game) -> Advice {
 }
 
 // Says whether the game would know a way across, if it stood after its first `made` crossings.
-fn knows_way(game: Game, made: Size) -> Bool {
+pub fn knows_way(game: Game, made: Size) -> Bool {
   require made <= game.turns.size
   claim if result { can_finish(game.position_after(made)) }
 
   game.was_on_plan(made) or solver.finds_plan(game.position_after(made))
+}
+
+// Says that after `made` crossings there was no way across, or none that the game can find.
+pub spec fn may_pass(game: Game, made: Size) -> Bool {
+  not can_finish(game.position_after(made)) or not knows_way(game, made)
 }
 
 // Returns a number of crossings from which on a lost game was lost. It's the first such number,
@@ -75,13 +87,39 @@ fn early_dead_end(game: Game) -> Size {
 
   var hopeful = 0, lost = game.turns.size
   while lost - hopeful > 1 {
+    invariant every made in lost..=game.turns.size { not can_finish(game.position_after(made)) }
+
     middle = (hopeful + lost) / 2
-    var effort = Effort(glancing_effort)
-    is_lost = (solver.solve(game.position_after(middle), edit effort) is :lost(_)) catch _ { false }
-    if is_lost { lost = middle } else { hopeful = middle }
+    if glance(game.position_after(middle)) is some(firm) {
+      proof lost_from_then_on(game, middle, firm)
+      lost = middle
+    } else {
+      hopeful = middle
+    }
   }
 
   lost
+}
+
+// Returns none unless a quick search shows that the party is lost, even with these squares firm.
+fn glance(position: Position) -> SquareSet? {
+  claim if result is some(firm) { is_lost(position, firm) }
+
+  var effort = Effort(glancing_effort)
+  solution = solver.solve(position, edit effort) catch _ { return none }
+  if solution is :lost(firm) { firm } else { none }
+}
+
+proof fn lost_from_then_on(game: Game, made: Size, firm: SquareSet) {
+  require made <= game.turns.size, is_lost(game.position_after(made), firm)
+  claim every later in made..=game.turns.size { not can_finish(game.position_after(later)) }
+  decreases game.turns.size - made
+
+  really_lost(game.position_after(made), firm)
+  if game.turns.get(made) is some(turn) {
+    stays_lost(turn.before, firm, turn.move, game.position_after(made + 1))
+    lost_from_then_on(game, made + 1, firm)
+  }
 }
 
 // The game never calls this. It states that following the hints from the start of any bridge gets

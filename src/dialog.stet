@@ -88,6 +88,7 @@ fn alarm_at(game: Game) -> Alarm {
     result == Alarm {} or result == Alarm { lines: ["", cannot_tell] }
   }
 
+  claim if result == Alarm {} { advice.knows_way(game, game.turns.size) }
   claim if game.is_on_plan() { result == Alarm {} }
   claim if not game.is_on_plan() and warning.check(game.position) fails _ {
     result == Alarm { lines: ["", cannot_tell] }
@@ -151,6 +152,25 @@ fn hint(game: Game) -> Text {
     :cross(move) => "Try: {command.spell(game.position.party, move)}"
     :take_back(count) => "They can't all get across from here. Try: undo {count}"
     :rest => "Everyone is across already."
+  }
+}
+
+// Undo fewer crossings than a hint says, and the game warns or says that it can't tell. Nor does a
+// hint there suggest a crossing.
+pub proof fn hint_passes_no_way_out(game: Game, earlier: Game) {
+  require is_taken_back(earlier, game)
+  claim if advice.advise(game) returns :take_back(count) {
+    if game.turns.size - earlier.turns.size < count {
+      (if alarm_at(earlier) returns alarm { alarm != Alarm {} })
+        and not (advice.advise(earlier) returns :cross(_))
+    }
+  }
+
+  made = earlier.turns.size
+  prove earlier.position_after(made) == game.position_after(made)
+  prove earlier.is_on_plan() == game.was_on_plan(made)
+  prove if advice.advise(game) returns :take_back(count) {
+    if game.turns.size - made < count { advice.may_pass(game, made) }
   }
 }
 

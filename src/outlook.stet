@@ -7,7 +7,7 @@ part proofs/outlook
 
 import ./ice { Ice, Load, Square, is_same_size, left_after, spans }
 import ./party { may_set_out, moved, weighed }
-import ./position { Move, Position, Stage, can_finish, gets_everyone_across }
+import ./position { Move, Position, Stage, can_finish, gets_everyone_across, leads_to }
 import ./square_set { SquareSet }
 
 pub spec fn left_if_firm(

@@ -60,6 +60,7 @@ pub fn check(position: Position) -> Verdict {
   // There's a warning exactly when no moves, in any order and by any routes, get everyone across.
   claim if succeeds { (result is :stuck(_)) == not can_finish(position) }
   claim if succeeds and result is :passable(plan) { gets_everyone_across(position, plan) }
+  claim if succeeds and result is :passable(_) { solver.finds_plan(position) }
 
   // The squares that it names would stop the party even if no other ice wore or melted.
   claim if succeeds and result is :stuck(warning) { is_to_blame(position, warning.squares) }

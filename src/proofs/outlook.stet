@@ -14,6 +14,17 @@ proof fn real_plan_counts(position: Position, firm: SquareSet, stages: [Stage]) 
   if stages.first() is some(stage) { real_plan_counts(stage.next, firm, stages[1..]) }
 }
 
+// No crossing leads out of a dead end.
+pub proof fn stays_lost(position: Position, firm: SquareSet, move: Move, next: Position) {
+  require is_lost(position, firm), leads_to(position, move, next)
+  claim is_lost(next, firm)
+
+  prove may_lead_to(position, firm, move, next)
+  prove every plan: Plan { not may_finish(next, firm, plan.stages) } by {
+    plan_fails(position, firm, Plan { stages: [Stage { move, next }] + plan.stages })
+  }
+}
+
 // Says that all the ice that's firm in `fewer` is firm in `more`. Open water has nothing to lose.
 spec fn is_as_firm(ice: Ice, more: SquareSet, fewer: SquareSet) -> Bool {
   every square: Square {

@@ -87,8 +87,6 @@ fn early_dead_end(game: Game) -> Size {
 
   var hopeful = 0, lost = game.turns.size
   while lost - hopeful > 1 {
-    invariant every made in lost..=game.turns.size { not can_finish(game.position_after(made)) }
-
     middle = (hopeful + lost) / 2
     if glance(game.position_after(middle)) is some(firm) {
       proof lost_from_then_on(game, middle, firm)

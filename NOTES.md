@@ -2,7 +2,7 @@
 
 ## Open questions about the spec
 - **Does a load count as an undo, when its bridge has been played further than the file?** Yes. It takes that bridge's crossings back, as `restart` would, and makes the file's, so its ice can be thicker than before. What wasn't saved is lost, with no message.
-- **What should a hint say when five seconds aren't enough to find the way out?** That takes a long run of crossings on a hard bridge. It says to undo as far as it got, in the usual words, so there the game may still warn or be unable to tell.
+- **What should a hint say when five seconds aren't enough to find the way out?** That takes more than 16 hard positions in a row. It says to undo as far as it got, in the usual words, so there the game may still warn or be unable to tell. Going further could break rule 12, and looking further rule 11.
 
 ## Rules that must always hold
 1. Nobody steps on ice thinner than their weight, or further than their stride, and any route that keeps to that is allowed. That goes for a file's crossings too.

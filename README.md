@@ -47,7 +47,8 @@ FILE is the rest of the line, and may have spaces and commas. A refused load cha
 Every line is answered within five seconds, so the search may give up. It counts its work and not the time, so it gives up on the same positions on every machine.
 - If the start can't be judged, the load is refused as too hard to judge. That happens to about 1 random bridge in 1,000, and to 15 in 1,000 of the very largest, with 60 squares and eight travelers.
 - If a later position can't be, play goes on, with `I can't tell if they can still get across.` in place of a warning or a hint. That never happens while you follow the hints from the start.
-- A warning may name more squares than it needs, and a hint may undo more crossings than it needs, if it's too hard to find the fewest.
+- A warning may name more squares than it needs, if it's too hard to find the fewest.
+- In a dead end, a hint undoes the fewest crossings that reach a position with a known way across. It goes back past a position only if the game, standing there, would warn or say that it can't tell. It has time to judge 16 hard positions, so after a longer run of them it stops short, where the game may still warn or be unable to tell. That takes a game with many wasted trips.
 
 ## What's proved
 These hold for any bridge and any party, whenever the program answers. It isn't proved that it always does, how soon, or how seldom it gives up.
@@ -59,9 +60,10 @@ These hold for any bridge and any party, whenever the program answers. It isn't 
 
 **Typed lines**
 - Each line is answered as it was typed, until `quit`, `exit` or the end of the input.
-- Unless a line's first word is `undo` or `restart`, it leaves no ice thicker on any bridge, and nothing changes between lines.
-- A line changes no bridge but the open one: by one legal crossing, or by an undo, which puts back exactly the earlier position.
-- Only a load adds a bridge, and it leaves the others as they were. No file is written but by a line that's read as a save.
+- Unless a line's first word is `undo` or `restart`, it leaves no ice thicker on any bridge but one that it loads. No line changes a bridge's starting ice, and nothing changes between lines.
+- Apart from a load, a line changes no bridge but the open one: by one legal crossing, or by an undo, which puts back exactly the earlier position.
+- Only a load adds or replaces a bridge. It opens the game that it read, in place of one with the same starting ice and party, or at the end if there's none. It leaves every other bridge as it was, and a refused one changes nothing. Which parties count as the same is only tested.
+- No file is written but by a line that's read as a save.
 - A line that's read as a crossing is read as the travelers and the squares that it names. One that's read as `undo 3` or `bridge 2` takes back just that many crossings, or opens just that bridge, if there are that many.
 - After `look`, or any line that changes something, the reply has the map and any warning, and is printed. The map shows each square's thickness in its own row and column. It has brackets only in a dead end, on just the squares that were found to blame, and of the rest it marks just those that the last crossing stepped on or melted.
 
@@ -69,7 +71,8 @@ These hold for any bridge and any party, whenever the program answers. It isn't 
 - Every bridge, built in or loaded, can be crossed, and following the hints from its start gets everyone over. A file is said to have a party that can't get across only if that's true.
 - If no order and no routes get everyone across, there's a warning, or else the game says that it can't tell.
 - A warning that's found by search, which says "Whatever the order and the routes", is true. Its squares would stop the party even if no other ice wore or melted, and unless narrowing them was too hard, that's no longer so if any one is left out.
-- A crossing that a hint picks is legal, and leaves a way for everyone. A hint says to undo only in a dead end, and by enough crossings to get out of it. Those are the fewest, unless an earlier position was too hard to judge.
+- A crossing that a hint picks is legal, and leaves a way for everyone. A hint says to undo only in a dead end.
+- After undoing fewer crossings than a hint says, the game warns or says that it can't tell, and suggests no crossing. Undoing as many as it says, if that's 16 or fewer, reaches a position with a way across.
 
 ## What's checked as it runs
 The other warnings come from counting the ice that some squares can spare. Each is checked before it's shown, and a failed check would stop the program. It's proved that if the checks pass:
@@ -78,9 +81,10 @@ The other warnings come from counting the ice that some squares can spare. Each 
 
 ## What's only tested
 - That the checks above never fail, on thousands of random bridges of every size.
-- That loading what was saved gives back the same bridge, position and crossings to undo, on random games. So are the rest of reading a file, the order of the refusals, and that a refused load changes nothing.
+- That loading what was saved gives back the same bridge, position and crossings to undo, on random games. So are the rest of reading a file, and the order of the refusals.
+- That a hint which undoes more than 16 crossings gets out of the dead end, unless there were too many hard positions on the way.
 - That a save leaves any other file alone, and leaves the old file or the new when the disk fails, the power goes or two runs save at once.
-- That each line takes under five seconds, that no file stops the program, and that giving up is rare. test/bridge_files.py tries hard, large, odd and random files on the built program.
+- That each line takes under five seconds, that no file stops the program, and that giving up is rare. test/bridge_files.py tries hard, large, odd and random files on the built program. It needs an optimized build, as in `stet test --thorough --scripts`.
 - That the search never gives up on the nine bridges. The costliest position found there by random play takes a fortieth of its allowance.
 - That a well-formed line is understood, apart from a plain `undo` or `restart`.
 - The words of warnings, hints and refusals, including the squares, names and numbers in them, and that no other words of a reply read like a warning. So are the greeting, the map's legend and the party's table.

@@ -1,8 +1,8 @@
 #!/usr/bin/env python3
 """Gives the built program the largest, hardest and oddest files. Each line has five seconds.
 
-That's for an optimized build, so run it by `stet test --scripts` with --thorough or --optimized.
-Without either, the program is a development build, which is four times slower.
+That's for an optimized build, so run it by `stet test --thorough --scripts`, as the gate does.
+Without --thorough, the program is a development build, which is four times slower.
 """
 import collections
 import os

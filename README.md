@@ -51,7 +51,7 @@ Every line is answered within five seconds, so the search may give up. It counts
 - In a dead end, a hint undoes the fewest crossings that reach a position with a known way across. It goes back past a position only if the game, standing there, would warn or say that it can't tell. It has time to judge 16 hard positions, so after a longer run of them it stops short, where the game may still warn or be unable to tell. That takes a game with many wasted trips.
 
 ## What's proved
-These hold for any bridge and any party, whenever the program answers. It isn't proved that it always does, how soon, or how seldom it gives up.
+These hold for any bridge and any party, whenever the program answers. It isn't proved that it always does, how soon, or how seldom it gives up. What a warning, a hint or a refusal decides is proved as below, but putting it into words is only tested. That includes the squares, names and numbers in those words.
 
 **Crossings**
 - Until everyone is across, a crossing is accepted exactly when the rules allow it: every step is on the bridge, within the stride, and on ice that bears the weight at that moment. A child only goes with the guide, and only the guide goes back.
@@ -60,24 +60,31 @@ These hold for any bridge and any party, whenever the program answers. It isn't 
 
 **Typed lines**
 - Each line is answered as it was typed, until `quit`, `exit` or the end of the input.
-- Unless a line's first word is `undo` or `restart`, it leaves no ice thicker on any bridge but one that it loads. No line changes a bridge's starting ice, and nothing changes between lines.
-- Apart from a load, a line changes no bridge but the open one: by one legal crossing, or by an undo, which puts back exactly the earlier position.
-- Only a load adds or replaces a bridge. It opens the game that it read, in place of one with the same starting ice and party, or at the end if there's none. It leaves every other bridge as it was, and a refused one changes nothing. Which parties count as the same is only tested.
-- No file is written but by a line that's read as a save.
 - A line that's read as a crossing is read as the travelers and the squares that it names. One that's read as `undo 3` or `bridge 2` takes back just that many crossings, or opens just that bridge, if there are that many.
-- After `look`, or any line that changes something, the reply has the map and any warning, and is printed. The map shows each square's thickness in its own row and column. It has brackets only in a dead end, on just the squares that were found to blame, and of the rest it marks just those that the last crossing stepped on or melted.
+- Only `undo`, `restart` and `load` can leave any ice thicker. No line changes a bridge's starting ice, and nothing changes between lines.
+- Apart from a load, a line changes no bridge but the open one: by one legal crossing, or by an undo, which puts back exactly the earlier position.
+- After `look`, or any line that changes something, the map and any warning are printed.
+- The map shows each square's thickness in its own row and column. Square brackets appear only in a dead end, on just the squares that were found to blame. Any other square is marked exactly when the last crossing stepped on it or melted it.
+
+**Loading and saving**
+- Only a load adds or replaces a bridge. It leaves every other bridge as it was, and a refused one changes nothing.
+- A loaded game opens in place of a bridge with the same starting ice and party, or at the end if there's none. Which parties count as the same is only tested.
+- No file is written but by a line that's read as a save. That loading it gives back the same game is only tested.
 
 **Warnings and hints**
 - Every bridge, built in or loaded, can be crossed, and following the hints from its start gets everyone over. A file is said to have a party that can't get across only if that's true.
 - If no order and no routes get everyone across, there's a warning, or else the game says that it can't tell.
-- A warning that's found by search, which says "Whatever the order and the routes", is true. Its squares would stop the party even if no other ice wore or melted, and unless narrowing them was too hard, that's no longer so if any one is left out.
+- A warning that says "Whatever the order and the routes" is true: its squares would stop the party even if no other ice wore or melted. None of them could be left out, unless the game gave up on narrowing them down. It doesn't say when it has.
 - A crossing that a hint picks is legal, and leaves a way for everyone. A hint says to undo only in a dead end.
-- After undoing fewer crossings than a hint says, the game warns or says that it can't tell, and suggests no crossing. Undoing as many as it says, if that's 16 or fewer, reaches a position with a way across.
+- A hint never undoes too far. Undo fewer crossings than it says, and the game warns or says that it can't tell, and suggests no crossing.
+- A hint undoes far enough to leave a way across, unless it says to undo more crossings than its limit on positions to judge. That the limit is 16 is only tested.
 
 ## What's checked as it runs
 The other warnings come from counting the ice that some squares can spare. Each is checked before it's shown, and a failed check would stop the program. It's proved that if the checks pass:
 - No moves in any order get everyone across, even if no other ice wore or melted.
-- At least one of those whom it catches has a way over the bridge, none of them has a way round the squares, and it takes every one of the squares to stop them all. If none has any route at all, that way is traced over thin ice too, or failing that over water, and none of the squares bears them. A place that's "also too weak" is judged as if the ones before it bore anyone.
+- Those whom the warning names have no way round its squares. Leave any one square out, and at least one of them would have a way round the rest.
+- If none of them has any route at all, none of the squares bears them. A "way round" may then go over thin ice, or over water if even thin ice gives no way across.
+- The same holds for a place that's "also too weak", and those whom it stops, supposing that the places named before it could bear anyone.
 
 ## What's only tested
 - That the checks above never fail, on thousands of random bridges of every size.
@@ -87,5 +94,5 @@ The other warnings come from counting the ice that some squares can spare. Each 
 - That each line takes under five seconds, that no file stops the program, and that giving up is rare. test/bridge_files.py tries hard, large, odd and random files on the built program. It needs an optimized build, as in `stet test --thorough --scripts`.
 - That the search never gives up on the nine bridges. The costliest position found there by random play takes a fortieth of its allowance.
 - That a well-formed line is understood, apart from a plain `undo` or `restart`.
-- The words of warnings, hints and refusals, including the squares, names and numbers in them, and that no other words of a reply read like a warning. So are the greeting, the map's legend and the party's table.
+- The words of warnings, hints and refusals, and that no other words of a reply read like a warning. So are the greeting, the map's legend and the party's table.
 - That the rules which the proofs use are the intended ones. A player who tries everything (src/model.tests) judges small bridges. test/random_play.py plays the built program on the real ones, and on past any warning. From what it prints, it checks the ice, the stated wear, the marks, undo, the hints, the names and numbers in warnings, and whether each endgame should have one.

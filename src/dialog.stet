@@ -3,7 +3,7 @@ import ./advice
 import ./bridge_file { Flaw }
 import ./bridges { bridges }
 import ./command { Command, Mistake, asks_to_load, asks_to_quit, asks_to_undo }
-import ./game { Game, is_one_crossing_on, is_taken_back }
+import ./game { Game, is_one_crossing_on, is_taken_back, keeps_crossings }
 import ./ice { Square, heavy_weight, is_no_thicker }
 import ./loading { Impassable }
 import ./position { can_finish, is_legal, leads_to }
@@ -258,16 +258,15 @@ pub fn respond(edit session: Session, line: Str) -> Reply {
   // Nothing is saved unasked, so a game that ended unasked would be lost.
   claim result.is_last == asks_to_quit(line)
 
-  // No line but an undo or a restart leaves any ice thicker, on any bridge but one that it loads.
+  // No line but an undo or a restart leaves any ice thicker, or costs any bridge a crossing.
   claim if not asks_to_undo(line) {
     every at, game in old session.games {
-      (asks_to_load(line) and at == session.current)
-        or is_no_thicker(session.games[at].position.ice, game.position.ice)
+      is_no_thicker(session.games[at].position.ice, game.position.ice)
+        and keeps_crossings(session.games[at], game)
     }
   }
 
-  // Even a load leaves each bridge its starting ice. A game's ice is what its crossings leave of
-  // that, so a load brings back none that a restart wouldn't.
+  // No line changes a bridge's starting ice.
   claim every at, game in old session.games {
     session.games[at].bridge.start.ice == game.bridge.start.ice
   }

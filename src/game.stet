@@ -94,3 +94,9 @@ pub spec fn is_taken_back(later: Game, earlier: Game) -> Bool {
     and later.turns == earlier.turns[..kept]
     and later.position == earlier.turns[kept].before
 }
+
+// Says that each of the earlier game's crossings stands in the later one, in the same turn.
+pub spec fn keeps_crossings(later: Game, earlier: Game) -> Bool {
+  earlier.turns.size <= later.turns.size
+    and every at, turn in earlier.turns { later.turns[at].move == turn.move }
+}

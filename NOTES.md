@@ -1,13 +1,12 @@
 # Notes
 
 ## Open questions about the spec
-- **Does a load count as an undo, when its bridge has been played further than the file?** Yes. It takes that bridge's crossings back, as `restart` would, and makes the file's, so its ice can be thicker than before. What wasn't saved is lost, with no message.
 - **What should a hint say when five seconds aren't enough to find the way out?** That takes more than 16 hard positions in a row. It says to undo as far as it got, in the usual words, so there the game may still warn or be unable to tell. Going further could break rule 12, and looking further rule 11.
 
 ## Rules that must always hold
 1. Nobody steps on ice thinner than their weight, or further than their stride, and any route that keeps to that is allowed. That goes for a file's crossings too.
 2. Each step removes exactly the stated amount, the stove melts just the squares alongside, and no other ice changes.
-3. Ice never grows back except by undo, and undo puts back exactly what was there. A load into a bridge's place undoes all its crossings, and then makes the file's.
+3. Ice never grows back on any listed bridge, and none loses a crossing, except by `undo` or `restart`, which put back exactly what was there.
 4. A child only crosses with the guide, and a crossing moves nobody but those who make it.
 5. A bottleneck warning appears only when those still waiting really can't all get past it.
 6. If they can't all get across any more, I'm told so, or else that the game can't tell.

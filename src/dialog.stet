@@ -34,8 +34,9 @@ const help = """
   look                    show the ice again
   bridges                 list the bridges
   next, bridge 2          go to another, leaving this one as it is
-  load FILE               open the bridge in a file, in place of the one with
-                          the same starting ice and party, or else as a new one
+  load FILE               open the bridge in a file, in place of the first one
+                          with the same starting ice and party whose crossings
+                          the file begins with, or else as a new one
   save FILE               write this bridge and its crossings to a new file,
                           or over one with the same starting ice and party
   help, quit
@@ -310,11 +311,16 @@ pub fn respond(edit session: Session, line: Str) -> Reply {
     return Reply { lines: [e.message] }
   }
 
+  var notice = List<Text>()
   if order is :load(file) {
     loaded = load(file) catch e { return Reply { lines: e.lines } }
+    (twin, listed) = (session.find_start(loaded.bridge.start), session.games.size)
     session.put(loaded)
+    if session.games.size > listed and twin is some(at) {
+      notice.push("Bridge {at + 1} has been played differently, so I left it as it is.")
+    }
   }
 
   obey_or_explain(edit session, order) catch e { return Reply { lines: [e.message] } }
-  Reply { lines: report(session, order), is_last: order == :quit }
+  Reply { lines: notice + report(session, order), is_last: order == :quit }
 }

@@ -5,11 +5,16 @@ with Fs, Disk, FileInfo, FileControl = FakeDisk.new()
 
 fn put(file: Str, contents: [u8]) { Fs.files[file] = contents }
 
-// Types the lines in a new session, and returns the answer to the last.
-fn answer(script: Str) -> List<Text> {
-  var session = new_session(), lines = List<Text>()
+// Types the lines, and returns the answer to the last.
+fn type_in(edit session: Session, script: Str) -> List<Text> {
+  var lines = List<Text>()
   for line in script.split(';') { lines = respond(edit session, line).lines }
   lines
+}
+
+fn answer(script: Str) -> List<Text> {
+  var session = new_session()
+  type_in(edit session, script)
 }
 
 const bruno_first = "bruno a1 b1 b2 c2 d2"
@@ -115,20 +120,37 @@ test "a load opens its bridge as `bridge N` would, at the end of the list if it'
   expect answer("load thin.ice; bridge 11") == ["The bridges are numbered 1 to 10."]
 }
 
-test "a save goes back to its bridge's place, however far that was played, and moves no other" {
+test "a save goes back to its bridge's place unless that would cost a crossing, and moves no other" {
   var session = new_session()
-  for line in "{bruno_first}; save first; bridge 3; bruno a2 b2 b3 c3 d3 e3".split(';') {
-    _ = respond(edit session, line)
-  }
-
+  _ = type_in(edit session, "{bruno_first}; save first; bridge 3; bruno a2 b2 b3 c3 d3 e3")
   saved = session.games
-  since = each("undo", "ada a2 b2 c2 d2", "restart; ada a1 b1 b2 c2 d2")
-  for line in "bridge 1; {since}; {each("look", "next")}".split(';') {
-    _ = respond(edit session, line)
+  (since, fits) = each(
+    ("look", true),
+    ("undo", true),
+    ("ada a2 b2 c2 d2", false),
+    ("restart; ada a1 b1 b2 c2 d2", false),
+  )
+
+  _ = type_in(edit session, "bridge 1; {since}; {each("look", "next")}")
+  played = session.games
+  screen = type_in(edit session, "load first")
+  if fits {
+    expect screen == answer("{bruno_first}; bridge 1")
+    expect session.games == saved and session.current == 0
+  } else {
+    expect screen[0] == "Bridge 1 has been played differently, so I left it as it is."
+    expect session.games == played + [saved[0]] and session.current == 9
+  }
+}
+
+test "a route that leaves the same ice is still another, and the notice names the first bridge" {
+  for at, route in ["a1 a2", "a2 a1", "a1"] {
+    put("{at}", "title T\nguide Ada 1 1\nice 9\nice 9\ncross ada {route}")
   }
 
-  expect respond(edit session, "load first").lines == answer("{bruno_first}; bridge 1")
-  expect session.games == saved and session.current == 0
+  expect answer("load 0; load 1; load 2")[..2]
+    == ["Bridge 10 has been played differently, so I left it as it is.", "Bridge 12 of 12: T"]
+  expect answer("load 0; load 1; load 2; load 1")[0] == "Bridge 11 of 12: T"
 }
 
 test "each of the nine bridges loads into its own place, with the same hints" {
@@ -139,7 +161,7 @@ test "each of the nine bridges loads into its own place, with the same hints" {
   expect next_day == session
 }
 
-test "a load takes a bridge's place just when a save of that bridge would replace the file" {
+test "a load and a save agree on which files have a bridge's starting ice and party" {
   (from, to, is_same) = each(
     ("Thin", "Other", true),
     ("story Who goes first?", "", true),
@@ -161,7 +183,7 @@ test "a load takes a bridge's place just when a save of that bridge would replac
   original = thin_channel.replace("Pip 1 1", "Pip 1 1\nchild Kit 1 1").replace("5 6 6 5", "9 9 9 9")
   put("thin.ice", original)
   put("other", original.replace(from, to))
-  heading = answer("load thin.ice; load other")[0]
+  heading = answer("load thin.ice; restart; load other")[0]
   expect heading.starts_with(if is_same { "Bridge 10 of 10:" } else { "Bridge 11 of 11:" })
   expect answer("load thin.ice; save other")[0].starts_with("Saved") == is_same
 }

@@ -1,6 +1,9 @@
 // One attempt at a bridge, which remembers every crossing so that it can be undone.
+part proofs/game
+
 import ./bridge { Bridge, rest_of_plan_works }
 import ./ice { is_no_thicker }
+import ./party { weighs_the_same }
 import ./position { Move, Position, can_finish, is_legal, leads_to }
 
 pub data Turn { before: Position, move: Move }
@@ -46,6 +49,19 @@ pub fn Game.was_on_plan(self, made: Size) -> Bool {
 }
 
 pub fn Game.is_on_plan(self) -> Bool { @was_on_plan(@turns.size) }
+
+// Says whether this has the other's starting ice and party, and begins with all of its crossings.
+pub fn Game.goes_on_from(self, other: Game) -> Bool {
+  claim result == (@bridge.start.is_like(other.bridge.start) and keeps_crossings(self, other))
+  claim if result { is_no_thicker(@position.ice, other.position.ice) } by {
+    same_crossings_wear_alike(self, other, other.turns.size)
+    only_thins(self, other.turns.size)
+  }
+
+  @bridge.start.is_like(other.bridge.start)
+    and @turns.first_items(other.turns.size).map(turn => turn.move)
+      == other.turns.map(turn => turn.move)
+}
 
 pub fn Game.play(edit self, move: Move) {
   require @position.party.has(move.crosser)

@@ -195,6 +195,12 @@ pub spec fn weighed(party: Party, crosser: Crosser) -> Load {
   }
 }
 
+pub spec fn weighs_the_same(a: Party, b: Party) -> Bool {
+  every crosser: Crosser {
+    if a.has(crosser) and b.has(crosser) { weighed(a, crosser) == weighed(b, crosser) }
+  }
+}
+
 pub spec fn alone(traveler: Traveler) -> Load {
   Load { weight: traveler.weight, stride: traveler.stride, has_stove: traveler.has_stove }
 }

@@ -1,12 +1,14 @@
 // The state of a puzzle between crossings, and the move that leads from one to the next.
 import ./ice { Ice, Square, can_walk, is_no_thicker, is_same_size, left_after }
-import ./party { Crosser, Party, may_set_out, moved, weighed }
+import ./party { Crosser, Party, may_set_out, moved, weighed, weighs_the_same }
 
 pub data Position { ice: Ice, party: Party }
 
 // Says whether both have the same ice and the same travelers in the same order, whatever the case
 // of their names.
 pub fn Position.is_like(self, other: Position) -> Bool {
+  claim if result { @ice == other.ice and weighs_the_same(@party, other.party) }
+
   @ice == other.ice and @party.in_lower_case() == other.party.in_lower_case()
 }
 

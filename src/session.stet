@@ -1,10 +1,10 @@
 // A game on each bridge, one of which is open. A bridge that's left stays as it was, so that
-// nothing brings ice back but an undo, or a load that starts that bridge again.
+// nothing brings ice back but an undo.
 import ./bridge { Bridge }
 import ./command { Command }
-import ./game { Game, Turn }
+import ./game { Game, Turn, keeps_crossings }
 import ./ice { is_no_thicker }
-import ./position { is_legal, leads_to }
+import ./position { Position, is_legal, leads_to }
 
 pub type Session { pub readonly games: List<Game>, pub readonly current: Size = 0 }
   claim @current < @games.size
@@ -32,12 +32,20 @@ pub fn Session.next_uncrossed(self) -> Size? {
   none
 }
 
-// Opens a game in place of the one with the same starting ice and party, or else at the end of the
-// list.
+// Returns the first bridge with this starting ice and party.
+pub fn Session.find_start(self, start: Position) -> Size? {
+  @games.find_where(game => game.bridge.start.is_like(start))
+}
+
+// Opens a game in place of the first that it goes on from, or else at the end of the list.
 pub fn Session.put(edit self, take game: Game) {
   claim @game() == old game and is_one_load_on(self, old self)
+  claim every at, earlier in old @games {
+    is_no_thicker(@games[at].position.ice, earlier.position.ice)
+      and keeps_crossings(@games[at], earlier)
+  }
 
-  if @games.find_where(other => other.bridge.start.is_like(game.bridge.start)) is some(at) {
+  if @games.find_where(other => game.goes_on_from(other)) is some(at) {
     @games[at] = game
     @current = at
   } else {
@@ -46,18 +54,18 @@ pub fn Session.put(edit self, take game: Game) {
   }
 }
 
-// Says that only the open game is new. It took the place of one with the same starting ice and
-// party, and was added at the end only if there was none.
+// Says that only the open game is new. It took the place of the first that it goes on from, and was
+// added at the end only if there was none.
 pub spec fn is_one_load_on(later: Session, earlier: Session) -> Bool {
-  start = later.game().bridge.start
-  if earlier.games.get(later.current) is some(replaced) {
-    replaced.bridge.start.is_like(start)
-      and later.games.size == earlier.games.size
-      and every at, game in earlier.games { at == later.current or later.games[at] == game }
-  } else {
-    later.games == earlier.games + [later.game()]
-      and every game in earlier.games { not game.bridge.start.is_like(start) }
-  }
+  loaded = later.game()
+  (every at, game in earlier.games { at >= later.current or not loaded.goes_on_from(game) })
+    and if earlier.games.get(later.current) is some(replaced) {
+      loaded.goes_on_from(replaced)
+        and later.games.size == earlier.games.size
+        and every at, game in earlier.games { at == later.current or later.games[at] == game }
+    } else {
+      later.games == earlier.games + [loaded]
+    }
 }
 
 // This is the only way to change a game that's in a session, short of replacing it.

@@ -1,5 +1,6 @@
+import random
 import system { FakeDisk }
-import ./helpers { thin_channel }
+import ./helpers { thin_channel, wander }
 
 with Fs, Disk, FileInfo, FileControl = FakeDisk.new()
 
@@ -233,6 +234,39 @@ test "a save replaces a file with the same starting ice and party" {
   put("old", thin_channel.replace(from, to))
   expect answer("load thin.ice; save old") == ["Saved Thin Channel to old, with 1 crossing."]
   expect Fs.files["old"] == thin_channel.bytes
+}
+
+test "a save is refused just when it would cut crossings off the end of its file" {
+  var refused = 0, replaced = 0
+  for seed in 0..300 {
+    var rng = random.new(u64(seed))
+    var game = Game(rng.choice(bridges) else panic("there are nine"))
+    wander(edit game, edit rng)
+    plain = bridge_file.write(game) + if rng.chance(0.2) { "cross nobody z9\n" } else { "" }
+    respelled = plain.lines().map(line => if line.strip_prefix("cross ") is some(crossing) {
+      "cross {crossing.replace(" ", ", ")}"
+    } else {
+      Text(line)
+    })
+
+    had = if rng.chance(0.5) { plain } else { respelled.join("\r\n").upper_ascii() }
+    put("mine", had)
+
+    if not game.turns.is_empty() and rng.chance(0.7) { game.undo(rng.between(1, game.turns.size)) }
+    if rng.chance(0.5) { wander(edit game, edit rng) }
+    written = bridge_file.write(game)
+    reply = save(game, "mine")
+    if plain.starts_with(written) and plain != written {
+      expect (seed, reply) == (seed, "Can't save mine: it holds this game, played further.")
+      expect Fs.files["mine"] == had.bytes
+      refused += 1
+    } else {
+      expect reply.starts_with("Saved") and Fs.files["mine"] == written.bytes
+      replaced += 1
+    }
+  }
+
+  expect min(refused, replaced) >= 80
 }
 
 test "a save leaves any other file as it was" {

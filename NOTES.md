@@ -13,7 +13,7 @@
 7. Every bridge, built in or loaded, can be crossed, and following the hints from its start gets everyone over.
 8. Loading what I saved gives back exactly the same bridge, position and crossings to undo.
 9. A load leaves every other bridge as it was, a refused one changes nothing, and no file stops the program.
-10. A save replaces only a bridge file with the same starting ice and party. One that fails leaves the old file whole.
+10. A save replaces only a bridge file with the same starting ice and party, and never with an earlier point of the same game. One that fails leaves the old file whole.
 11. Every line is answered within five seconds. Giving up is rare, the same on every machine, and never happens on the nine bridges.
 12. A hint never undoes past a position from which the game knows a way across.
 

@@ -177,8 +177,18 @@ pub fn write(game: Game) -> Text {
   text
 }
 
-// Says whether this is a bridge file with that starting ice and party, whatever the names' case.
-pub fn has_start(contents: [u8], start: Position) -> Bool {
-  file = parse(contents) catch _ { return false }
-  file.start.is_like(start)
+// Says whether its crossings begin with all of the game's, and it has further ones, legal or not.
+pub fn BridgeFile.goes_further_than(self, game: Game) -> Bool {
+  claim result
+    == (@crossings.size > game.turns.size and every at, turn in game.turns {
+      command.parse(game, @crossings[at].text) returns :cross(move) and move == turn.move
+    })
+
+  if @crossings.size <= game.turns.size { return false }
+  for at, turn in game.turns {
+    order = command.parse(game, @crossings[at].text) catch _ { return false }
+    if order != :cross(turn.move) { return false }
+  }
+
+  true
 }

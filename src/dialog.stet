@@ -38,7 +38,8 @@ const help = """
                           with the same starting ice and party whose crossings
                           the file begins with, or else as a new one
   save FILE               write this bridge and its crossings to a new file,
-                          or over one with the same starting ice and party
+                          or over one with the same starting ice and party,
+                          unless it holds this game, played further
   help, quit
 
   A bridge file has these lines, in any order:

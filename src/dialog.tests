@@ -304,7 +304,7 @@ test "a save that fails says why, and leaves the old file whole" {
 
   Fs.free_bytes = 0
   expect answer("save games/thin.ice") == ["Can't save games/thin.ice: it holds something else."]
-  expect answer("load games/thin.ice; undo; save games/thin.ice")
+  expect answer("load games/thin.ice; undo; ada a2 b2 c2 d2; save games/thin.ice")
     == ["Can't save games/thin.ice: the disk is full."]
   expect Fs.files["games/thin.ice"] == thin_channel.bytes
 }
@@ -312,7 +312,7 @@ test "a save that fails says why, and leaves the old file whole" {
 test "a save leaves the old file or the new, wherever the disk fails or the power goes" {
   put("thin.ice", thin_channel)
   var session = new_session()
-  for line in ["load thin.ice", "undo"] { _ = respond(edit session, line) }
+  _ = type_in(edit session, "load thin.ice; undo; ada a2 b2 c2 d2")
   if each(true, false) {
     Fs.failing_changes = [each(0..10)]
   } else {

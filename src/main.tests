@@ -1,5 +1,7 @@
+import sim
+import tasks
 import server/scenarios { becomes_true, check_concurrent, run_command, start_command }
-import server/scenarios { CommandResult, write_file }
+import server/scenarios { CommandResult, read_file, write_file }
 import ./helpers { thin_channel }
 
 test "it plays until quit or the end of the input" with scenarios {
@@ -26,6 +28,15 @@ test "it answers each line as it's typed" with scenarios {
 test "of two runs that save different bridges to one file, only one does" with scenarios {
   scenarios.run(main, autostart: false, () => {
     check_concurrent("", "", first_input: "save a.ice", second_input: "next\nsave a.ice")
+  })
+}
+
+test "of two runs that save one game, the one that got further has the last word" with scenarios {
+  scenarios.run(main, autostart: false, () => {
+    sim.set_max_delay(20ms)  // A run that's kept waiting for two seconds gives up its save.
+    inputs = ["save a.ice", "bruno a1 b1 b2 c2 d2\nsave a.ice"]
+    _ = simulate(only: [], () => tasks.map(inputs, input => run_command("", input: input)))
+    expect read_file("a.ice") is some(saved) and saved.ends_with("cross bruno a1 b1 b2 c2 d2\n")
   })
 }
 

@@ -43,15 +43,20 @@ pub fn fetch(file: Str) -> List<u8> {
 // Returns what to write over a file's `contents`, which are none if it's new.
 fn replacement(contents: [u8]?, game: Game) -> List<u8> {
   claim if contents is some(bytes) {
-    succeeds == bridge_file.has_start(bytes, game.bridge.start)
+    succeeds
+      == (bridge_file.parse(bytes) returns file
+        and file.start.is_like(game.bridge.start)
+        and not file.goes_further_than(game))
   } else {
     succeeds
   }
 
   claim if succeeds { result == bridge_file.write(game).bytes }
 
-  if contents is some(bytes) and not bridge_file.has_start(bytes, game.bridge.start) {
-    fail something_else
+  if contents is some(bytes) {
+    file = bridge_file.parse(bytes) catch _ { fail something_else }
+    if not file.start.is_like(game.bridge.start) { fail something_else }
+    if file.goes_further_than(game) { fail Flaw { reason: "it holds this game, played further." } }
   }
 
   bridge_file.write(game).into_bytes()

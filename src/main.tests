@@ -1321,3 +1321,105 @@ test "a save replaces a game that was played differently" with scenarios {
     )
   })
 }
+
+test "a warning is kept where the next position is too hard to judge" with scenarios {
+  set_time_limit(120s)
+  scenarios.run(main, autostart: false, () => {
+    write_file(
+      "dead.ice",
+      """
+        title Dead End
+        guide Ada 2 2
+        walker Bo 6 1 stove
+        walker Cy 6 2
+        walker Di 1 2
+        child Ed 1 2
+        walker Flo 5 1
+        walker Gus 5 1
+        ice 9 8 ~ 8 7 9 9
+        ice 8 5 5 9 6 7 6
+        ice 6 9 ~ ~ 6 7 8
+        ice 6 8 8 8 9 7 5
+        ice 6 9 5 9 8 6 7
+        cross di a5 c5 c5 d4 e4 g4
+        cross cy b5 d5 f5
+        cross gus a2 b2 c2 d2 e2 f2 g2
+
+        """,
+    )
+    expect_run(
+      "load dead.ice\nada b5 c5 e5 g5\nhint\nundo 2\n",
+      """
+        Bridge 10 of 10: Dead End
+
+         west    a   b   c   d   e   f   g   east
+           1 ##  9   8   ~   8   7   9   9  ##
+           2 ## (6) (3) (3) (7) (4) (5) (4) ##
+           3 ##  6   9   ~   ~  [6] [7]  8  ##
+           4 ##  6   8   8   7   8   7   4  ##
+           5 ##  5   7   3   7   8   4   7  ##
+           (n) just stepped on   [n] bottleneck
+
+                          weight  wear  stride
+           Ada  waiting        2     1       2  guide
+           Bo   waiting        6     2       1  has the stove
+           Cy   across         6     2       2
+           Di   across         1     1       2
+           Flo  waiting        5     2       1
+           Gus  across         5     2       1
+           Ed   waiting        1     1       2  child
+                with Ada       3     1       2
+
+        Bottleneck at e3 and f3! Whatever the order and the routes, the ice there gives
+        out before everyone is past.
+        Type undo to take a crossing back.
+
+        Ada crosses.
+
+         west    a   b   c   d   e   f   g   east
+           1 ##  9   8   ~   8   7   9   9  ##
+           2 ##  6   3   3   7   4   5   4  ##
+           3 ##  6   9   ~   ~  [6] [7]  8  ##
+           4 ##  6   8   8   7   8   7   4  ##
+           5 ##  5  (6) (2)  7  (7)  4  (6) ##
+           (n) just stepped on   [n] bottleneck
+
+                          weight  wear  stride
+           Ada  across         2     1       2  guide
+           Bo   waiting        6     2       1  has the stove
+           Cy   across         6     2       2
+           Di   across         1     1       2
+           Flo  waiting        5     2       1
+           Gus  across         5     2       1
+           Ed   waiting        1     1       2  child
+                with Ada       3     1       2
+
+        Bottleneck at e3 and f3! Whatever the order and the routes, the ice there gives
+        out before everyone is past.
+        Type undo to take a crossing back.
+
+        They can't all get across from here. Try: undo 2
+
+        Took back 2 crossings.
+
+         west    a   b   c   d   e   f   g   east
+           1 ##  9   8   ~   8   7   9   9  ##
+           2 ##  8   5   5   9   6   7   6  ##
+           3 ##  6   9   ~   ~   6   7   8  ##
+           4 ##  6   8   8   7   8   7   4  ##
+           5 ##  5  (7)  3  (7)  8  (4)  7  ##
+           (n) just stepped on
+
+                          weight  wear  stride
+           Ada  waiting        2     1       2  guide
+           Bo   waiting        6     2       1  has the stove
+           Cy   across         6     2       2
+           Di   across         1     1       2
+           Flo  waiting        5     2       1
+           Gus  waiting        5     2       1
+           Ed   waiting        1     1       2  child
+                with Ada       3     1       2
+        """,
+    )
+  })
+}

@@ -8,6 +8,7 @@ import collections
 import os
 import pathlib
 import random
+import re
 import subprocess
 import sys
 import time
@@ -152,6 +153,51 @@ def check_long_dead_ends():
         assert ask("undo").endswith(CANT_TELL)
 
 
+def cross_at_random(rng, strides, length, width):
+    """Types crossings by those in `strides` until one is made. Returns its screen, or None."""
+    for _ in range(2000):
+        name, stride = rng.choice(list(strides.items()))
+        column, row, route = rng.randrange(stride), rng.randrange(width), []
+        while column < length:
+            route.append(f"{chr(97 + column)}{row + 1}")
+            sideways = rng.choice([-1, 0, 0, 0, 1])
+            column, row = column + stride - abs(sideways), row + sideways
+        if "##" in (screen := ask(" ".join([name] + route[::rng.choice([1, -1])]))):
+            return screen
+
+
+def look_away(rng):
+    """Visits another bridge, or even loads it, and returns the scene on coming back."""
+    number = re.search(r"^> (\d+)", ask("bridges"), re.MULTILINE)[1]
+    for line in ["bridge 2", "hint", "save b.ice", "load b.ice"][:rng.randint(1, 4)]:
+        ask(line)
+    return scene_of(ask(f"bridge {number}"))
+
+
+def check_warnings_last():
+    """Whatever is played or undone after a warning, it warns, and a hint knows the way back."""
+    rng = random.Random(1)
+    scenes = [scene_of(load("""title Dead End / guide Ada 2 2 / walker Bo 6 1 stove /
+        walker Cy 6 2 / walker Di 1 2 / child Ed 1 2 / walker Flo 5 1 / walker Gus 5 1 /
+        ice 9 8 ~ 8 7 9 9 / ice 8 5 5 9 6 7 6 / ice 6 9 ~ ~ 6 7 8 / ice 6 8 8 8 9 7 5 /
+        ice 6 9 5 9 8 6 7 / cross di a5 c5 c5 d4 e4 g4 / cross cy b5 d5 f5 /
+        cross gus a2 b2 c2 d2 e2 f2 g2
+    """))]
+    for _ in range(30):
+        screen = cross_at_random(rng, {"ada": 2, "ada with ed": 2, "flo": 1}, 7, 5)
+        if screen:
+            scenes.append(scene_of(screen))
+            assert "Bottleneck" in screen and "[" in screen and CANT_TELL not in screen, screen
+            assert ask("hint") == f"They can't all get across from here. Try: undo {len(scenes)}"
+        if rng.random() < 0.2:
+            assert look_away(rng) == scenes[-1]
+        if len(scenes) > 1 and rng.random() < 0.6:
+            count = rng.randrange(1, len(scenes))
+            del scenes[-count:]
+            assert scene_of(ask(f"undo {count}")) == scenes[-1]
+    assert "Bottleneck" not in ask(f"undo {len(scenes)}")
+
+
 def check_other_files():
     os.mkfifo("pipe")
     for verb in "load", "save":
@@ -208,6 +254,7 @@ check_slow_bridges()
 check_giving_up()
 check_long_games()
 check_long_dead_ends()
+check_warnings_last()
 check_other_files()
 outcomes = check_random_bridges()
 program.stdin.close()

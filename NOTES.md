@@ -16,6 +16,7 @@
 10. A save replaces only a bridge file with the same starting ice and party, and never with an earlier point of the same game. One that fails leaves the old file whole.
 11. Every line is answered within five seconds. Giving up is rare, the same on every machine, and never happens on the nine bridges.
 12. A hint never undoes past a position from which the game knows a way across.
+13. No crossing makes a warning go away.
 
 ## Other rules
 - A step removes 1, or 2 at a weight of 4 or more.
@@ -27,6 +28,7 @@
 - A warning doesn't stop play. A won bridge takes no more crossings until one is undone.
 - If someone has no route at all, the warning names the thin ice in their way. It names open water only if thicker ice wouldn't help.
 - Where counting finds several bottlenecks that share no square, all are marked, and the first is explained.
+- A warning that's kept from an earlier position names all that was in brackets there, column by column from the west.
 - In a dead end, `hint` says to undo the fewest crossings that reach a position with a known way across. It goes back past a position only if the game, standing there, would warn or say that it can't tell.
 - Any bridge can be opened at any time, and one that's left stays as it was. Nothing is kept between runs but what `save` writes.
 - Commands and names ignore case, commas may separate squares, and an empty line shows the ice again.

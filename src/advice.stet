@@ -24,6 +24,7 @@ pub fn advise(game: Game) -> Advice {
   }
 
   claim if succeeds { (result is :take_back(_)) == not can_finish(game.position) }
+  claim if game.has_warned_by(game.turns.size) { succeeds and result is :take_back(_) }
 
   claim if succeeds and result == :rest { game.position.party.is_across() }
 
@@ -35,11 +36,12 @@ pub fn advise(game: Game) -> Advice {
   claim if succeeds and result is :cross(_) { knows_way(game, game.turns.size) }
 
   // It never goes back past a position with a known way across. It stops at one, unless it has run
-  // out of positions that it may judge.
+  // out of positions that it may judge, and never stops where the game has warned.
   claim if succeeds and result is :take_back(count) {
     kept = game.turns.size - count
     1 <= count <= game.turns.size
       and (every later in kept + 1..game.turns.size { may_pass(game, later) })
+      and not game.has_warned_by(kept)
       and (knows_way(game, kept) or count > max_positions_judged)
   }
 
@@ -50,13 +52,16 @@ pub fn advise(game: Game) -> Advice {
     return :cross(game.bridge.plan[game.turns.size].move)
   }
 
-  var effort = Effort()
-  if solver.solve(game.position, edit effort) is :found(plan) { return :cross(plan[0].move) }
+  if not game.has_warned_by(game.turns.size) {
+    var effort = Effort()
+    if solver.solve(game.position, edit effort) is :found(plan) { return :cross(plan[0].move) }
+  }
 
   var made = early_dead_end(game) - 1
   for judged in 0..max_positions_judged {
     invariant 0 <= made < game.turns.size - judged
     invariant every later in made + 1..game.turns.size { may_pass(game, later) }
+    invariant not game.has_warned_by(made)
 
     if knows_way(game, made) { break }
     made -= 1
@@ -82,13 +87,13 @@ pub spec fn may_pass(game: Game, made: Size) -> Bool {
 // unless a quick search couldn't tell. Every position after a dead end is one, so this can bisect.
 fn early_dead_end(game: Game) -> Size {
   proved require not can_finish(game.position)
-  claim 1 <= result <= game.turns.size
+  claim 1 <= result <= game.turns.size and not game.has_warned_by(result - 1)
   claim every made in result..=game.turns.size { not can_finish(game.position_after(made)) }
 
   var hopeful = 0, lost = game.turns.size
   while lost - hopeful > 1 {
     middle = (hopeful + lost) / 2
-    if glance(game.position_after(middle)) is some(firm) {
+    if glance(game, middle) is some(firm) {
       proof lost_from_then_on(game, middle, firm)
       lost = middle
     } else {
@@ -99,12 +104,19 @@ fn early_dead_end(game: Game) -> Size {
   lost
 }
 
-// Returns none unless a quick search shows that the party is lost, even with these squares firm.
-fn glance(position: Position) -> SquareSet? {
-  claim if result is some(firm) { is_lost(position, firm) }
+// Returns none unless a warning or a quick search shows that the party was lost after `made`
+// crossings, even with these squares firm.
+fn glance(game: Game, made: Size) -> SquareSet? {
+  require made <= game.turns.size
+  claim if result is some(firm) {
+    is_lost(game.position_after(made), firm)
+  } else {
+    not game.has_warned_by(made)
+  }
 
+  if game.has_warned_by(made) { return SquareSet() }
   var effort = Effort(glancing_effort)
-  solution = solver.solve(position, edit effort) catch _ { return none }
+  solution = solver.solve(game.position_after(made), edit effort) catch _ { return none }
   if solution is :lost(firm) { firm } else { none }
 }
 

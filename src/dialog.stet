@@ -3,15 +3,17 @@ import ./advice
 import ./bridge_file { Flaw }
 import ./bridges { bridges }
 import ./command { Command, Mistake, asks_to_load, asks_to_quit, asks_to_undo }
-import ./game { Game, is_one_crossing_on, is_taken_back, keeps_crossings }
+import ./game { Game, is_one_crossing_on, is_same_play, is_taken_back }
+import ./game { keeps_crossings, keeps_findings }
 import ./ice { Square, heavy_weight, is_no_thicker }
 import ./loading { Impassable }
+import ./outlook { blamed_is_lost, is_to_blame }
 import ./position { can_finish, is_legal, leads_to }
 import ./refusal { obey_or_explain }
-import ./session { Session, is_one_load_on }
+import ./session { Session, has_only_learned, is_one_load_on }
 import ./storage
 import ./view { printable }
-import ./warning
+import ./warning { Warning }
 
 const help = """
   Get the whole party from the west bank to the east.
@@ -60,26 +62,26 @@ const help = """
 
 pub fn new_session() -> Session { Session(bridges) }
 
-pub fn greeting(session: Session) -> List<Text> {
+pub fn greeting(edit session: Session) -> List<Text> {
   [
     "WHAT THE ICE WILL BEAR",
     "Get everyone to the east bank. Nobody can step on ice thinner than their weight.",
     "Type a name and the squares to step on, as in: ada a1 b1 b2 ...",
     "Type help for the rules and the other commands.",
     "",
-  ] + arrival(session)
+  ] + arrival(edit session)
 }
 
-fn arrival(session: Session) -> List<Text> {
+fn arrival(edit session: Session) -> List<Text> {
   bridge = session.game().bridge
   title = printable(bridge.title)
   var heading: List<Text> = ["Bridge {session.current + 1} of {session.games.size}: {title}"]
   if bridge.story is some(story) { heading.push(printable(story)) }
-  heading + scene(session)
+  heading + scene(edit session)
 }
 
 // What a scene shows of a warning: the squares to mark, and the lines to print.
-data Alarm { squares: List<Square> = [], lines: List<Text> = [] }
+data Alarm { squares: List<Square> = [], lines: List<Text> = [], warns: Bool = false }
 
 const cannot_tell = "I can't tell if they can still get across."
 
@@ -91,22 +93,38 @@ fn alarm_at(game: Game) -> Alarm {
   }
 
   claim if result == Alarm {} { advice.knows_way(game, game.turns.size) }
+  claim if result.warns { is_to_blame(game.position, result.squares) }
+  claim if game.has_warned_by(game.turns.size) { result.warns }
   claim if game.is_on_plan() { result == Alarm {} }
   claim if not game.is_on_plan() and warning.check(game.position) fails _ {
-    result == Alarm { lines: ["", cannot_tell] }
+    if game.finding() is :dead_end(squares) {
+      result == alarm_of(warning.blaming(squares, is_rough: true))
+    } else {
+      result == Alarm { lines: ["", cannot_tell] }
+    }
   }
 
   claim if warning.check(game.position) returns :passable(_) { result == Alarm {} }
-  claim if warning.check(game.position) returns :stuck(found) {
-    result.squares == found.squares and found.lines().is_prefix_of(result.lines[1..])
-  }
+  claim if warning.check(game.position) returns :stuck(found) { result == alarm_of(found) }
 
   if game.is_on_plan() { return Alarm {} }
-  verdict = warning.check(game.position) catch _ { return Alarm { lines: ["", cannot_tell] } }
+  verdict = warning.check(game.position) catch _ {
+    :dead_end(squares) = game.finding() else return Alarm { lines: ["", cannot_tell] }
+    proof blamed_is_lost(game.position, squares)
+    :stuck(warning.blaming(squares, is_rough: true))
+  }
+
   :stuck(found) = verdict else return Alarm {}
+  alarm_of(found)
+}
+
+fn alarm_of(found: Warning) -> Alarm {
+  claim result.squares == found.squares and found.lines().is_prefix_of(result.lines[1..])
+
   Alarm {
     squares: found.squares,
     lines: [""] + found.lines() + ["Type undo to take a crossing back."],
+    warns: true,
   }
 }
 
@@ -125,11 +143,28 @@ proof fn still_shows(above: [Text], lines: [Text], game: Game, alarm: Alarm) {
   claim shows(above + lines, game, alarm)
 }
 
-fn scene(session: Session) -> List<Text> {
-  claim if alarm_at(session.game()) returns alarm { shows(result, session.game(), alarm) }
+spec fn remembers(game: Game, alarm: Alarm) -> Bool {
+  not alarm.warns or game.finding() == :dead_end(alarm.squares)
+}
 
+// Judges the open game, and remembers any warning.
+fn raise_alarm(edit session: Session) -> Alarm {
+  claim has_only_learned(session, old session) and remembers(session.game(), result)
+  claim if alarm_at(session.game()) returns alarm { result == alarm }
+
+  alarm = alarm_at(session.game())
+  if alarm.warns { session.remember(:dead_end(alarm.squares)) }
+  alarm
+}
+
+fn scene(edit session: Session) -> List<Text> {
+  claim has_only_learned(session, old session)
+  claim if alarm_at(session.game()) returns alarm {
+    shows(result, session.game(), alarm) and remembers(session.game(), alarm)
+  }
+
+  alarm = raise_alarm(edit session)
   game = session.game()
-  alarm = alarm_at(game)
   var lines = [""] + view.map(game, alarm.squares) + [""] + view.roster(game.position.party)
   lines += alarm.lines
   if game.position.party.is_across() { lines += ["", victory(session)] }
@@ -216,16 +251,18 @@ fn save(game: Game, file: Str) -> Text {
 }
 
 // Answers a command that the session has just obeyed.
-fn report(session: Session, order: Command) -> List<Text> {
+fn report(edit session: Session, order: Command) -> List<Text> {
+  claim has_only_learned(session, old session)
+
   party = session.game().position.party
   match order {
     :cross(move) => {
       is_return = move.crosser == :guide and party.guide.is_waiting()
       ["{party.name_of(move.crosser)} {if is_return { "goes back" } else { "crosses" }}."]
-        + scene(session)
+        + scene(edit session)
     }
-    :undo(count) => ["Took back {count.with_noun("crossing")}."] + scene(session)
-    :open(_) | :load(_) | :next | :look => arrival(session)
+    :undo(count) => ["Took back {count.with_noun("crossing")}."] + scene(edit session)
+    :open(_) | :load(_) | :next | :look => arrival(edit session)
     :save(file) => [save(session.game(), file)]
     :hint => [hint(session.game())]
     :list => bridge_list(session)
@@ -241,7 +278,7 @@ pub fn respond(edit session: Session, line: Str) -> Reply {
   // changes nothing.
   claim if asks_to_load(line) {
     if last load returned loaded {
-      session.game() == loaded and is_one_load_on(session, old session)
+      is_same_play(session.game(), loaded) and is_one_load_on(session, old session)
     } else {
       session == old session
     }
@@ -278,7 +315,7 @@ pub fn respond(edit session: Session, line: Str) -> Reply {
   spec was = (old session).game()
   claim every at in 0..old session.games.size {
     game = session.games[at]
-    if game != (old session.games)[at] and not asks_to_load(line) {
+    if not is_same_play(game, (old session.games)[at]) and not asks_to_load(line) {
       at == old session.current
         and if asks_to_undo(line) {
           is_taken_back(game, was)
@@ -286,6 +323,11 @@ pub fn respond(edit session: Session, line: Str) -> Reply {
           is_one_crossing_on(game, was)
         }
     }
+  }
+
+  // Only a load starts afresh, and only on the bridge that it opens.
+  claim every at, game in old session.games {
+    (asks_to_load(line) and at == session.current) or keeps_findings(session.games[at], game)
   }
 
   // A crossing, an undo or a change of bridge that the rules allow is made, as it was read.
@@ -305,7 +347,9 @@ pub fn respond(edit session: Session, line: Str) -> Reply {
 
   // After a look or any change, the reply shows the open bridge as it now is, and any warning.
   claim if session != old session or command.parse(was, line) returns :look {
-    if alarm_at(session.game()) returns alarm { shows(result.lines, session.game(), alarm) }
+    if alarm_at(session.game()) returns alarm {
+      shows(result.lines, session.game(), alarm) and remembers(session.game(), alarm)
+    }
   }
 
   order = command.parse(session.game(), line) catch Mistake(e) {
@@ -323,5 +367,5 @@ pub fn respond(edit session: Session, line: Str) -> Reply {
   }
 
   obey_or_explain(edit session, order) catch e { return Reply { lines: [e.message] } }
-  Reply { lines: notice + report(session, order), is_last: order == :quit }
+  Reply { lines: notice + report(edit session, order), is_last: order == :quit }
 }

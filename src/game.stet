@@ -2,9 +2,12 @@
 part proofs/game
 
 import ./bridge { Bridge, rest_of_plan_works }
+import ./finding { Finding }
 import ./ice { is_no_thicker }
+import ./outlook { blamed_is_lost, is_lost, stays_to_blame }
 import ./party { weighs_the_same }
 import ./position { Move, Position, can_finish, is_legal, leads_to }
+import ./square_set { SquareSet }
 
 pub data Turn { before: Position, move: Move }
 
@@ -12,9 +15,19 @@ pub type Game {
   pub readonly bridge: Frozen<Bridge>,
   pub readonly position: Position,
   pub readonly turns: List<Turn> = [],
+  pub readonly findings: List<Finding> = [:nothing],  // At the start, and after each crossing.
 }
   // However a game was made, legal crossings lead from its bridge's start to where it stands.
   claim is_history(@bridge.start, @turns, @position)
+
+  claim @findings.size == @turns.size + 1
+  claim every made, turn in @turns { @findings[made].is_true_of(turn.before) }
+  claim @findings[@turns.size].is_true_of(@position)
+
+  // No crossing makes a warning go away.
+  claim every made in 0..@turns.size {
+    if @findings[made] is :dead_end(_) { @findings[made + 1] is :dead_end(_) }
+  }
 
 spec fn is_history(start: Position, turns: [Turn], now: Position) -> Bool {
   if turns.is_empty() { return now == start }
@@ -50,6 +63,28 @@ pub fn Game.was_on_plan(self, made: Size) -> Bool {
 
 pub fn Game.is_on_plan(self) -> Bool { @was_on_plan(@turns.size) }
 
+pub fn Game.finding(self) -> read Finding { @findings[@turns.size] }
+
+// Says whether the game has warned after its first `made` crossings, or after fewer.
+pub fn Game.has_warned_by(self, made: Size) -> Bool {
+  require made <= @turns.size
+  claim if result {
+    is_lost(@position_after(made), SquareSet()) and not can_finish(@position_after(made))
+  }
+
+  proof if @findings[made] is :dead_end(squares) { blamed_is_lost(@position_after(made), squares) }
+  @findings[made] is :dead_end(_)
+}
+
+// Keeps a finding for as long as the crossings so far stand.
+pub fn Game.remember(edit self, take finding: Finding) {
+  proved require finding.is_true_of(@position) and finding.keeps(@finding())
+  claim is_same_play(self, old self)
+  claim @findings == (old @findings).with_item_at(@turns.size, old finding)
+
+  @findings[@turns.size] = finding
+}
+
 // Says whether this has the other's starting ice and party, and begins with all of its crossings.
 pub fn Game.goes_on_from(self, other: Game) -> Bool {
   claim result == (@bridge.start.is_like(other.bridge.start) and keeps_crossings(self, other))
@@ -71,11 +106,15 @@ pub fn Game.play(edit self, move: Move) {
     @turns == old @turns + [Turn { before: old @position, move }]
   }
 
+  claim if succeeds { @findings == old @findings + [(old self).finding()] }
   claim @bridge == old @bridge
   claim if fails { self == old self }
   claim is_no_thicker(@position.ice, old @position.ice)
 
   next = @position.after(move)
+  finding = @finding()
+  proof if finding is :dead_end(squares) { stays_to_blame(@position, squares, move, next) }
+  @findings.push(finding)
   @turns.push(Turn { before: @position, move })
   @position = next
 }
@@ -86,14 +125,21 @@ pub fn Game.undo(edit self, count: Size) {
   spec kept = old @turns.size - count
   claim @position == (old @turns)[kept].before
   claim @turns == (old @turns)[..kept]
+  claim @findings == (old @findings)[..=kept]
   claim @bridge == old @bridge
 
   first_undone = @turns.size - count
   @position = @turns[first_undone].before
   @turns.truncate(first_undone)
+  @findings.truncate(first_undone + 1)
 }
 
-// The two ways in which a game may change, as claims state them.
+// The ways in which a game may change, as claims state them.
+
+// Says that only their findings may differ.
+pub spec fn is_same_play(a: Game, b: Game) -> Bool {
+  a.bridge == b.bridge and a.turns == b.turns and a.position == b.position
+}
 
 pub spec fn is_one_crossing_on(later: Game, earlier: Game) -> Bool {
   turn = later.turns.last() else return false
@@ -115,4 +161,11 @@ pub spec fn is_taken_back(later: Game, earlier: Game) -> Bool {
 pub spec fn keeps_crossings(later: Game, earlier: Game) -> Bool {
   earlier.turns.size <= later.turns.size
     and every at, turn in earlier.turns { later.turns[at].move == turn.move }
+}
+
+// Says that nothing was forgotten but what was found after crossings that have been undone.
+pub spec fn keeps_findings(later: Game, earlier: Game) -> Bool {
+  every made in 0..=min(later.turns.size, earlier.turns.size) {
+    later.findings[made].keeps(earlier.findings[made])
+  }
 }

@@ -38,7 +38,7 @@ fn play() {
   claim after dialog.respond(_, _) returned reply { say(reply.lines) called }
 
   var session = dialog.new_session(), input = io.stdin()
-  say(dialog.greeting(session))
+  say(dialog.greeting(edit session))
   while input.read_line() is some(line) {
     reply = dialog.respond(edit session, line.utf8_lossy())
     say(reply.lines)

@@ -2,7 +2,8 @@
 // nothing brings ice back but an undo.
 import ./bridge { Bridge }
 import ./command { Command }
-import ./game { Game, Turn, keeps_crossings }
+import ./finding { Finding }
+import ./game { Game, Turn, is_same_play, keeps_crossings, keeps_findings }
 import ./ice { is_no_thicker }
 import ./position { Position, is_legal, leads_to }
 
@@ -68,10 +69,26 @@ pub spec fn is_one_load_on(later: Session, earlier: Session) -> Bool {
     }
 }
 
-// This is the only way to change a game that's in a session, short of replacing it.
+pub fn Session.remember(edit self, take finding: Finding) {
+  proved require finding.is_true_of(@game().position) and finding.keeps(@game().finding())
+  claim @game().finding() == old finding and has_only_learned(self, old self)
+
+  @games[@current].remember(finding)
+}
+
+// Says that nothing has changed but the open game's findings, none of which was lost.
+pub spec fn has_only_learned(later: Session, earlier: Session) -> Bool {
+  later.current == earlier.current
+    and later.games == earlier.games.with_item_at(earlier.current, later.game())
+    and is_same_play(later.game(), earlier.game())
+    and keeps_findings(later.game(), earlier.game())
+}
+
+// This is the only way to play a game that's in a session, short of replacing it.
 pub fn Session.obey(edit self, command: Command) {
   claim @games.size == old @games.size
   claim every at, game in @games { game.bridge == (old @games)[at].bridge }
+  claim every at, game in @games { keeps_findings(game, (old @games)[at]) }
 
   // Ice never grows back except by undo.
   claim if command is not :undo(_) {

@@ -7,6 +7,7 @@ import ./outlook { is_to_blame, needs_each }
 import ./party { Crosser, Party }
 import ./position { Position, Stage, can_finish, gets_everyone_across }
 import ./solver
+import ./square_set { SquareSet }
 import ./survey
 
 const line_width = 79.0
@@ -53,6 +54,13 @@ fn counted(position: Position, necks: [Bottleneck]) -> Warning {
   Warning { squares: necks.flat_map(neck => neck.squares), text }
 }
 
+// Names squares that are enough to stop the party, without saying why.
+pub fn blaming(squares: [Square], is_rough: Bool) -> Warning {
+  text = "Bottleneck at {place(SquareSet.of(squares).list())}! Whatever the order and the routes, "
+    + "the ice there gives out before everyone is past."
+  Warning { squares, text, is_rough }
+}
+
 // Counting the spare ice finds most bottlenecks, and says why. It takes a search to find those that
 // come of the stove's melting, of the order of the guide's trips, or of several places together.
 // Fails with TooHard if it can't tell.
@@ -85,9 +93,7 @@ pub fn check(position: Position) -> Verdict {
 
   effort = Effort(narrowing_effort)
   solver.Blame { squares, is_rough } = solver.fatal_squares(position, firm, edit effort)
-  text = "Bottleneck at {place(squares)}! Whatever the order and the routes, the ice there gives "
-    + "out before everyone is past."
-  :stuck(Warning { squares, text, is_rough })
+  :stuck(blaming(squares, is_rough))
 }
 
 pub fn Warning.lines(self) -> List<Text> {

@@ -92,3 +92,10 @@ test "the costliest dead end known on the nine bridges is judged with ease, and 
   expect solver.solve(position, edit tenth) == :lost(SquareSet())
   expect warning_at(position) is not none
 }
+
+test "squares that are kept from an earlier warning are named from west to east" {
+  expect blaming(helpers.route_of("g5 h4 b2 b1"), is_rough: true).lines() == [
+    "Bottleneck at b1, b2, g5 and h4! Whatever the order and the routes, the ice",
+    "there gives out before everyone is past.",
+  ]
+}

@@ -25,6 +25,24 @@ pub proof fn stays_lost(position: Position, firm: SquareSet, move: Move, next: P
   }
 }
 
+pub proof fn stays_to_blame(position: Position, squares: [Square], move: Move, next: Position) {
+  require is_to_blame(position, squares), leads_to(position, move, next)
+  claim is_to_blame(next, squares)
+
+  prove every firm: SquareSet {
+    if is_lost(position, firm) { is_lost(next, firm) }
+  } by {
+    stays_lost(position, firm, move, next)
+  }
+}
+
+pub proof fn blamed_is_lost(position: Position, squares: [Square]) {
+  require is_to_blame(position, squares)
+  claim is_lost(position, SquareSet()), not can_finish(position)
+
+  really_lost(position, SquareSet())
+}
+
 // Says that all the ice that's firm in `fewer` is firm in `more`. Open water has nothing to lose.
 spec fn is_as_firm(ice: Ice, more: SquareSet, fewer: SquareSet) -> Bool {
   every square: Square {

@@ -2,7 +2,7 @@ import sim
 import tasks
 import server/scenarios { becomes_true, check_concurrent, run_command, start_command }
 import server/scenarios { CommandResult, read_file, write_file }
-import ./helpers { thin_channel }
+import ./helpers { long_way, thin_channel }
 
 test "it plays until quit or the end of the input" with scenarios {
   scenarios.run(main, autostart: false, () => {
@@ -746,28 +746,7 @@ test "a refused load leaves the bridge in its place as it was" with scenarios {
 
 test "a hint undoes one crossing, though the way across from there is hard to find" with scenarios {
   scenarios.run(main, autostart: false, () => {
-    write_file(
-      "long.ice",
-      """
-        title Long Way
-        guide Ada 2 1
-        walker Bo 4 1
-        walker Cy 3 1
-        walker Di 5 2
-        child Ed 1 1
-        child Flo 2 2 stove
-        child Gus 1 2
-        ice 4 4 6 6 7 9 8 4 4
-        ice 4 7 6 7 8 ~ ~ ~ 6
-        ice 8 4 7 7 4 6 5 8 ~
-        ice 5 8 5 9 4 7 9 5 5
-        ice 9 7 ~ 4 4 9 4 6 6
-        cross ada with gus a4 b4 c4 d4 d5 e5 f5 g5 h5 i5
-        cross di b2 c2 d3 f3 g4 i4
-        cross ada i4 h4 g4 f4 e4 d4 c4 b4 a4
-
-        """,
-    )
+    write_file("long.ice", long_way)
     expect_run(
       "load long.ice\nhint\nundo 1\n",
       """
@@ -1419,6 +1398,90 @@ test "a warning is kept where the next position is too hard to judge" with scena
            Gus  waiting        5     2       1
            Ed   waiting        1     1       2  child
                 with Ada       3     1       2
+        """,
+    )
+  })
+}
+
+test "the crossing that a hint suggested leaves no doubt" with scenarios {
+  set_time_limit(120s)
+  scenarios.run(main, autostart: false, () => {
+    write_file("long.ice", long_way)
+    expect_run(
+      "load long.ice\nundo\nhint\ncy a4 b4 c4 d4 d5 e5 f5 f4 g4 h4 i4\n",
+      """
+        Bridge 10 of 10: Long Way
+
+         west    a   b   c   d   e   f   g   h   i   east
+           1 ##  4   4   6   6   7   9   8  [4] [4] ##
+           2 ##  4   5   4   7   8   ~   ~   ~   6  ##
+           3 ##  8   4   7   5   4   4   5   8   ~  ##
+           4 ## (3) (6) (3) (7) (3) (6) (6) [4] (2) ##
+           5 ##  9   7   ~   3   3   8  [3] [5]  5  ##
+           (n) just stepped on   [n] bottleneck
+
+                          weight  wear  stride
+           Ada  waiting        2     1       1  guide
+           Bo   waiting        4     2       1
+           Cy   waiting        3     1       1
+           Di   across         5     2       2
+           Ed   waiting        1     1       1  child
+                with Ada       3     1       1
+           Flo  waiting        2     1       2  child, has the stove
+                with Ada       4     2       1
+           Gus  across         1     1       2  child
+                with Ada       3     1       1
+
+        Bottleneck at g5, h1 and h4! There's no way round it for Bo, Cy, Ada with Ed
+        and Ada with Flo. They would wear away 6, and it can spare only 5 before it's
+        too thin for them. Also too weak: h5 and i1.
+        Type undo to take a crossing back.
+
+        Took back 1 crossing.
+
+         west    a   b   c   d   e   f   g   h   i   east
+           1 ##  4   4   6   6   7   9   8   4   4  ##
+           2 ##  4  (5) (4)  7   8   ~   ~   ~   6  ##
+           3 ##  8   4   7  (5)  4  (4)  5   8   ~  ##
+           4 ##  4   7   4   8   4   7  (7)  5  (3) ##
+           5 ##  9   7   ~   3   3   8   3   5   5  ##
+           (n) just stepped on
+
+                          weight  wear  stride
+           Ada  across         2     1       1  guide
+           Bo   waiting        4     2       1
+           Cy   waiting        3     1       1
+           Di   across         5     2       2
+           Ed   waiting        1     1       1  child
+                with Ada       3     1       1
+           Flo  waiting        2     1       2  child, has the stove
+                with Ada       4     2       1
+           Gus  across         1     1       2  child
+                with Ada       3     1       1
+
+        Try: cy a4 b4 c4 d4 d5 e5 f5 f4 g4 h4 i4
+
+        Cy crosses.
+
+         west    a   b   c   d   e   f   g   h   i   east
+           1 ##  4   4   6   6   7   9   8   4   4  ##
+           2 ##  4   5   4   7   8   ~   ~   ~   6  ##
+           3 ##  8   4   7   5   4   4   5   8   ~  ##
+           4 ## (3) (6) (3) (7)  4  (6) (6) (4) (2) ##
+           5 ##  9   7   ~  (2) (2) (7)  3   5   5  ##
+           (n) just stepped on
+
+                          weight  wear  stride
+           Ada  across         2     1       1  guide
+           Bo   waiting        4     2       1
+           Cy   across         3     1       1
+           Di   across         5     2       2
+           Ed   waiting        1     1       1  child
+                with Ada       3     1       1
+           Flo  waiting        2     1       2  child, has the stove
+                with Ada       4     2       1
+           Gus  across         1     1       2  child
+                with Ada       3     1       1
         """,
     )
   })

@@ -132,6 +132,15 @@ proof fn lost_from_then_on(game: Game, made: Size, firm: SquareSet) {
   }
 }
 
+// The game never calls this. It states that a hint's crossing is followed by another, or by a win.
+pub fn hint_leads_on(take game: Game) -> Bool {
+  claim succeeds and result
+
+  :cross(move) = (advise(game) catch _ { return true }) else return true
+  game.play(move)
+  advise(game) is :cross(_) | :rest
+}
+
 // The game never calls this. It states that following the hints from the start of any bridge gets
 // everyone over, in no more crossings than its plan has.
 pub fn hints_get_everyone_over(bridge: Bridge) -> Bool {

@@ -198,6 +198,27 @@ def check_warnings_last():
     assert "Bottleneck" not in ask(f"undo {len(scenes)}")
 
 
+def check_hints_last():
+    """The hints lead on from a hard position, whatever is tried and undone on the way."""
+    rng = random.Random(1)
+    load("""title Long Way / guide Ada 2 1 / walker Bo 4 1 / walker Cy 3 1 / walker Di 5 2 /
+        child Ed 1 1 / child Flo 2 2 stove / child Gus 1 2 / ice 4 4 6 6 7 9 8 4 4 /
+        ice 4 7 6 7 8 ~ ~ ~ 6 / ice 8 4 7 7 4 6 5 8 ~ / ice 5 8 5 9 4 7 9 5 5 /
+        ice 9 7 ~ 4 4 9 4 6 6 / cross ada with gus a4 b4 c4 d4 d5 e5 f5 g5 h5 i5 /
+        cross di b2 c2 d3 f3 g4 i4
+    """)
+    for _ in range(20):
+        follow_hints()
+        ask(f"undo {rng.randint(1, 7)}")  # They needed seven more crossings at the first hint.
+        if rng.random() < 0.5:
+            look_away(rng)
+        if rng.random() < 0.7 and (screen := cross_at_random(rng, {"ada": 1, "bo": 1}, 9, 5)):
+            hint = ask("hint")
+            if "Bottleneck" in screen:
+                assert hint == "They can't all get across from here. Try: undo 1"
+            ask("undo")
+
+
 def check_other_files():
     os.mkfifo("pipe")
     for verb in "load", "save":
@@ -255,6 +276,7 @@ check_giving_up()
 check_long_games()
 check_long_dead_ends()
 check_warnings_last()
+check_hints_last()
 check_other_files()
 outcomes = check_random_bridges()
 program.stdin.close()

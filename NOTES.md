@@ -10,7 +10,7 @@
 4. A child only crosses with the guide, and a crossing moves nobody but those who make it.
 5. A bottleneck warning appears only when those still waiting really can't all get past it.
 6. If they can't all get across any more, I'm told so, or else that the game can't tell.
-7. Every bridge, built in or loaded, can be crossed, and following the hints from its start gets everyone over.
+7. Every bridge, built in or loaded, can be crossed, and following the hints from its start, or from any suggested crossing, gets everyone over.
 8. Loading what I saved gives back exactly the same bridge, position and crossings to undo.
 9. A load leaves every other bridge as it was, a refused one changes nothing, and no file stops the program.
 10. A save replaces only a bridge file with the same starting ice and party, and never with an earlier point of the same game. One that fails leaves the old file whole.

@@ -1,10 +1,8 @@
 // Decides what a hint suggests.
-import ./bridge { Bridge, rest_of_plan_works }
 import ./effort { Effort, glancing_effort }
 import ./game { Game }
-import ./ice { squares_settle_ice }
 import ./outlook { is_lost, really_lost, stays_lost }
-import ./position { Move, Position, can_finish, leads_to }
+import ./position { Stage, can_finish, gets_everyone_across }
 import ./solver
 import ./square_set { SquareSet }
 
@@ -12,15 +10,14 @@ import ./square_set { SquareSet }
 // with no wasted trip has at most 13 crossings, so it never needs this many.
 const max_positions_judged = 16
 
-pub type Advice = cross(Move) | take_back(count: Size) | rest
+// A hint names only the first crossing of a plan to follow.
+pub type Advice = follow(plan: List<Stage>) | take_back(count: Size) | rest
 
 // Fails with TooHard if it can't tell whether they can still get across.
 pub fn advise(game: Game) -> Advice {
   claim if game.position.party.is_across() { succeeds and result == :rest }
-  claim if game.is_on_plan() and not game.position.party.is_across() {
-    succeeds
-      and game.bridge.plan.get(game.turns.size) is some(stage)
-      and result == :cross(stage.move)
+  claim if game.plan_after(game.turns.size) is some(known) and not game.position.party.is_across() {
+    succeeds and result is :follow(plan) and plan == known
   }
 
   claim if succeeds { (result is :take_back(_)) == not can_finish(game.position) }
@@ -29,11 +26,11 @@ pub fn advise(game: Game) -> Advice {
   claim if succeeds and result == :rest { game.position.party.is_across() }
 
   // A crossing that it suggests is legal, and strands nobody.
-  claim if succeeds and result is :cross(move) {
-    any next: Position { leads_to(game.position, move, next) and can_finish(next) }
+  claim if succeeds and result is :follow(plan) {
+    plan.size > 0 and gets_everyone_across(game.position, plan)
   }
 
-  claim if succeeds and result is :cross(_) { knows_way(game, game.turns.size) }
+  claim if succeeds and result is :follow(_) { knows_way(game, game.turns.size) }
 
   // It never goes back past a position with a known way across. It stops at one, unless it has run
   // out of positions that it may judge, and never stops where the game has warned.
@@ -46,15 +43,10 @@ pub fn advise(game: Game) -> Advice {
   }
 
   if game.position.party.is_across() { return :rest }
-  if game.is_on_plan() {
-    proof rest_of_plan_works(game.bridge, game.turns.size)
-    proof rest_of_plan_works(game.bridge, game.turns.size + 1)
-    return :cross(game.bridge.plan[game.turns.size].move)
-  }
-
+  if game.plan_after(game.turns.size) is some(plan) { return :follow(plan) }
   if not game.has_warned_by(game.turns.size) {
     var effort = Effort()
-    if solver.solve(game.position, edit effort) is :found(plan) { return :cross(plan[0].move) }
+    if solver.solve(game.position, edit effort) is :found(plan) { return :follow(plan) }
   }
 
   var made = early_dead_end(game) - 1
@@ -132,30 +124,22 @@ proof fn lost_from_then_on(game: Game, made: Size, firm: SquareSet) {
   }
 }
 
-// The game never calls this. It states that a hint's crossing is followed by another, or by a win.
-pub fn hint_leads_on(take game: Game) -> Bool {
-  claim succeeds and result
-
-  :cross(move) = (advise(game) catch _ { return true }) else return true
-  game.play(move)
-  advise(game) is :cross(_) | :rest
-}
-
-// The game never calls this. It states that following the hints from the start of any bridge gets
-// everyone over, in no more crossings than its plan has.
-pub fn hints_get_everyone_over(bridge: Bridge) -> Bool {
-  claim succeeds and result
-
-  var game = Game(bridge)
-  for made in 0..bridge.plan.size {
-    invariant game.bridge == bridge and game.turns.size == made and game.is_on_plan()
-
-    :cross(move) = advise(game) else return game.position.party.is_across()
-    proof rest_of_plan_works(bridge, made)
-    game.play(move)
-    proof squares_settle_ice(game.position.ice, bridge.plan[made].next.ice)
+// The game never calls this. It states that following the hints gets everyone over, from the start
+// of any bridge or from any suggested crossing, in no more crossings than the first plan has.
+pub fn hints_get_everyone_over(take game: Game) -> Bool {
+  claim if (old game).turns.is_empty() or advise(old game) returns :follow(_) {
+    succeeds and result
   }
 
-  proof rest_of_plan_works(bridge, bridge.plan.size)
+  :follow(first) = advise(game) else return game.position.party.is_across()
+  game.remember(:way(first))
+  for made in 0..first.size {
+    invariant game.finding() is :way(rest) and rest == first[made..]
+
+    :follow(plan) = advise(game) else return game.position.party.is_across()
+    game.remember(:way(plan))
+    game.play(plan[0].move)
+  }
+
   game.position.party.is_across()
 }

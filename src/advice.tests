@@ -13,8 +13,8 @@ test "following the hints gets everyone over, with no crossing to spare" {
     party = game.position.party
     waiting = (party.walkers + party.children).count(traveler => traveler.is_waiting())
     for _ in 0..waiting + party.lone_crossings_left() {
-      :cross(move) = advise(game) else panic("seed {seed} got no crossing")
-      game.play(move)
+      :follow(plan) = advise(game) else panic("seed {seed} got no crossing")
+      game.play(plan[0].move)
     }
 
     expect (seed, advise(game)) == (seed, Advice.rest)

@@ -4,7 +4,7 @@ import ./bridge_file { Flaw }
 import ./bridges { bridges }
 import ./command { Command, Mistake, asks_to_load, asks_to_quit, asks_to_undo }
 import ./game { Game, is_one_crossing_on, is_same_play, is_taken_back }
-import ./game { keeps_crossings, keeps_findings }
+import ./game { keeps_crossings, keeps_findings, keeps_to_plan }
 import ./ice { Square, heavy_weight, is_no_thicker }
 import ./loading { Impassable }
 import ./outlook { blamed_is_lost, is_to_blame }
@@ -150,6 +150,7 @@ spec fn remembers(game: Game, alarm: Alarm) -> Bool {
 // Judges the open game, and remembers any warning.
 fn raise_alarm(edit session: Session) -> Alarm {
   claim has_only_learned(session, old session) and remembers(session.game(), result)
+  claim result.warns or session == old session
   claim if alarm_at(session.game()) returns alarm { result == alarm }
 
   alarm = alarm_at(session.game())
@@ -159,6 +160,7 @@ fn raise_alarm(edit session: Session) -> Alarm {
 
 fn scene(edit session: Session) -> List<Text> {
   claim has_only_learned(session, old session)
+  claim session == old session or session.game().finding() is :dead_end(_)
   claim if alarm_at(session.game()) returns alarm {
     shows(result, session.game(), alarm) and remembers(session.game(), alarm)
   }
@@ -183,10 +185,20 @@ fn victory(session: Session) -> Text {
   "Everyone is across, in {crossings}! {onward}"
 }
 
-fn hint(game: Game) -> Text {
-  suggestion = advice.advise(game) catch _ { return cannot_tell }
+fn hint(edit session: Session) -> Text {
+  claim has_only_learned(session, old session)
+  claim if advice.advise((old session).game()) returns :follow(plan) {
+    session.game().finding() == :way(plan)
+  } else {
+    session == old session
+  }
+
+  suggestion = advice.advise(session.game()) catch _ { return cannot_tell }
   match suggestion {
-    :cross(move) => "Try: {command.spell(game.position.party, move)}"
+    :follow(plan) => {
+      session.remember(:way(plan))
+      "Try: {command.spell(session.game().position.party, plan[0].move)}"
+    }
     :take_back(count) => "They can't all get across from here. Try: undo {count}"
     :rest => "Everyone is across already."
   }
@@ -199,13 +211,13 @@ pub proof fn hint_passes_no_way_out(game: Game, earlier: Game) {
   claim if advice.advise(game) returns :take_back(count) {
     if game.turns.size - earlier.turns.size < count {
       (if alarm_at(earlier) returns alarm { alarm != Alarm {} })
-        and not (advice.advise(earlier) returns :cross(_))
+        and not (advice.advise(earlier) returns :follow(_))
     }
   }
 
   made = earlier.turns.size
   prove earlier.position_after(made) == game.position_after(made)
-  prove earlier.is_on_plan() == game.was_on_plan(made)
+  prove if earlier.is_on_plan() { game.was_on_plan(made) }
   prove if advice.advise(game) returns :take_back(count) {
     if game.turns.size - made < count { advice.may_pass(game, made) }
   }
@@ -253,6 +265,19 @@ fn save(game: Game, file: Str) -> Text {
 // Answers a command that the session has just obeyed.
 fn report(edit session: Session, order: Command) -> List<Text> {
   claim has_only_learned(session, old session)
+  claim if order == :hint and advice.advise((old session).game()) returns :follow(plan) {
+    session.game().finding() == :way(plan)
+  } else {
+    session == old session or session.game().finding() is :dead_end(_)
+  }
+
+  claim match order {
+    :hint => true
+    :save(_) | :list | :help | :quit => session == old session
+    else => if alarm_at(session.game()) returns alarm {
+      shows(result, session.game(), alarm) and remembers(session.game(), alarm)
+    }
+  }
 
   party = session.game().position.party
   match order {
@@ -264,7 +289,7 @@ fn report(edit session: Session, order: Command) -> List<Text> {
     :undo(count) => ["Took back {count.with_noun("crossing")}."] + scene(edit session)
     :open(_) | :load(_) | :next | :look => arrival(edit session)
     :save(file) => [save(session.game(), file)]
-    :hint => [hint(session.game())]
+    :hint => [hint(edit session)]
     :list => bridge_list(session)
     :help => help.lines().map(line => Text(line))
     :quit => ["Safe travels."]
@@ -334,6 +359,7 @@ pub fn respond(edit session: Session, line: Str) -> Reply {
   claim if command.parse(was, line) returns :cross(move) {
     if is_legal(was.position, move) and not was.position.party.is_across() {
       leads_to(was.position, move, session.game().position)
+        and keeps_to_plan(session.game(), was, move)
     }
   }
 
@@ -345,8 +371,15 @@ pub fn respond(edit session: Session, line: Str) -> Reply {
     if 1 <= number <= session.games.size { session.current == number - 1 }
   }
 
-  // After a look or any change, the reply shows the open bridge as it now is, and any warning.
-  claim if session != old session or command.parse(was, line) returns :look {
+  // A hint changes nothing but that its plan is remembered.
+  spec is_hint = command.parse(was, line) returns :hint
+  claim if is_hint { has_only_learned(session, old session) }
+  claim if is_hint and advice.advise(was) returns :follow(plan) {
+    session.game().finding() == :way(plan)
+  }
+
+  // After a look or any other change, the reply shows the open bridge as it is, and any warning.
+  claim if (session != old session and not is_hint) or command.parse(was, line) returns :look {
     if alarm_at(session.game()) returns alarm {
       shows(result.lines, session.game(), alarm) and remembers(session.game(), alarm)
     }

@@ -99,7 +99,8 @@ test "following the hints crosses every bridge, with no warning on the way" {
     expect session.current == number - 1
     while not session.game().position.party.is_across() {
       made = session.game().turns.size
-      screen = respond(edit session, hint(session.game()).trim_prefix("Try: ")).lines
+      suggestion = respond(edit session, "hint").lines[0]
+      screen = respond(edit session, suggestion.trim_prefix("Try: ")).lines
       expect session.game().turns.size == made + 1
       expect not screen.any(line => line.lower_ascii().contains("bottleneck"))
     }

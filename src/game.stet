@@ -3,10 +3,10 @@ part proofs/game
 
 import ./bridge { Bridge, rest_of_plan_works }
 import ./finding { Finding }
-import ./ice { is_no_thicker }
-import ./outlook { blamed_is_lost, is_lost, stays_to_blame }
+import ./ice { is_no_thicker, squares_settle_ice }
+import ./outlook { blamed_is_lost, is_lost }
 import ./party { weighs_the_same }
-import ./position { Move, Position, can_finish, is_legal, leads_to }
+import ./position { Move, Position, Stage, can_finish, gets_everyone_across, is_legal, leads_to }
 import ./square_set { SquareSet }
 
 pub data Turn { before: Position, move: Move }
@@ -50,15 +50,30 @@ pub fn Game.position_after(self, made: Size) -> read Position {
   if made == @turns.size { @position } else { @turns[made].before }
 }
 
-// Says whether the first `made` crossings left what the bridge's own plan does. Such a position
-// needs no judging.
+// Returns the rest of the plan that the game was on after its first `made` crossings, which is a
+// hint's or else the bridge's own.
+pub fn Game.plan_after(self, made: Size) -> [Stage]? {
+  require made <= @turns.size
+  claim if result is some(plan) { gets_everyone_across(@position_after(made), plan) }
+  claim if @findings[made] is :way(plan) { result == plan }
+  claim if made == 0 { result is not none }
+
+  if @findings[made] is :way(plan) { return plan }
+  if made > @bridge.plan.size or @position_after(made) != @bridge.planned_after(made) {
+    return none
+  }
+
+  proof rest_of_plan_works(@bridge, made)
+  @bridge.plan[made..]
+}
+
+// A position on a plan needs no judging.
 pub fn Game.was_on_plan(self, made: Size) -> Bool {
   require made <= @turns.size
   claim if result { can_finish(@position_after(made)) }
   claim if made == 0 { result }
 
-  proof if made <= @bridge.plan.size { rest_of_plan_works(@bridge, made) }
-  made <= @bridge.plan.size and @position_after(made) == @bridge.planned_after(made)
+  @plan_after(made) is not none
 }
 
 pub fn Game.is_on_plan(self) -> Bool { @was_on_plan(@turns.size) }
@@ -106,15 +121,21 @@ pub fn Game.play(edit self, move: Move) {
     @turns == old @turns + [Turn { before: old @position, move }]
   }
 
-  claim if succeeds { @findings == old @findings + [(old self).finding()] }
+  claim if succeeds {
+    @findings == old @findings + [(old self).finding().after(Stage { move, next: @position })]
+  }
+
+  claim if succeeds { keeps_to_plan(self, old self, move) }
   claim @bridge == old @bridge
   claim if fails { self == old self }
   claim is_no_thicker(@position.ice, old @position.ice)
 
   next = @position.after(move)
-  finding = @finding()
-  proof if finding is :dead_end(squares) { stays_to_blame(@position, squares, move, next) }
-  @findings.push(finding)
+  proof if @finding() is :way(plan) and plan.first() is some(stage) and stage.move == move {
+    squares_settle_ice(next.ice, stage.next.ice)
+  }
+
+  @findings.push(@finding().after(Stage { move, next }))
   @turns.push(Turn { before: @position, move })
   @position = next
 }
@@ -155,6 +176,7 @@ pub spec fn is_taken_back(later: Game, earlier: Game) -> Bool {
     and kept < earlier.turns.size
     and later.turns == earlier.turns[..kept]
     and later.position == earlier.turns[kept].before
+    and (later.finding() == earlier.findings[kept] or later.finding() is :dead_end(_))
 }
 
 // Says that each of the earlier game's crossings stands in the later one, in the same turn.
@@ -168,4 +190,10 @@ pub spec fn keeps_findings(later: Game, earlier: Game) -> Bool {
   every made in 0..=min(later.turns.size, earlier.turns.size) {
     later.findings[made].keeps(earlier.findings[made])
   }
+}
+
+// Says that if the move was next in a hint's plan, the rest of that plan is still known.
+pub spec fn keeps_to_plan(later: Game, earlier: Game, move: Move) -> Bool {
+  :way(plan) = earlier.finding() else return true
+  plan.is_empty() or plan[0].move != move or (later.finding() is :way(rest) and rest == plan[1..])
 }

@@ -3,7 +3,7 @@
 import ./bridge { Bridge }
 import ./command { Command }
 import ./finding { Finding }
-import ./game { Game, Turn, is_same_play, keeps_crossings, keeps_findings }
+import ./game { Game, Turn, is_same_play, keeps_crossings, keeps_findings, keeps_to_plan }
 import ./ice { is_no_thicker }
 import ./position { Position, is_legal, leads_to }
 
@@ -105,6 +105,7 @@ pub fn Session.obey(edit self, command: Command) {
   claim if command is :cross(move) and succeeds {
     leads_to(was.position, move, @game().position)
       and @game().turns == was.turns + [Turn { before: was.position, move }]
+      and keeps_to_plan(@game(), was, move)
   }
 
   claim if command is :undo(count) { succeeds == (1 <= count <= was.turns.size) }

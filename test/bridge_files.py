@@ -15,6 +15,7 @@ import time
 
 RANDOM_BRIDGES = int(sys.argv[1]) if len(sys.argv) > 1 else 300
 CANT_TELL = "I can't tell if they can still get across."
+STOPS_SHORT = "\nYou may have to undo more than that, or restart."
 program = subprocess.Popen(
     [os.environ["PROGRAM"]], stdin=subprocess.PIPE, stdout=subprocess.PIPE, text=True
 )
@@ -136,7 +137,7 @@ def check_long_dead_ends():
     assert ask("hint").startswith("Try: ")
 
     # None of 36 positions can be judged. The hint stops short, since the next might have a way.
-    assert "Bottleneck" in load_trips("""
+    haze, trips = """
         title Haze / guide Ada 1 3 / child Bo 2 2 / child Co 1 3 / walker Do 2 1 /
         walker Eo 5 1 stove / child Fo 3 1 / walker Go 4 1 / walker Ho 3 1 /
         ice 4 6 6 9 4 8 8 7 8 / ice 7 7 7 7 ~ 5 5 8 4 / ice ~ 9 2 7 9 9 8 ~ 9 /
@@ -147,10 +148,24 @@ def check_long_dead_ends():
         b5 e5 h5, h5 e5 b5, c4 f4 h5, g4 d4 b5, a4 d4 g4, h6 f5 c5, c5 f5 h6, h6 f5 c5, c5 f5 h6,
         i4 f4 c4, c4 f4 i4, i4 f4 c4, c4 f4 i4, h4 e4 c4, c4 e4 h4, h4 e4 b4, b4 e4 h4, g4 e4 b4,
         b4 e4 g4, g4 e4 b4, b4 d4 g4, g1 e1 b1
-    """)
-    assert ask("hint") == "They can't all get across from here. Try: undo 17"
+    """
+    assert "Bottleneck" in load_trips(haze, trips)
+    assert ask("hint") == "They can't all get across from here. Try: undo 17" + STOPS_SHORT
     for _ in range(17):
         assert ask("undo").endswith(CANT_TELL)
+
+    # Ada ruins the last column after some of those trips, of which only three leave a known way.
+    # On either side of its limit, a hint says that it stops short just if it does.
+    ruin = "c2 f2 i2 i1 i1 i1 i1 i3 i3 i3 i3 i3 i5 i5 i5 i6".split()
+    for made in 5, 18, 19, 20:
+        route = " ".join(ruin[::-1] if made % 2 else ruin)
+        assert "Bottleneck" in load_trips(haze, ",".join(trips.split(",")[:made] + [route]))
+        hint, count = ask("hint"), min(made + 1 - 3, 17)
+        ask(f"undo {count}")
+        has_way = ask("hint").startswith("Try: ")
+        assert has_way == (made < 20)
+        advice = f"They can't all get across from here. Try: undo {count}"
+        assert hint == (advice if has_way else advice + STOPS_SHORT), hint
 
 
 def cross_at_random(rng, strides, length, width):

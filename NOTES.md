@@ -1,7 +1,7 @@
 # Notes
 
 ## Open questions about the spec
-- **What should a hint say when five seconds aren't enough to find the way out?** That takes more than 16 hard positions in a row. It says to undo as far as it got, in the usual words, so there the game may still warn or be unable to tell. Going further could break rule 12, and looking further rule 11.
+None.
 
 ## Rules that must always hold
 1. Nobody steps on ice thinner than their weight, or further than their stride, and any route that keeps to that is allowed. That goes for a file's crossings too.
@@ -30,6 +30,7 @@
 - Where counting finds several bottlenecks that share no square, all are marked, and the first is explained.
 - A warning that's kept from an earlier position names all that was in brackets there, column by column from the west.
 - In a dead end, `hint` says to undo the fewest crossings that reach a position with a known way across. It goes back past a position only if the game, standing there, would warn or say that it can't tell.
+- A hint that reaches its limit still judges the position where it stops, so it says that more may have to be undone just if a hint there would suggest no crossing.
 - Any bridge can be opened at any time, and one that's left stays as it was. Nothing is kept between runs but what `save` writes.
 - Commands and names ignore case, commas may separate squares, and an empty line shows the ice again.
 - `exit` means `quit`, `rules` and `?` mean `help`, `undo all` means `restart`, and `bridge` by itself means `bridges`.

@@ -8,10 +8,10 @@ import ./square_set { SquareSet }
 
 // A hint has five seconds, and a hard position takes about an eighth of a second to judge. A game
 // with no wasted trip has at most 13 crossings, so it never needs this many.
-const max_positions_judged = 16
+const max_positions_passed = 16
 
 // A hint names only the first crossing of a plan to follow.
-pub type Advice = follow(plan: List<Stage>) | take_back(count: Size) | rest
+pub type Advice = follow(plan: List<Stage>) | take_back(count: Size, stops_short: Bool) | rest
 
 // Fails with TooHard if it can't tell whether they can still get across.
 pub fn advise(game: Game) -> Advice {
@@ -20,8 +20,11 @@ pub fn advise(game: Game) -> Advice {
     succeeds and result is :follow(plan) and plan == known
   }
 
-  claim if succeeds { (result is :take_back(_)) == not can_finish(game.position) }
-  claim if game.has_warned_by(game.turns.size) { succeeds and result is :take_back(_) }
+  claim if succeeds {
+    (result is :take_back(_, _)) == not can_finish(game.position)
+  }
+
+  claim if game.has_warned_by(game.turns.size) { succeeds and result is :take_back(_, _) }
 
   claim if succeeds and result == :rest { game.position.party.is_across() }
 
@@ -33,13 +36,14 @@ pub fn advise(game: Game) -> Advice {
   claim if succeeds and result is :follow(_) { knows_way(game, game.turns.size) }
 
   // It never goes back past a position with a known way across. It stops at one, unless it has run
-  // out of positions that it may judge, and never stops where the game has warned.
-  claim if succeeds and result is :take_back(count) {
+  // out of positions that it may pass, and then it says so. It never stops where the game warned.
+  claim if succeeds and result is :take_back(count, stops_short) {
     kept = game.turns.size - count
     1 <= count <= game.turns.size
       and (every later in kept + 1..game.turns.size { may_pass(game, later) })
       and not game.has_warned_by(kept)
-      and (knows_way(game, kept) or count > max_positions_judged)
+      and stops_short != knows_way(game, kept)
+      and (knows_way(game, kept) or count > max_positions_passed)
   }
 
   if game.position.party.is_across() { return :rest }
@@ -50,16 +54,19 @@ pub fn advise(game: Game) -> Advice {
   }
 
   var made = early_dead_end(game) - 1
-  for judged in 0..max_positions_judged {
-    invariant 0 <= made < game.turns.size - judged
+  for passed in 0..max_positions_passed {
+    invariant 0 <= made < game.turns.size - passed
     invariant every later in made + 1..game.turns.size { may_pass(game, later) }
     invariant not game.has_warned_by(made)
 
-    if knows_way(game, made) { break }
+    if knows_way(game, made) {
+      return :take_back(game.turns.size - made, stops_short: false)
+    }
+
     made -= 1
   }
 
-  :take_back(game.turns.size - made)
+  :take_back(game.turns.size - made, stops_short: not knows_way(game, made))
 }
 
 // Says whether the game would know a way across, if it stood after its first `made` crossings.

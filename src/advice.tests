@@ -33,7 +33,7 @@ test "a hint undoes as many crossings as a player would, who undid each that lef
 
     var game = game_at(start), rng = random.new(u64(seed))
     for _ in 0..3 { wander(edit game, edit rng) }
-    :take_back(count) = advise(game) else continue
+    :take_back(count, stops_short) = advise(game) else continue
 
     var undone = 0
     while warning.check(game.position) is :stuck(_) {
@@ -41,7 +41,7 @@ test "a hint undoes as many crossings as a player would, who undid each that lef
       undone += 1
     }
 
-    expect (seed, count) == (seed, undone)
+    expect (seed, count, stops_short) == (seed, undone, false)
     if count >= 3 { deep_ones += 1 }
   }
 

@@ -185,7 +185,9 @@ fn victory(session: Session) -> Text {
   "Everyone is across, in {crossings}! {onward}"
 }
 
-fn hint(edit session: Session) -> Text {
+const undo_more = "You may have to undo more than that, or restart."
+
+fn hint(edit session: Session) -> List<Text> {
   claim has_only_learned(session, old session)
   claim if advice.advise((old session).game()) returns :follow(plan) {
     session.game().finding() == :way(plan)
@@ -193,14 +195,21 @@ fn hint(edit session: Session) -> Text {
     session == old session
   }
 
-  suggestion = advice.advise(session.game()) catch _ { return cannot_tell }
+  claim if advice.advise((old session).game()) returns :take_back(_, stops_short) {
+    if stops_short { result.size == 2 and result[1] == undo_more } else { result.size == 1 }
+  }
+
+  suggestion = advice.advise(session.game()) catch _ { return [cannot_tell] }
   match suggestion {
     :follow(plan) => {
       session.remember(:way(plan))
-      "Try: {command.spell(session.game().position.party, plan[0].move)}"
+      ["Try: {command.spell(session.game().position.party, plan[0].move)}"]
     }
-    :take_back(count) => "They can't all get across from here. Try: undo {count}"
-    :rest => "Everyone is across already."
+    :take_back(count, stops_short) => {
+      way_back = "They can't all get across from here. Try: undo {count}"
+      if stops_short { [way_back, undo_more] } else { [way_back] }
+    }
+    :rest => ["Everyone is across already."]
   }
 }
 
@@ -208,7 +217,7 @@ fn hint(edit session: Session) -> Text {
 // hint there suggest a crossing.
 pub proof fn hint_passes_no_way_out(game: Game, earlier: Game) {
   require is_taken_back(earlier, game)
-  claim if advice.advise(game) returns :take_back(count) {
+  claim if advice.advise(game) returns :take_back(count, _) {
     if game.turns.size - earlier.turns.size < count {
       (if alarm_at(earlier) returns alarm { alarm != Alarm {} })
         and not (advice.advise(earlier) returns :follow(_))
@@ -218,7 +227,7 @@ pub proof fn hint_passes_no_way_out(game: Game, earlier: Game) {
   made = earlier.turns.size
   prove earlier.position_after(made) == game.position_after(made)
   prove if earlier.is_on_plan() { game.was_on_plan(made) }
-  prove if advice.advise(game) returns :take_back(count) {
+  prove if advice.advise(game) returns :take_back(count, _) {
     if game.turns.size - made < count { advice.may_pass(game, made) }
   }
 }
@@ -289,7 +298,7 @@ fn report(edit session: Session, order: Command) -> List<Text> {
     :undo(count) => ["Took back {count.with_noun("crossing")}."] + scene(edit session)
     :open(_) | :load(_) | :next | :look => arrival(edit session)
     :save(file) => [save(session.game(), file)]
-    :hint => [hint(edit session)]
+    :hint => hint(edit session)
     :list => bridge_list(session)
     :help => help.lines().map(line => Text(line))
     :quit => ["Safe travels."]

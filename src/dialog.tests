@@ -85,6 +85,22 @@ test "a crossing that strands someone is marked on the map and explained, until 
   expect answer("ada a1 b1 b2 c2 d2; undo; look") == answer("look")
 }
 
+test "a crossing carries the latest warning's squares, and an undo goes back to the one before" {
+  var session = new_session(), earlier = List<List<Square>>()
+  for line in ["ada a1 b1 b2 c2 d2", "ada d2 c2 b2 b1 a1"] {
+    _ = type_in(edit session, line)
+    earlier.push(alarm_at(session.game()).squares)
+  }
+
+  expect earlier[0] != earlier[1]
+  session.obey(command.parse(session.game(), "ada a1 b1 b2 c2 d2"))
+  expect session.game().finding() == :dead_end(earlier[1])
+  session.obey(:undo(2))
+  expect session.game().finding() == :dead_end(earlier[0])
+  session.obey(:undo(1))
+  expect session == new_session()
+}
+
 test "a hint in a dead end says how far back to go" {
   expect answer("ada a1 b1 b2 c2 d2; hint") == ["They can't all get across from here. Try: undo 1"]
   expect answer("ada a2 b2 c2 d2; ada d2 c2 b2 b1 a1; hint")

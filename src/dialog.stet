@@ -58,6 +58,10 @@ const help = """
   A file is at most 64 KB, and loads only if its party can get across from the
   start. A few bridges are too hard to judge in time, and those don't load. If
   a later position is too hard, I'll say that I can't tell, and you can play on.
+
+  Once I've warned, I keep warning. Once a hint has suggested a crossing, the
+  hints get everyone over. That lasts while the crossings that led there stand,
+  but a load starts afresh. If a hint hasn't found how far to undo, it says so.
   """
 
 pub fn new_session() -> Session { Session(bridges) }

@@ -15,7 +15,7 @@ None.
 9. A load leaves every other bridge as it was, a refused one changes nothing, and no file stops the program.
 10. A save replaces only a bridge file with the same starting ice and party, and never with an earlier point of the same game. One that fails leaves the old file whole.
 11. Every line is answered within five seconds. Giving up is rare, the same on every machine, and never happens on the nine bridges.
-12. A hint never undoes past a position from which the game knows a way across.
+12. In a dead end, a hint undoes the fewest crossings that reach a position from which the game knows a way across, and never more: it passes a position only if the game, standing there, would warn or say that it can't tell. Where its limit stops it, it says that more may have to be undone just if a hint there would suggest no crossing.
 13. No crossing makes a warning go away.
 
 ## Other rules
@@ -29,14 +29,11 @@ None.
 - If someone has no route at all, the warning names the thin ice in their way. It names open water only if thicker ice wouldn't help.
 - Where counting finds several bottlenecks that share no square, all are marked, and the first is explained.
 - A warning that's kept from an earlier position names all that was in brackets there, column by column from the west.
-- In a dead end, `hint` says to undo the fewest crossings that reach a position with a known way across. It goes back past a position only if the game, standing there, would warn or say that it can't tell.
-- A hint that reaches its limit still judges the position where it stops, so it says that more may have to be undone just if a hint there would suggest no crossing.
 - Any bridge can be opened at any time, and one that's left stays as it was. Nothing is kept between runs but what `save` writes.
 - Commands and names ignore case, commas may separate squares, and an empty line shows the ice again.
 - `exit` means `quit`, `rules` and `?` mean `help`, `undo all` means `restart`, and `bridge` by itself means `bridges`.
 - For `load` and `save`, "the same starting ice and party" means the same ice and the same travelers in the same order, whatever the case of their names. The title, the story, the crossings and the file's name don't count. A file that `save` replaces has to be well formed, though its crossings needn't be legal.
 - A control character in a title, a story or a file's name is kept and saved, but shown as �.
 - A bridge file is UTF-8, with or without a byte-order mark or CR LF, and 64 KB is 65,536 bytes. Spaces around a title or a story are dropped, and neither may be empty.
-- A line that repeats or exceeds what came before, such as a second title, a name that's taken or a row of another length, is the malformed one.
-- A `cross` line that's empty or begins with a command word is malformed. Any other fault in it is a refused crossing.
+- A line that repeats or exceeds what came before, such as a second title, a name that's taken or a row of another length, is the malformed one. So is a `cross` line that's empty or begins with a command word, but any other fault in it is a refused crossing.
 - `load` and `save` refuse a folder, a pipe or a device.

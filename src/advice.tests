@@ -1,6 +1,6 @@
 import random
 import ./helpers { game_at, plan_from, small_position, wander }
-import ./warning
+import ./judging { judge_afresh }
 
 // The claims say that no hint strands anyone, but not that hints bring the end any nearer.
 test "following the hints gets everyone over, with no crossing to spare" {
@@ -36,11 +36,12 @@ test "a hint undoes as many crossings as a player would, who undid each that lef
     :take_back(count, stops_short) = advise(game) else continue
 
     var undone = 0
-    while warning.check(game.position) is :stuck(_) {
+    while judge_afresh(game.position) is :dead_end(_) {
       game.undo(1)
       undone += 1
     }
 
+    expect judge_afresh(game.position) is :way(_)
     expect (seed, count, stops_short) == (seed, undone, false)
     if count >= 3 { deep_ones += 1 }
   }

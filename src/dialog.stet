@@ -3,17 +3,17 @@ import ./advice
 import ./bridge_file { Flaw }
 import ./bridges { bridges }
 import ./command { Command, Mistake, asks_to_load, asks_to_quit, asks_to_undo }
+import ./finding { Finding }
 import ./game { Game, is_one_crossing_on, is_same_play, is_taken_back }
 import ./game { keeps_crossings, keeps_findings, keeps_to_plan }
 import ./ice { Square, heavy_weight, is_no_thicker }
+import ./judging { judge }
 import ./loading { Impassable }
-import ./outlook { blamed_is_lost, is_to_blame }
 import ./position { can_finish, is_legal, leads_to }
 import ./refusal { obey_or_explain }
 import ./session { Session, has_only_learned, is_one_load_on }
 import ./storage
 import ./view { printable }
-import ./warning { Warning }
 
 const help = """
   Get the whole party from the west bank to the east.
@@ -84,97 +84,68 @@ fn arrival(edit session: Session) -> List<Text> {
   heading + scene(edit session)
 }
 
-// What a scene shows of a warning: the squares to mark, and the lines to print.
-data Alarm { squares: List<Square> = [], lines: List<Text> = [], warns: Bool = false }
-
 const cannot_tell = "I can't tell if they can still get across."
+const how_to_undo = "Type undo to take a crossing back."
 
-fn alarm_at(game: Game) -> Alarm {
-  // It's silent only if they can get across, and warns only if they can't.
-  claim if result == Alarm {} { can_finish(game.position) }
-  claim if can_finish(game.position) {
-    result == Alarm {} or result == Alarm { lines: ["", cannot_tell] }
-  }
-
-  claim if result == Alarm {} { advice.knows_way(game, game.turns.size) }
-  claim if result.warns { is_to_blame(game.position, result.squares) }
-  claim if game.has_warned_by(game.turns.size) { result.warns }
-  claim if game.is_on_plan() { result == Alarm {} }
-  claim if not game.is_on_plan() and warning.check(game.position) fails _ {
-    if game.finding() is :dead_end(squares) {
-      result == alarm_of(warning.blaming(squares, is_rough: true))
-    } else {
-      result == Alarm { lines: ["", cannot_tell] }
-    }
-  }
-
-  claim if warning.check(game.position) returns :passable(_) { result == Alarm {} }
-  claim if warning.check(game.position) returns :stuck(found) { result == alarm_of(found) }
-
-  if game.is_on_plan() { return Alarm {} }
-  verdict = warning.check(game.position) catch _ {
-    :dead_end(squares) = game.finding() else return Alarm { lines: ["", cannot_tell] }
-    proof blamed_is_lost(game.position, squares)
-    :stuck(warning.blaming(squares, is_rough: true))
-  }
-
-  :stuck(found) = verdict else return Alarm {}
-  alarm_of(found)
+spec fn has_map(lines: [Text], game: Game, bracketed: [Square]) -> Bool {
+  any at in 0..lines.size { view.begins_with_map(lines[at..], game, bracketed) }
 }
 
-fn alarm_of(found: Warning) -> Alarm {
-  claim result.squares == found.squares and found.lines().is_prefix_of(result.lines[1..])
-
-  Alarm {
-    squares: found.squares,
-    lines: [""] + found.lines() + ["Type undo to take a crossing back."],
-    warns: true,
-  }
-}
-
-// Says that the lines have the alarm's words, and the game's map with brackets on just its squares.
-spec fn shows(lines: [Text], game: Game, alarm: Alarm) -> Bool {
+// Says that the lines have the game's map, and tell the player of a doubt or a dead end.
+spec fn shows(lines: [Text], game: Game, finding: Finding) -> Bool {
   opaque
-  (any at in 0..lines.size { view.begins_with_map(lines[at..], game, alarm.squares) })
-    and every line in alarm.lines { lines.has(line) }
+  match finding {
+    :way(_) => has_map(lines, game, [])
+    :unknown => has_map(lines, game, []) and lines.has(cannot_tell)
+    :dead_end(warning) => has_map(lines, game, warning.squares)
+      and (every line in warning.lines() { lines.has(line) })
+      and lines.has(how_to_undo)
+  }
 }
 
-proof fn still_shows(above: [Text], lines: [Text], game: Game, alarm: Alarm) {
-  about shows(above + lines, game, alarm)
+proof fn still_shows(above: [Text], lines: [Text], game: Game, finding: Finding) {
+  about shows(above + lines, game, finding)
 
-  require shows(lines, game, alarm)
+  require shows(lines, game, finding)
 
-  claim shows(above + lines, game, alarm)
+  claim shows(above + lines, game, finding)
 }
 
-spec fn remembers(game: Game, alarm: Alarm) -> Bool {
-  not alarm.warns or game.finding() == :dead_end(alarm.squares)
+spec fn remembers_any_warning(game: Game, finding: Finding) -> Bool {
+  finding is not :dead_end(_) or game.finding() == finding
 }
 
-// Judges the open game, and remembers any warning.
-fn raise_alarm(edit session: Session) -> Alarm {
-  claim has_only_learned(session, old session) and remembers(session.game(), result)
-  claim result.warns or session == old session
-  claim if alarm_at(session.game()) returns alarm { result == alarm }
+// Judges the open game, and remembers any warning. A way across that it finds isn't remembered,
+// since the player hasn't been told of it until they ask for a hint.
+fn judge_and_remember(edit session: Session) -> Finding {
+  claim has_only_learned(session, old session) and remembers_any_warning(session.game(), result)
+  claim result is :dead_end(_) or session == old session
+  claim if judge(session.game()) returns finding { result == finding }
 
-  alarm = alarm_at(session.game())
-  if alarm.warns { session.remember(:dead_end(alarm.squares)) }
-  alarm
+  finding = judge(session.game())
+  if finding is :dead_end(_) { session.remember(finding) }
+  finding
 }
 
 fn scene(edit session: Session) -> List<Text> {
   claim has_only_learned(session, old session)
   claim session == old session or session.game().finding() is :dead_end(_)
-  claim if alarm_at(session.game()) returns alarm {
-    shows(result, session.game(), alarm) and remembers(session.game(), alarm)
+  claim if judge(session.game()) returns finding {
+    shows(result, session.game(), finding) and remembers_any_warning(session.game(), finding)
   }
 
-  alarm = raise_alarm(edit session)
+  finding = judge_and_remember(edit session)
   game = session.game()
-  var lines = [""] + view.map(game, alarm.squares) + [""] + view.roster(game.position.party)
-  lines += alarm.lines
+  weak = if finding is :dead_end(warning) { warning.squares } else { [] }
+  var lines = [""] + view.map(game, weak) + [""] + view.roster(game.position.party)
+  match finding {
+    :way(_) => {}
+    :unknown => lines += ["", cannot_tell]
+    :dead_end(warning) => lines += [""] + warning.lines() + [how_to_undo]
+  }
+
   if game.position.party.is_across() { lines += ["", victory(session)] }
-  prove view.begins_with_map(lines[1..], game, alarm.squares)
+  prove view.begins_with_map(lines[1..], game, weak)
   lines
 }
 
@@ -223,7 +194,7 @@ pub proof fn hint_passes_no_way_out(game: Game, earlier: Game) {
   require is_taken_back(earlier, game)
   claim if advice.advise(game) returns :take_back(count, _) {
     if game.turns.size - earlier.turns.size < count {
-      (if alarm_at(earlier) returns alarm { alarm != Alarm {} })
+      (if judge(earlier) returns finding { finding is not :way(_) })
         and not (advice.advise(earlier) returns :follow(_))
     }
   }
@@ -287,8 +258,8 @@ fn report(edit session: Session, order: Command) -> List<Text> {
   claim match order {
     :hint => true
     :save(_) | :list | :help | :quit => session == old session
-    else => if alarm_at(session.game()) returns alarm {
-      shows(result, session.game(), alarm) and remembers(session.game(), alarm)
+    else => if judge(session.game()) returns finding {
+      shows(result, session.game(), finding) and remembers_any_warning(session.game(), finding)
     }
   }
 
@@ -393,8 +364,9 @@ pub fn respond(edit session: Session, line: Str) -> Reply {
 
   // After a look or any other change, the reply shows the open bridge as it is, and any warning.
   claim if (session != old session and not is_hint) or command.parse(was, line) returns :look {
-    if alarm_at(session.game()) returns alarm {
-      shows(result.lines, session.game(), alarm) and remembers(session.game(), alarm)
+    if judge(session.game()) returns finding {
+      shows(result.lines, session.game(), finding)
+        and remembers_any_warning(session.game(), finding)
     }
   }
 

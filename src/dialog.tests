@@ -1,6 +1,7 @@
 import random
 import system { FakeDisk }
 import ./helpers { thin_channel, wander }
+import ./warning { Warning }
 
 with Fs, Disk, FileInfo, FileControl = FakeDisk.new()
 
@@ -86,15 +87,16 @@ test "a crossing that strands someone is marked on the map and explained, until 
 }
 
 test "a crossing carries the latest warning's squares, and an undo goes back to the one before" {
-  var session = new_session(), earlier = List<List<Square>>()
+  var session = new_session(), earlier = List<Warning>()
   for line in ["ada a1 b1 b2 c2 d2", "ada d2 c2 b2 b1 a1"] {
     _ = type_in(edit session, line)
-    earlier.push(alarm_at(session.game()).squares)
+    :dead_end(warning) = judge(session.game()) else panic("Bruno is stranded")
+    earlier.push(warning)
   }
 
-  expect earlier[0] != earlier[1]
+  expect earlier[0].squares != earlier[1].squares
   session.obey(command.parse(session.game(), "ada a1 b1 b2 c2 d2"))
-  expect session.game().finding() == :dead_end(earlier[1])
+  expect session.game().finding() == :dead_end(Warning { ..earlier[1], basis: :kept })
   session.obey(:undo(2))
   expect session.game().finding() == :dead_end(earlier[0])
   session.obey(:undo(1))

@@ -1,34 +1,36 @@
-// What the player has been told about a position. It carries over to the next, where a new search
-// might give up.
-import ./ice { Square }
+// What the game knows of a position. judging.stet finds it out, and a Game remembers it.
 import ./outlook { is_to_blame, stays_to_blame }
 import ./position { Position, Stage, gets_everyone_across, leads_to }
+import ./warning { Warning }
 
 pub type Finding =
-  | nothing
-  | dead_end(squares: List<Square>)  // A warning has named these.
-  | way(plan: List<Stage>)           // A hint has set out on this.
+  | unknown                 // It hasn't been judged, or it was too hard to.
+  | way(plan: List<Stage>)  // These crossings get everyone over.
+  | dead_end(Warning)       // No crossings do.
 
-// Returns what's still known after a crossing.
+// Returns what's still known after a crossing, where a new search might give up.
 pub fn Finding.after(self, crossing: Stage) -> Finding {
   claim every position: Position {
     if @is_true_of(position) and leads_to(position, crossing.move, crossing.next) {
       result.is_true_of(crossing.next)
     }
   } by {
-    if self is :dead_end(squares) {
-      stays_to_blame(position, squares, crossing.move, crossing.next)
+    if self is :dead_end(warning) {
+      stays_to_blame(position, warning.squares, crossing.move, crossing.next)
     }
   }
 
-  :way(plan) = self else return self
-  if plan.first()?.next == crossing.next { :way(plan[1..]) } else { :nothing }
+  match self {
+    :way(plan) if plan.first()?.next == crossing.next => :way(plan[1..])
+    :way(_) | :unknown => :unknown
+    :dead_end(warning) => :dead_end(Warning { squares: warning.squares, basis: :kept })
+  }
 }
 
 pub spec fn Finding.is_true_of(self, position: Position) -> Bool {
   match self {
-    :nothing => true
-    :dead_end(squares) => is_to_blame(position, squares)
+    :unknown => true
+    :dead_end(warning) => is_to_blame(position, warning.squares)
     :way(plan) => gets_everyone_across(position, plan)
   }
 }
@@ -36,7 +38,7 @@ pub spec fn Finding.is_true_of(self, position: Position) -> Bool {
 // Says that nothing was forgotten, though a dead end may now be blamed on other squares.
 pub spec fn Finding.keeps(self, earlier: Finding) -> Bool {
   match earlier {
-    :nothing => true
+    :unknown => true
     :dead_end(_) => self is :dead_end(_)
     :way(_) => self == earlier
   }

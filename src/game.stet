@@ -15,7 +15,7 @@ pub type Game {
   pub readonly bridge: Frozen<Bridge>,
   pub readonly position: Position,
   pub readonly turns: List<Turn> = [],
-  pub readonly findings: List<Finding> = [:nothing],  // At the start, and after each crossing.
+  pub readonly findings: List<Finding> = [:unknown],  // At the start, and after each crossing.
 }
   // However a game was made, legal crossings lead from its bridge's start to where it stands.
   claim is_history(@bridge.start, @turns, @position)
@@ -87,7 +87,10 @@ pub fn Game.has_warned_by(self, made: Size) -> Bool {
     is_lost(@position_after(made), SquareSet()) and not can_finish(@position_after(made))
   }
 
-  proof if @findings[made] is :dead_end(squares) { blamed_is_lost(@position_after(made), squares) }
+  proof if @findings[made] is :dead_end(warning) {
+    blamed_is_lost(@position_after(made), warning.squares)
+  }
+
   @findings[made] is :dead_end(_)
 }
 

@@ -3,6 +3,7 @@ import ./bridge { Bridge }
 import ./bridge_file { BridgeFile, Flaw }
 import ./command
 import ./game { Game }
+import ./judging { judge_afresh }
 import ./position { can_finish }
 import ./refusal { obey_or_explain }
 import ./session { Session }
@@ -23,10 +24,10 @@ pub fn game_from(file: BridgeFile) -> Game {
 
   claim if fails Impassable(_) { not can_finish(file.start) }
 
-  verdict = warning.check(file.start) catch _ { fail Flaw { reason: "it's too hard to judge." } }
-  plan = match verdict {
-    :passable(plan) => plan
-    :stuck(warning) => fail Impassable { warning }
+  plan = match judge_afresh(file.start) {
+    :way(plan) => plan
+    :dead_end(warning) => fail Impassable { warning }
+    :unknown => fail Flaw { reason: "it's too hard to judge." }
   }
 
   var replay = Session([Bridge(file.title, file.story, file.start, plan)])

@@ -10,7 +10,7 @@ test "a file's crossings are made, and may end in a win or a dead end" {
   expect won.turns.size == 2 and won.position.party.is_across()
 
   stuck = load("title T\nguide Ada 2 1\nwalker Bo 4 1\nice 4\ncross ada a1")
-  expect warning.check(stuck.position) is :stuck(_)
+  expect judge_afresh(stuck.position) is :dead_end(_)
 }
 
 test "a refused crossing gets the words that typing it would" {

@@ -1,24 +1,22 @@
-// Decides whether to warn of a bottleneck, and puts it into words.
+// A warning of a bottleneck, and its words.
 import unicode/wrapping
 import ./bottleneck { Bottleneck }
-import ./effort { Effort, narrowing_effort }
 import ./ice { Square }
-import ./outlook { is_to_blame, needs_each }
 import ./party { Crosser, Party }
-import ./position { Position, Stage, can_finish, gets_everyone_across }
-import ./solver
+import ./position { Position }
 import ./square_set { SquareSet }
-import ./survey
 
 const line_width = 79.0
 
-pub data Warning {
-  squares: List<Square>,
-  text: Text,
-  is_rough: Bool = false,  // It was too hard to narrow the squares down.
-}
+// The squares would stop the party even if no other ice wore or melted.
+pub data Warning { squares: List<Square>, basis: Basis }
 
-pub type Verdict = passable(plan: List<Stage>) | stuck(Warning)
+// How a warning's squares were found.
+pub type Basis =
+  | counted(text: Text)  // By counting the ice that they can spare, as the text explains.
+  | narrowed             // By a search, which left out every square that it could.
+  | rough                // By a search, for which it was too hard to narrow them down.
+  | kept                 // At an earlier position, whose warning named them.
 
 // Joins words as in "a, b and c".
 fn listed(words: [Text]) -> Text {
@@ -45,57 +43,24 @@ fn reason(position: Position, neck: Bottleneck) -> Text {
 }
 
 // Explains the first bottleneck, and names the others.
-fn counted(position: Position, necks: [Bottleneck]) -> Warning {
+pub fn counted(position: Position, necks: [Bottleneck]) -> Warning {
   var text = "Bottleneck at {place(necks[0].squares)}! {reason(position, necks[0])}"
   if necks.size > 1 {
     text.add(" Also too weak: {necks[1..].map(neck => place(neck.squares)).join("; ")}.")
   }
 
-  Warning { squares: necks.flat_map(neck => neck.squares), text }
+  Warning { squares: necks.flat_map(neck => neck.squares), basis: :counted(text) }
 }
 
-// Names squares that are enough to stop the party, without saying why.
-pub fn blaming(squares: [Square], is_rough: Bool) -> Warning {
-  text = "Bottleneck at {place(SquareSet.of(squares).list())}! Whatever the order and the routes, "
-    + "the ice there gives out before everyone is past."
-  Warning { squares, text, is_rough }
-}
-
-// Counting the spare ice finds most bottlenecks, and says why. It takes a search to find those that
-// come of the stove's melting, of the order of the guide's trips, or of several places together.
-// Fails with TooHard if it can't tell.
-pub fn check(position: Position) -> Verdict {
-  // There's a warning exactly when no moves, in any order and by any routes, get everyone across.
-  claim if succeeds { (result is :stuck(_)) == not can_finish(position) }
-  claim if succeeds and result is :passable(plan) { gets_everyone_across(position, plan) }
-  claim if succeeds and result is :passable(_) { solver.finds_plan(position) }
-
-  // The squares that it names would stop the party even if no other ice wore or melted.
-  claim if succeeds and result is :stuck(warning) { is_to_blame(position, warning.squares) }
-
-  // It names just the bottlenecks that counting finds, or else no square that could be left out.
-  claim if succeeds and result is :stuck(warning) and survey.bottlenecks(position) returns necks {
-    if necks.is_empty() {
-      warning.is_rough or needs_each(position, warning.squares)
-    } else {
-      warning.squares == necks.flat_map(neck => neck.squares)
-    }
+fn Warning.text(self) -> Text {
+  match @basis {
+    :counted(text) => text
+    :narrowed | :rough | :kept =>
+      "Bottleneck at {place(SquareSet.of(@squares).list())}! Whatever the order and the routes, "
+        + "the ice there gives out before everyone is past."
   }
-
-  necks = survey.bottlenecks(position)
-  if not necks.is_empty() { return :stuck(counted(position, necks)) }
-
-  var effort = Effort()
-  firm = match solver.solve(position, edit effort) {
-    :found(plan) => return :passable(plan)
-    :lost(firm) => firm
-  }
-
-  effort = Effort(narrowing_effort)
-  solver.Blame { squares, is_rough } = solver.fatal_squares(position, firm, edit effort)
-  :stuck(blaming(squares, is_rough))
 }
 
 pub fn Warning.lines(self) -> List<Text> {
-  wrapping.at_spaces(@text, line_width, word => F64(word.char_count()))
+  wrapping.at_spaces(@text(), line_width, word => F64(word.char_count()))
 }

@@ -1,19 +1,23 @@
 import ./bridges { bridges }
-import ./effort { solving_effort }
+import ./effort { Effort, solving_effort }
 import ./helpers { ice_of, move_of, small_position, traveler }
+import ./judging { judge_afresh }
 import ./model
-import ./square_set { SquareSet }
+import ./solver
+import ./survey
 
 // Fails the test if the position can't be judged, or its squares can't be narrowed down.
 fn warning_at(position: Position) -> Warning? {
-  :stuck(warning) = check(position) else return none
-  expect not warning.is_rough
+  finding = judge_afresh(position)
+  expect finding != :unknown
+  :dead_end(warning) = finding else return none
+  expect warning.basis != :rough
   warning
 }
 
 fn said(map: Str, party: Party) -> Text {
   position = Position { ice: ice_of(map), party }
-  warning_at(position)?.text else ""
+  warning_at(position)?.text() else ""
 }
 
 const punctuation = ascii_set(",;.!")
@@ -78,7 +82,7 @@ test "a warning's words name just the squares that it marks, in the same order" 
     warning = warning_at(small_position(u64(seed))) else continue
     words = warning.lines().join(" ")
     named = words.words().filter_map(word => Square.parse(word.trim_chars(punctuation)))
-    expect (seed, words, named) == (seed, warning.text, warning.squares)
+    expect (seed, words, named) == (seed, warning.text(), warning.squares)
     warned += 1
   }
 
@@ -94,7 +98,7 @@ test "the costliest dead end known on the nine bridges is judged with ease, and 
 }
 
 test "squares that are kept from an earlier warning are named from west to east" {
-  expect blaming(helpers.route_of("g5 h4 b2 b1"), is_rough: true).lines() == [
+  expect Warning { squares: helpers.route_of("g5 h4 b2 b1"), basis: :kept }.lines() == [
     "Bottleneck at b1, b2, g5 and h4! Whatever the order and the routes, the ice",
     "there gives out before everyone is past.",
   ]

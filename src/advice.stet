@@ -1,7 +1,7 @@
 // Decides what a hint suggests.
 import ./effort { Effort, glancing_effort }
 import ./game { Game }
-import ./outlook { is_lost, really_lost, stays_lost }
+import ./outlook { blamed_is_lost, is_lost, really_lost, stays_lost }
 import ./position { Stage, can_finish, gets_everyone_across }
 import ./solver
 import ./square_set { SquareSet }
@@ -13,10 +13,11 @@ const max_positions_passed = 16
 // A hint names only the first crossing of a plan to follow.
 pub type Advice = follow(plan: List<Stage>) | take_back(count: Size, stops_short: Bool) | rest
 
-// Fails with TooHard if it can't tell whether they can still get across.
+// Suggests the way that the game remembers, or else one that a search finds. In a dead end, it goes
+// back to where the game `knows_way`. Fails with TooHard if it can't tell which this is.
 pub fn advise(game: Game) -> Advice {
   claim if game.position.party.is_across() { succeeds and result == :rest }
-  claim if game.plan_after(game.turns.size) is some(known) and not game.position.party.is_across() {
+  claim if game.finding() is :way(known) and not game.position.party.is_across() {
     succeeds and result is :follow(plan) and plan == known
   }
 
@@ -24,7 +25,7 @@ pub fn advise(game: Game) -> Advice {
     (result is :take_back(_, _)) == not can_finish(game.position)
   }
 
-  claim if game.has_warned_by(game.turns.size) { succeeds and result is :take_back(_, _) }
+  claim if game.finding() is :dead_end(_) { succeeds and result is :take_back(_, _) }
 
   claim if succeeds and result == :rest { game.position.party.is_across() }
 
@@ -41,23 +42,31 @@ pub fn advise(game: Game) -> Advice {
     kept = game.turns.size - count
     1 <= count <= game.turns.size
       and (every later in kept + 1..game.turns.size { may_pass(game, later) })
-      and not game.has_warned_by(kept)
+      and game.findings[kept] is not :dead_end(_)
       and stops_short != knows_way(game, kept)
       and (knows_way(game, kept) or count > max_positions_passed)
   }
 
-  if game.position.party.is_across() { return :rest }
-  if game.plan_after(game.turns.size) is some(plan) { return :follow(plan) }
-  if not game.has_warned_by(game.turns.size) {
-    var effort = Effort()
-    if solver.solve(game.position, edit effort) is :found(plan) { return :follow(plan) }
+  proof if game.finding() is :dead_end(warning) { blamed_is_lost(game.position, warning.squares) }
+  if game.position.party.is_across() {
+    prove gets_everyone_across(game.position, [])
+    return :rest
+  }
+
+  match game.finding() {
+    :way(plan) => return :follow(plan)
+    :dead_end(_) => {}
+    :unknown => {
+      var effort = Effort()
+      if solver.solve(game.position, edit effort) is :found(plan) { return :follow(plan) }
+    }
   }
 
   var made = early_dead_end(game) - 1
   for passed in 0..max_positions_passed {
     invariant 0 <= made < game.turns.size - passed
     invariant every later in made + 1..game.turns.size { may_pass(game, later) }
-    invariant not game.has_warned_by(made)
+    invariant game.findings[made] is not :dead_end(_)
 
     if knows_way(game, made) {
       return :take_back(game.turns.size - made, stops_short: false)
@@ -74,7 +83,7 @@ pub fn knows_way(game: Game, made: Size) -> Bool {
   require made <= game.turns.size
   claim if result { can_finish(game.position_after(made)) }
 
-  game.was_on_plan(made) or solver.finds_plan(game.position_after(made))
+  game.findings[made] is :way(_) or solver.finds_plan(game.position_after(made))
 }
 
 // Says that after `made` crossings there was no way across, or none that the game can find.
@@ -86,7 +95,7 @@ pub spec fn may_pass(game: Game, made: Size) -> Bool {
 // unless a quick search couldn't tell. Every position after a dead end is one, so this can bisect.
 fn early_dead_end(game: Game) -> Size {
   proved require not can_finish(game.position)
-  claim 1 <= result <= game.turns.size and not game.has_warned_by(result - 1)
+  claim 1 <= result <= game.turns.size and game.findings[result - 1] is not :dead_end(_)
   claim every made in result..=game.turns.size { not can_finish(game.position_after(made)) }
 
   var hopeful = 0, lost = game.turns.size
@@ -110,10 +119,14 @@ fn glance(game: Game, made: Size) -> SquareSet? {
   claim if result is some(firm) {
     is_lost(game.position_after(made), firm)
   } else {
-    not game.has_warned_by(made)
+    game.findings[made] is not :dead_end(_)
   }
 
-  if game.has_warned_by(made) { return SquareSet() }
+  if game.findings[made] is :dead_end(warning) {
+    proof blamed_is_lost(game.position_after(made), warning.squares)
+    return SquareSet()
+  }
+
   var effort = Effort(glancing_effort)
   solution = solver.solve(game.position_after(made), edit effort) catch _ { return none }
   if solution is :lost(firm) { firm } else { none }

@@ -1,5 +1,6 @@
 // A puzzle that's fit to play, since it comes with a way to get everyone across.
-import ./position { Position, Stage, can_finish, gets_everyone_across }
+import ./finding { Finding }
+import ./position { Position, Stage, gets_everyone_across }
 
 pub type Bridge {
   pub readonly title: Text,
@@ -16,16 +17,25 @@ pub fn Bridge.new(title: Str, take story: Text?, start: Position, plan: [Stage])
 }
 
 // Returns the position after the first `made` crossings of the plan.
-pub fn Bridge.planned_after(self, made: Size) -> read Position {
+fn Bridge.planned_after(self, made: Size) -> read Position {
   require made <= @plan.size
 
   if made == 0 { @start } else { @plan[made - 1].next }
 }
 
-pub proof fn rest_of_plan_works(bridge: Bridge, made: Size) {
+// Returns the rest of the plan, if `made` crossings have led to the same position as the plan's.
+// They may have been other crossings, or the same ones in another order.
+pub fn Bridge.finding_at(self, made: Size, position: Position) -> Finding {
+  claim result.is_true_of(position)
+
+  if made > @plan.size or position != @planned_after(made) { return :unknown }
+  proof rest_of_plan_works(self, made)
+  :way(@plan[made..])
+}
+
+proof fn rest_of_plan_works(bridge: Bridge, made: Size) {
   require made <= bridge.plan.size
   claim gets_everyone_across(bridge.planned_after(made), bridge.plan[made..])
-  claim can_finish(bridge.planned_after(made))
 
   if made > 0 { rest_of_plan_works(bridge, made - 1) }
 }

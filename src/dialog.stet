@@ -201,7 +201,6 @@ pub proof fn hint_passes_no_way_out(game: Game, earlier: Game) {
 
   made = earlier.turns.size
   prove earlier.position_after(made) == game.position_after(made)
-  prove if earlier.is_on_plan() { game.was_on_plan(made) }
   prove if advice.advise(game) returns :take_back(count, _) {
     if game.turns.size - made < count { advice.may_pass(game, made) }
   }

@@ -1,13 +1,11 @@
 // One attempt at a bridge, which remembers every crossing so that it can be undone.
 part proofs/game
 
-import ./bridge { Bridge, rest_of_plan_works }
+import ./bridge { Bridge }
 import ./finding { Finding }
 import ./ice { is_no_thicker, squares_settle_ice }
-import ./outlook { blamed_is_lost, is_lost }
 import ./party { weighs_the_same }
-import ./position { Move, Position, Stage, can_finish, gets_everyone_across, is_legal, leads_to }
-import ./square_set { SquareSet }
+import ./position { Move, Position, Stage, is_legal, leads_to }
 
 pub data Turn { before: Position, move: Move }
 
@@ -15,12 +13,15 @@ pub type Game {
   pub readonly bridge: Frozen<Bridge>,
   pub readonly position: Position,
   pub readonly turns: List<Turn> = [],
-  pub readonly findings: List<Finding> = [:unknown],  // At the start, and after each crossing.
+
+  // What's known without a search, at the start and after each crossing: a warning that was given,
+  // the rest of a hint's plan, or else the rest of the bridge's own.
+  pub readonly findings: List<Finding>,
 }
   // However a game was made, legal crossings lead from its bridge's start to where it stands.
   claim is_history(@bridge.start, @turns, @position)
 
-  claim @findings.size == @turns.size + 1
+  claim @findings.size == @turns.size + 1 and @findings[0] is :way(_)
   claim every made, turn in @turns { @findings[made].is_true_of(turn.before) }
   claim @findings[@turns.size].is_true_of(@position)
 
@@ -40,7 +41,7 @@ spec fn is_history(start: Position, turns: [Turn], now: Position) -> Bool {
 }
 
 pub fn Game.new(take bridge: Bridge) -> Game {
-  Game { position: bridge.start, bridge: Frozen.of(bridge) }
+  Game { position: bridge.start, findings: [:way(bridge.plan)], bridge: Frozen.of(bridge) }
 }
 
 // Returns the position after the first `made` crossings.
@@ -50,49 +51,7 @@ pub fn Game.position_after(self, made: Size) -> read Position {
   if made == @turns.size { @position } else { @turns[made].before }
 }
 
-// Returns the rest of the plan that the game was on after its first `made` crossings, which is a
-// hint's or else the bridge's own.
-pub fn Game.plan_after(self, made: Size) -> [Stage]? {
-  require made <= @turns.size
-  claim if result is some(plan) { gets_everyone_across(@position_after(made), plan) }
-  claim if @findings[made] is :way(plan) { result == plan }
-  claim if made == 0 { result is not none }
-
-  if @findings[made] is :way(plan) { return plan }
-  if made > @bridge.plan.size or @position_after(made) != @bridge.planned_after(made) {
-    return none
-  }
-
-  proof rest_of_plan_works(@bridge, made)
-  @bridge.plan[made..]
-}
-
-// A position on a plan needs no judging.
-pub fn Game.was_on_plan(self, made: Size) -> Bool {
-  require made <= @turns.size
-  claim if result { can_finish(@position_after(made)) }
-  claim if made == 0 { result }
-
-  @plan_after(made) is not none
-}
-
-pub fn Game.is_on_plan(self) -> Bool { @was_on_plan(@turns.size) }
-
 pub fn Game.finding(self) -> read Finding { @findings[@turns.size] }
-
-// Says whether the game has warned after its first `made` crossings, or after fewer.
-pub fn Game.has_warned_by(self, made: Size) -> Bool {
-  require made <= @turns.size
-  claim if result {
-    is_lost(@position_after(made), SquareSet()) and not can_finish(@position_after(made))
-  }
-
-  proof if @findings[made] is :dead_end(warning) {
-    blamed_is_lost(@position_after(made), warning.squares)
-  }
-
-  @findings[made] is :dead_end(_)
-}
 
 // Keeps a finding for as long as the crossings so far stand.
 pub fn Game.remember(edit self, take finding: Finding) {
@@ -125,7 +84,9 @@ pub fn Game.play(edit self, move: Move) {
   }
 
   claim if succeeds {
-    @findings == old @findings + [(old self).finding().after(Stage { move, next: @position })]
+    carried = (old self).finding().after(Stage { move, next: @position })
+    known = if carried == :unknown { @bridge.finding_at(@turns.size, @position) } else { carried }
+    @findings == old @findings + [known]
   }
 
   claim if succeeds { keeps_to_plan(self, old self, move) }
@@ -138,7 +99,9 @@ pub fn Game.play(edit self, move: Move) {
     squares_settle_ice(next.ice, stage.next.ice)
   }
 
-  @findings.push(@finding().after(Stage { move, next }))
+  var finding = @finding().after(Stage { move, next })
+  if finding == :unknown { finding = @bridge.finding_at(@turns.size + 1, next) }
+  @findings.push(finding)
   @turns.push(Turn { before: @position, move })
   @position = next
 }

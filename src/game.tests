@@ -30,9 +30,18 @@ test "a route that fails partway leaves no mark" {
 test "a game is on its bridge's plan until it takes another route, and again after an undo" {
   var game = new_game()
   game.play(game.bridge.plan[0].move)
-  expect game.is_on_plan()
+  expect game.finding() == :way(game.bridge.plan[1..])
 
   game.undo(1)
   game.play(move_of(:guide, "a2 a1 b1"))
-  expect not game.is_on_plan() and game.was_on_plan(0)
+  expect game.findings == [:way(game.bridge.plan), :unknown]
+}
+
+test "a game is back on its bridge's plan once it has made the same crossings in another order" {
+  party = Party { guide: traveler("Ada", 1), walkers: [traveler("Bo", 1), traveler("Cy", 1)] }
+  var game = game_at(Position { ice: ice_of("9 9"), party })
+  plan = game.bridge.plan
+  game.play(plan[1].move)
+  game.play(plan[0].move)
+  expect game.findings == [:way(plan), :unknown, :way(plan[2..])]
 }

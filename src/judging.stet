@@ -48,14 +48,16 @@ pub fn judge_afresh(position: Position) -> Finding {
 pub fn judge(game: Game) -> Finding {
   claim result.is_true_of(game.position) and result.keeps(game.finding())
   claim if can_finish(game.position) { result is not :dead_end(_) }
-  claim if result is :way(_) { game.is_on_plan() or solver.finds_plan(game.position) }
-  claim if game.is_on_plan() { result is :way(_) }
-  claim if not game.is_on_plan() and judge_afresh(game.position) returns fresh {
+  claim if result is :way(_) {
+    game.finding() is :way(_) or solver.finds_plan(game.position)
+  }
+
+  claim if game.finding() is not :way(_) and judge_afresh(game.position) returns fresh {
     result == if fresh == :unknown { game.finding() } else { fresh }
   }
 
   proof if game.finding() is :dead_end(kept) { blamed_is_lost(game.position, kept.squares) }
-  if game.plan_after(game.turns.size) is some(plan) { return :way(plan) }
+  if game.finding() is :way(_) { return game.finding() }
   fresh = judge_afresh(game.position)
   if fresh == :unknown { game.finding() } else { fresh }
 }

@@ -1,6 +1,7 @@
 // Decides what a hint suggests.
 import ./effort { Effort, glancing_effort }
-import ./game { Game }
+import ./game { Game, is_taken_back }
+import ./judging { judge }
 import ./outlook { blamed_is_lost, is_lost, really_lost, stays_lost }
 import ./position { Stage, can_finish, gets_everyone_across }
 import ./solver
@@ -141,6 +142,24 @@ proof fn lost_from_then_on(game: Game, made: Size, firm: SquareSet) {
   if game.turns.get(made) is some(turn) {
     stays_lost(turn.before, firm, turn.move, game.position_after(made + 1))
     lost_from_then_on(game, made + 1, firm)
+  }
+}
+
+// Undo fewer crossings than a hint says, and the game warns or says that it can't tell. Nor does a
+// hint there suggest a crossing.
+pub proof fn hint_passes_no_way_out(game: Game, earlier: Game) {
+  require is_taken_back(earlier, game)
+  claim if advise(game) returns :take_back(count, _) {
+    if game.turns.size - earlier.turns.size < count {
+      (if judge(earlier) returns finding { finding is not :way(_) })
+        and not (advise(earlier) returns :follow(_))
+    }
+  }
+
+  made = earlier.turns.size
+  prove earlier.position_after(made) == game.position_after(made)
+  prove if advise(game) returns :take_back(count, _) {
+    if game.turns.size - made < count { may_pass(game, made) }
   }
 }
 

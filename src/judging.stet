@@ -4,6 +4,7 @@ import ./finding { Finding }
 import ./game { Game }
 import ./outlook { blamed_is_lost, needs_each }
 import ./position { Position, can_finish }
+import ./session { Session, has_only_learned }
 import ./solver
 import ./survey
 import ./warning { Warning }
@@ -60,4 +61,20 @@ pub fn judge(game: Game) -> Finding {
   if game.finding() is :way(_) { return game.finding() }
   fresh = judge_afresh(game.position)
   if fresh == :unknown { game.finding() } else { fresh }
+}
+
+pub spec fn remembers_any_warning(game: Game, finding: Finding) -> Bool {
+  finding is not :dead_end(_) or game.finding() == finding
+}
+
+// Judges the open game, and remembers any warning. A way across that it finds isn't remembered,
+// since the player hasn't been told of it until they ask for a hint.
+pub fn judge_and_remember(edit session: Session) -> Finding {
+  claim has_only_learned(session, old session) and remembers_any_warning(session.game(), result)
+  claim result is :dead_end(_) or session == old session
+  claim if judge(session.game()) returns finding { result == finding }
+
+  finding = judge(session.game())
+  if finding is :dead_end(_) { session.remember(finding) }
+  finding
 }

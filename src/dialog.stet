@@ -2,15 +2,14 @@
 import ./advice
 import ./bridge_file { Flaw }
 import ./bridges { bridges }
-import ./command { Command, Mistake, asks_to_load, asks_to_quit, asks_to_undo }
+import ./command { Command, asks_to_load, asks_to_quit, asks_to_undo }
 import ./game { Game, is_one_crossing_on, is_same_play, is_taken_back }
 import ./game { keeps_crossings, keeps_findings, keeps_to_plan }
 import ./help
 import ./ice { is_no_thicker }
 import ./judging { judge, remembers_any_warning }
 import ./loading { Impassable }
-import ./position { is_legal, leads_to }
-import ./refusal { obey_or_explain }
+import ./position { Move, is_legal, leads_to }
 import ./screen { arrival, bridge_list, cannot_tell, scene, shows }
 import ./session { Session, has_only_learned, is_one_load_on }
 import ./storage
@@ -74,33 +73,61 @@ fn save(game: Game, file: Str) -> Text {
   "Saved {printable(game.bridge.title)} to {printable(file)}, with {crossings}."
 }
 
-// Answers a command that the session has just obeyed.
-fn report(edit session: Session, order: Command) -> List<Text> {
-  claim has_only_learned(session, old session)
-  claim if order == :hint and advice.advise((old session).game()) returns :follow(plan) {
-    session.game().finding() == :way(plan)
+fn open_file(edit session: Session, file: Str) -> List<Text> {
+  claim if last load returned loaded {
+    is_same_play(session.game(), loaded) and is_one_load_on(session, old session)
   } else {
-    session == old session or session.game().finding() is :dead_end(_)
+    session == old session
   }
 
-  claim match order {
-    :hint => true
-    :save(_) | :list | :help | :quit => session == old session
-    else => if judge(session.game()) returns finding {
+  loaded = load(file) catch e { return e.lines }
+  (twin, listed) = (session.find_start(loaded.bridge.start), session.games.size)
+  session.put(loaded)
+  var notice = List<Text>()
+  if session.games.size > listed and twin is some(at) {
+    notice.push("Bridge {at + 1} has been played differently, so I left it as it is.")
+  }
+
+  notice + arrival(edit session)
+}
+
+fn cross(edit session: Session, move: Move) -> List<Text> {
+  session.cross(move)
+  party = session.game().position.party
+  is_return = move.crosser == :guide and party.guide.is_waiting()
+  ["{party.name_of(move.crosser)} {if is_return { "goes back" } else { "crosses" }}."]
+    + scene(edit session)
+}
+
+// Carries out a command and returns the answer, or else fails with a Refusal.
+fn obey(edit session: Session, order: Command) -> List<Text> {
+  claim if fails or order is :save(_) | :list | :help | :quit { session == old session }
+
+  // A load that isn't refused shows the open bridge, and so do these commands.
+  spec draws_map = order is :cross(_) | :undo(_) | :open(_) | :next | :look
+  claim if succeeds and (draws_map or load returned _) {
+    if judge(session.game()) returns finding {
       shows(result, session.game(), finding) and remembers_any_warning(session.game(), finding)
     }
   }
 
-  party = session.game().position.party
   match order {
-    :cross(move) => {
-      is_return = move.crosser == :guide and party.guide.is_waiting()
-      ["{party.name_of(move.crosser)} {if is_return { "goes back" } else { "crosses" }}."]
-        + scene(edit session)
+    :cross(move) => cross(edit session, move)
+    :undo(count) => {
+      session.undo(count)
+      ["Took back {count.with_noun("crossing")}."] + scene(edit session)
     }
-    :undo(count) => ["Took back {count.with_noun("crossing")}."] + scene(edit session)
-    :open(_) | :load(_) | :next | :look => arrival(edit session)
+    :open(number) => {
+      session.open(number)
+      arrival(edit session)
+    }
+    :next => {
+      session.open_next()
+      arrival(edit session)
+    }
+    :load(file) => open_file(edit session, file)
     :save(file) => [save(session.game(), file)]
+    :look => arrival(edit session)
     :hint => hint(edit session)
     :list => bridge_list(session)
     :help => help.rules
@@ -198,20 +225,7 @@ pub fn respond(edit session: Session, line: Str) -> Reply {
     }
   }
 
-  order = command.parse(session.game(), line) catch Mistake(e) {
-    return Reply { lines: [e.message] }
-  }
-
-  var notice = List<Text>()
-  if order is :load(file) {
-    loaded = load(file) catch e { return Reply { lines: e.lines } }
-    (twin, listed) = (session.find_start(loaded.bridge.start), session.games.size)
-    session.put(loaded)
-    if session.games.size > listed and twin is some(at) {
-      notice.push("Bridge {at + 1} has been played differently, so I left it as it is.")
-    }
-  }
-
-  obey_or_explain(edit session, order) catch e { return Reply { lines: [e.message] } }
-  Reply { lines: notice + report(edit session, order), is_last: order == :quit }
+  order = command.parse(session.game(), line) catch e { return Reply { lines: [e.message] } }
+  lines = obey(edit session, order) catch e { [e.explain(session.game().position.party)] }
+  Reply { lines, is_last: order == :quit }
 }

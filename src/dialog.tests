@@ -1,6 +1,6 @@
 import random
 import system { FakeDisk }
-import ./helpers { thin_channel, wander }
+import ./helpers { move_of, thin_channel, wander }
 import ./warning { Warning }
 
 with Fs, Disk, FileInfo, FileControl = FakeDisk.new()
@@ -95,11 +95,11 @@ test "a crossing carries the latest warning's squares, and an undo goes back to 
   }
 
   expect earlier[0].squares != earlier[1].squares
-  session.obey(command.parse(session.game(), "ada a1 b1 b2 c2 d2"))
+  session.cross(move_of(:guide, "a1 b1 b2 c2 d2"))
   expect session.game().finding() == :dead_end(Warning { ..earlier[1], basis: :kept })
-  session.obey(:undo(2))
+  session.undo(2)
   expect session.game().finding() == :dead_end(earlier[0])
-  session.obey(:undo(1))
+  session.undo(1)
   expect session == new_session()
 }
 

@@ -1,11 +1,10 @@
 // Turns a bridge file into a game, by the same judge and the same rules as typed play.
 import ./bridge { Bridge }
 import ./bridge_file { BridgeFile, Flaw }
-import ./command
+import ./command { Mistake }
 import ./game { Game }
 import ./judging { judge_afresh }
 import ./position { can_finish }
-import ./refusal { obey_or_explain }
 import ./session { Session }
 import ./warning { Warning }
 
@@ -41,7 +40,9 @@ pub fn game_from(file: BridgeFile) -> Game {
 }
 
 fn cross(edit replay: Session, line: Str) {
-  order = command.parse(replay.game(), line)
-  if order is not :cross(_) { panic("a file's crossing begins with a name") }
-  obey_or_explain(edit replay, order)
+  :cross(move) =
+    command.parse(replay.game(), line) else panic("a file's crossing begins with a name")
+  replay.cross(move) catch e {
+    fail Mistake { message: e.explain(replay.game().position.party) }
+  }
 }

@@ -1,14 +1,31 @@
-// Says why a command can't be obeyed.
-import ./command { Command, Mistake }
+// Why a session won't do what a well-formed command asks, and the words for it.
 import ./ice { Misstep }
-import ./party { Holdup, Party }
-import ./position { Move }
-import ./session { Refusal, Session }
+import ./party { Crosser, Holdup, Party }
 
-fn explain_misstep(party: Party, move: Move, misstep: Misstep) -> Text {
-  who = party.name_of(move.crosser)
-  load = party.load_of(move.crosser)
-  from = party.start_of(move.crosser)
+pub type Refusal =
+  | already_won
+  | holdup(Holdup)
+  | misstep(Crosser, Misstep)
+  | too_few_crossings(made: Size)
+  | no_such_bridge(listed: Size)
+  | all_crossed
+
+pub fn Refusal.explain(self, party: Party) -> Text {
+  match self {
+    :already_won => "Everyone is across already. Type next, or restart to try it again."
+    :holdup(holdup) => explain_holdup(party, holdup)
+    :misstep(crosser, misstep) => explain_misstep(party, crosser, misstep)
+    :too_few_crossings(0) => "There's nothing to undo."
+    :too_few_crossings(made) => "You've only made {made.with_noun("crossing")}."
+    :no_such_bridge(listed) => "The bridges are numbered 1 to {listed}."
+    :all_crossed => "You've crossed every bridge."
+  }
+}
+
+fn explain_misstep(party: Party, crosser: Crosser, misstep: Misstep) -> Text {
+  who = party.name_of(crosser)
+  load = party.load_of(crosser)
+  from = party.start_of(crosser)
   stride = "with a stride of {load.stride}"
   match misstep {
     :no_route => "Name each square for {who} to step on, starting from the {from.name} bank."
@@ -26,31 +43,5 @@ fn explain_holdup(party: Party, holdup: Holdup) -> Text {
   match holdup {
     :already_across(name) => "{name} is already across. Only {party.guide.name} can go back."
     :guide_is_across => "{party.guide.name} is across, and has to go back alone first."
-  }
-}
-
-fn explain_refusal(session: Session, refusal: Refusal) -> Text {
-  match refusal {
-    :already_won => "Everyone is across already. Type next, or restart to try it again."
-    :too_few_crossings(0) => "There's nothing to undo."
-    :too_few_crossings(made) => "You've only made {made.with_noun("crossing")}."
-    :no_such_bridge => "The bridges are numbered 1 to {session.games.size}."
-    :all_crossed => "You've crossed every bridge."
-  }
-}
-
-pub fn obey_or_explain(edit session: Session, order: Command) {
-  session.obey(order) catch e {
-    party = session.game().position.party
-    message = match e {
-      Refusal(refusal) => explain_refusal(session, refusal)
-      Holdup(holdup) => explain_holdup(party, holdup)
-      Misstep(misstep) => {
-        :cross(move) = order else panic("only a crossing can misstep")
-        explain_misstep(party, move, misstep)
-      }
-    }
-
-    fail Mistake { message }
   }
 }

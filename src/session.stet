@@ -1,16 +1,15 @@
 // A game on each bridge, one of which is open. A bridge that's left stays as it was, so that
 // nothing brings ice back but an undo.
 import ./bridge { Bridge }
-import ./command { Command }
 import ./finding { Finding }
 import ./game { Game, Turn, is_same_play, keeps_crossings, keeps_findings, keeps_to_plan }
-import ./ice { is_no_thicker }
-import ./position { Position, is_legal, leads_to }
+import ./ice { Misstep, is_no_thicker }
+import ./party { Holdup }
+import ./position { Move, Position, is_legal, leads_to }
+import ./refusal { Refusal }
 
 pub type Session { pub readonly games: List<Game>, pub readonly current: Size = 0 }
   claim @current < @games.size
-
-pub type Refusal = already_won | too_few_crossings(made: Size) | no_such_bridge | all_crossed
 
 pub fn Session.new(bridges: [Bridge]) -> Session {
   proved require bridges.size > 0
@@ -76,67 +75,74 @@ pub fn Session.remember(edit self, take finding: Finding) {
   @games[@current].remember(finding)
 }
 
-// Says that nothing has changed but the open game's findings, none of which was lost.
-pub spec fn has_only_learned(later: Session, earlier: Session) -> Bool {
+// Says that the same bridge is open, with none of its findings lost, and the others are untouched.
+spec fn changes_only_open_game(later: Session, earlier: Session) -> Bool {
   later.current == earlier.current
     and later.games == earlier.games.with_item_at(earlier.current, later.game())
-    and is_same_play(later.game(), earlier.game())
+    and later.game().bridge == earlier.game().bridge
     and keeps_findings(later.game(), earlier.game())
 }
 
-// This is the only way to play a game that's in a session, short of replacing it.
-pub fn Session.obey(edit self, command: Command) {
-  claim @games.size == old @games.size
-  claim every at, game in @games { game.bridge == (old @games)[at].bridge }
-  claim every at, game in @games { keeps_findings(game, (old @games)[at]) }
+// Says that nothing has changed but the open game's findings, none of which was lost.
+pub spec fn has_only_learned(later: Session, earlier: Session) -> Bool {
+  changes_only_open_game(later, earlier) and is_same_play(later.game(), earlier.game())
+}
 
-  // Ice never grows back except by undo.
-  claim if command is not :undo(_) {
-    every at in 0..@games.size {
-      is_no_thicker(@games[at].position.ice, (old @games)[at].position.ice)
-    }
-  }
-
-  spec was = (old @games)[old @current]
-  claim if command is :cross(move) {
-    succeeds == (is_legal(was.position, move) and not was.position.party.is_across())
-  }
-
-  claim if command is :cross(move) and succeeds {
+// Like `undo`, `open` and `open_next`, this fails with a Refusal, and then changes nothing.
+pub fn Session.cross(edit self, move: Move) {
+  spec was = (old self).game()
+  claim succeeds == (is_legal(was.position, move) and not was.position.party.is_across())
+  claim if succeeds {
     leads_to(was.position, move, @game().position)
       and @game().turns == was.turns + [Turn { before: was.position, move }]
       and keeps_to_plan(@game(), was, move)
+  } else {
+    self == old self
   }
 
-  claim if command is :undo(count) { succeeds == (1 <= count <= was.turns.size) }
-  claim if command is :undo(count) and succeeds {
+  claim changes_only_open_game(self, old self)
+
+  // Ice never grows back except by undo.
+  claim is_no_thicker(@game().position.ice, was.position.ice)
+
+  if @game().position.party.is_across() { fail Refusal.already_won }
+  @games[@current].play(move) catch e {
+    fail match e {
+      Holdup(holdup) => Refusal.holdup(holdup)
+      Misstep(misstep) => Refusal.misstep(move.crosser, misstep)
+    }
+  }
+}
+
+pub fn Session.undo(edit self, count: Size) {
+  spec was = (old self).game()
+  claim succeeds == (1 <= count <= was.turns.size)
+  claim if succeeds {
     @game().position == was.turns[was.turns.size - count].before
       and @game().turns == was.turns[..was.turns.size - count]
+  } else {
+    self == old self
   }
 
-  claim if command is :open(number) { succeeds == (1 <= number <= @games.size) }
-  claim if command is :open(number) and succeeds { @current == number - 1 }
-  claim if command is not (:open(_) | :next) { @current == old @current }
+  claim changes_only_open_game(self, old self)
 
+  made = @game().turns.size
+  if not (1 <= count <= made) { fail Refusal.too_few_crossings(made) }
+  @games[@current].undo(count)
+}
+
+pub fn Session.open(edit self, number: Int) {
+  claim succeeds == (1 <= number <= @games.size)
+  claim @games == old @games
+  claim if succeeds { @current == number - 1 } else { self == old self }
+
+  if not (1 <= number <= @games.size) { fail Refusal.no_such_bridge(@games.size) }
+  @current = number - 1
+}
+
+pub fn Session.open_next(edit self) {
+  claim @games == old @games
   claim if fails { self == old self }
-  claim if command is not (:cross(_) | :undo(_)) { @games == old @games }
-  claim every at in 0..@games.size { at == old @current or @games[at] == (old @games)[at] }
 
-  match command {
-    :cross(move) => {
-      if @game().position.party.is_across() { fail Refusal.already_won }
-      @games[@current].play(move)
-    }
-    :undo(count) => {
-      made = @game().turns.size
-      if not (1 <= count <= made) { fail Refusal.too_few_crossings(made) }
-      @games[@current].undo(count)
-    }
-    :open(number) => {
-      if not (1 <= number <= @games.size) { fail Refusal.no_such_bridge }
-      @current = number - 1
-    }
-    :next => @current = @next_uncrossed() else fail Refusal.all_crossed
-    :load(_) | :save(_) | :look | :hint | :list | :help | :quit => {}
-  }
+  @current = @next_uncrossed() else fail Refusal.all_crossed
 }

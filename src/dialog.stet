@@ -1,19 +1,17 @@
 // What the program says in answer to each line.
 import ./advice
-import ./bridge_file { Flaw }
 import ./bridges { bridges }
 import ./command { Command, asks_to_load, asks_to_quit, asks_to_undo }
-import ./game { Game, is_one_crossing_on, is_same_play, is_taken_back }
+import ./file_commands { load, read_game, save }
+import ./game { is_one_crossing_on, is_same_play, is_taken_back }
 import ./game { keeps_crossings, keeps_findings, keeps_to_plan }
 import ./help
 import ./ice { is_no_thicker }
 import ./judging { judge, remembers_any_warning }
-import ./loading { Impassable }
 import ./position { Move, is_legal, leads_to }
 import ./screen { arrival, bridge_list, cannot_tell, scene, shows }
 import ./session { Session, has_only_learned, is_one_load_on }
 import ./storage
-import ./view { printable }
 
 pub fn new_session() -> Session { Session(bridges) }
 
@@ -47,50 +45,6 @@ fn hint(edit session: Session) -> List<Text> {
   }
 }
 
-fn cannot(verb: Str, file: Str, flaw: Flaw) -> Text {
-  line = if flaw.line_number is some(number) { ", line {number}" } else { "" }
-  "Can't {verb} {printable(file)}{line}: {flaw.reason}"
-}
-
-// What to print about a file that doesn't load.
-data Rejection { lines: List<Text> }
-
-fn load(file: Str) -> Game {
-  loading.game_from(bridge_file.parse(storage.fetch(file))) catch e {
-    lines: List<Text> = match e {
-      Flaw(flaw) => [cannot("load", file, flaw)]
-      Impassable(stuck) => [cannot("load", file, Flaw { reason: "the party can't get across." })]
-        + stuck.warning.lines()
-    }
-
-    fail Rejection { lines }
-  }
-}
-
-fn save(game: Game, file: Str) -> Text {
-  storage.store(file, game) catch e { return cannot("save", file, e) }
-  crossings = game.turns.size.with_noun("crossing")
-  "Saved {printable(game.bridge.title)} to {printable(file)}, with {crossings}."
-}
-
-fn open_file(edit session: Session, file: Str) -> List<Text> {
-  claim if last load returned loaded {
-    is_same_play(session.game(), loaded) and is_one_load_on(session, old session)
-  } else {
-    session == old session
-  }
-
-  loaded = load(file) catch e { return e.lines }
-  (twin, listed) = (session.find_start(loaded.bridge.start), session.games.size)
-  session.put(loaded)
-  var notice = List<Text>()
-  if session.games.size > listed and twin is some(at) {
-    notice.push("Bridge {at + 1} has been played differently, so I left it as it is.")
-  }
-
-  notice + arrival(edit session)
-}
-
 fn cross(edit session: Session, move: Move) -> List<Text> {
   session.cross(move)
   party = session.game().position.party
@@ -105,7 +59,7 @@ fn obey(edit session: Session, order: Command) -> List<Text> {
 
   // A load that isn't refused shows the open bridge, and so do these commands.
   spec draws_map = order is :cross(_) | :undo(_) | :open(_) | :next | :look
-  claim if succeeds and (draws_map or load returned _) {
+  claim if succeeds and (draws_map or read_game returned _) {
     if judge(session.game()) returns finding {
       shows(result, session.game(), finding) and remembers_any_warning(session.game(), finding)
     }
@@ -125,7 +79,7 @@ fn obey(edit session: Session, order: Command) -> List<Text> {
       session.open_next()
       arrival(edit session)
     }
-    :load(file) => open_file(edit session, file)
+    :load(file) => load(edit session, file)
     :save(file) => [save(session.game(), file)]
     :look => arrival(edit session)
     :hint => hint(edit session)
@@ -141,7 +95,7 @@ pub fn respond(edit session: Session, line: Str) -> Reply {
   // Only a load adds or replaces a bridge, and it leaves the others as they were. A refused one
   // changes nothing.
   claim if asks_to_load(line) {
-    if last load returned loaded {
+    if last read_game returned loaded {
       is_same_play(session.game(), loaded) and is_one_load_on(session, old session)
     } else {
       session == old session

@@ -1,5 +1,7 @@
 import random
 import system { FakeDisk }
+import ./bridge_file
+import ./game { Game }
 import ./helpers { move_of, thin_channel, wander }
 import ./warning { Warning }
 

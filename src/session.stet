@@ -5,7 +5,7 @@ import ./finding { Finding }
 import ./game { Game, Turn, is_same_play, keeps_crossings, keeps_findings, keeps_to_plan }
 import ./ice { Misstep, is_no_thicker }
 import ./party { Holdup }
-import ./position { Move, Position, is_legal, leads_to }
+import ./position { Move, is_legal, leads_to }
 import ./refusal { Refusal }
 
 pub type Session { pub readonly games: List<Game>, pub readonly current: Size = 0 }
@@ -32,26 +32,36 @@ pub fn Session.next_uncrossed(self) -> Size? {
   none
 }
 
-// Returns the first bridge with this starting ice and party.
-pub fn Session.find_start(self, start: Position) -> Size? {
-  @games.find_where(game => game.bridge.start.is_like(start))
-}
+// Where a loaded game went.
+pub type Placement =
+  | replaced                      // In the place of a game that it goes on from.
+  | added                         // At the end, since no bridge has its starting ice and party.
+  | played_differently(at: Size)  // At the end, though some have them. This is the first of those.
 
 // Opens a game in place of the first that it goes on from, or else at the end of the list.
-pub fn Session.put(edit self, take game: Game) {
+pub fn Session.put(edit self, take game: Game) -> Placement {
   claim @game() == old game and is_one_load_on(self, old self)
   claim every at, earlier in old @games {
     is_no_thicker(@games[at].position.ice, earlier.position.ice)
       and keeps_crossings(@games[at], earlier)
   }
 
-  if @games.find_where(other => game.goes_on_from(other)) is some(at) {
-    @games[at] = game
-    @current = at
-  } else {
-    @games.push(game)
-    @current = @games.size - 1
+  var placement = Placement.added
+  for at in 0..@games.size {
+    if game.goes_on_from(@games[at]) {
+      @games[at] = game
+      @current = at
+      return :replaced
+    }
+
+    if placement == :added and game.bridge.start.is_like(@games[at].bridge.start) {
+      placement = :played_differently(at)
+    }
   }
+
+  @games.push(game)
+  @current = @games.size - 1
+  placement
 }
 
 // Says that only the open game is new. It took the place of the first that it goes on from, and was

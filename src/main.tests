@@ -293,87 +293,6 @@ test "a file can't cheat" with scenarios {
   })
 }
 
-test "a game is saved only over its own bridge, and a later run loads it" with scenarios {
-  scenarios.run(main, autostart: false, () => {
-    write_file("notes.txt", "Buy milk.\n")
-    write_file("thin.ice", thin_channel)
-    expect_run(
-      "save notes.txt\nsave thin.ice\nsave first.ice\nada a1 b1 b2 c2 d2\nsave first.ice\n",
-      """
-        Can't save notes.txt: it holds something else.
-
-        Can't save thin.ice: it holds something else.
-
-        Saved First Ice to first.ice, with 0 crossings.
-
-        Ada crosses.
-
-         west    a   b   c   d   east
-           1 ## [3] (4) [3]  ~  ##
-           2 ## [2] [3] [3] (4) ##
-           (n) just stepped on   [n] bottleneck
-
-                           weight  wear  stride
-           Ada    across        2     1       1  guide
-           Bruno  waiting       4     2       1
-
-        Bottleneck at a1 and a2! It won't bear Bruno, and there's no way round. Also
-        too weak: b2 and c1; c2.
-        Type undo to take a crossing back.
-
-        Saved First Ice to first.ice, with 1 crossing.
-        """,
-    )
-
-    expect_run(
-      "load first.ice\nhint\nundo\nload thin.ice\n",
-      """
-        Bridge 1 of 9: First Ice
-        Every crosser thins the way for the next. Who should go first?
-
-         west    a   b   c   d   east
-           1 ## [3] (4) [3]  ~  ##
-           2 ## [2] [3] [3] (4) ##
-           (n) just stepped on   [n] bottleneck
-
-                           weight  wear  stride
-           Ada    across        2     1       1  guide
-           Bruno  waiting       4     2       1
-
-        Bottleneck at a1 and a2! It won't bear Bruno, and there's no way round. Also
-        too weak: b2 and c1; c2.
-        Type undo to take a crossing back.
-
-        They can't all get across from here. Try: undo 1
-
-        Took back 1 crossing.
-
-         west    a   b   c   d   east
-           1 ##  4   5   3   ~  ##
-           2 ##  2   4   4   5  ##
-
-                           weight  wear  stride
-           Ada    waiting       2     1       1  guide
-           Bruno  waiting       4     2       1
-
-        Bridge 10 of 10: Thin Channel
-        Who goes first?
-
-         west    a   b   c   d   east
-           1 ##  3'  4'  2'  ~  ##
-           2 ## (4) (5) (5) (4) ##
-           (n) just stepped on   n' just melted
-
-                          weight  wear  stride
-           Ada  waiting        2     1       1  guide
-           Mo   across         3     1       1  has the stove
-           Pip  waiting        1     1       1  child
-                with Ada       3     1       1
-        """,
-    )
-  })
-}
-
 test "a saved game of a built-in bridge loads into its place, and next goes on from there"
     with scenarios {
   scenarios.run(main, autostart: false, () => {
@@ -1151,151 +1070,6 @@ test "a file goes on from the same crossings in any case, but not in another ord
            Ada    across        2     1       1  guide
            Bruno  across        4     2       1
            Mo     waiting       3     1       1  has the stove
-        """,
-    )
-  })
-}
-
-test "a save leaves a file whole that holds this game, played further" with scenarios {
-  scenarios.run(main, autostart: false, () => {
-    write_file(
-      "won",
-      """
-        title The Stove
-        story Mo carries the stove, which melts the ice on either side of him.
-        guide Ada 2 1
-        walker Bruno 4 1
-        walker Mo 3 1 stove
-        ice 2 2 3 2 2
-        ice 5 5 ~ ~ 1
-        ice ~ 6 5 5 6
-        cross Bruno A2, b2, b3, c3, d3, e3
-        cross ada a1 b1 c1 d1 e1
-        cross mo a2 b2 b3 c3 d3 e3
-
-        """,
-    )
-    expect_run(
-      "bridge 3\nsave won\nbruno a2 b2 b3 c3 d3 e3\nsave won\nload won\nsave won\n",
-      """
-        Bridge 3 of 9: The Stove
-        Mo carries the stove, which melts the ice on either side of him.
-
-         west    a   b   c   d   e   east
-           1 ##  2   2   3   2   2  ##
-           2 ##  5   5   ~   ~   1  ##
-           3 ##  ~   6   5   5   6  ##
-
-                           weight  wear  stride
-           Ada    waiting       2     1       1  guide
-           Bruno  waiting       4     2       1
-           Mo     waiting       3     1       1  has the stove
-
-        Can't save won: it holds this game, played further.
-
-        Bruno crosses.
-
-         west    a   b   c   d   e   east
-           1 ##  2   2   3   2   2  ##
-           2 ## (3) (3)  ~   ~   1  ##
-           3 ##  ~  (4) (3) (3) (4) ##
-           (n) just stepped on
-
-                           weight  wear  stride
-           Ada    waiting       2     1       1  guide
-           Bruno  across        4     2       1
-           Mo     waiting       3     1       1  has the stove
-
-        Can't save won: it holds this game, played further.
-
-        Bridge 3 of 9: The Stove
-        Mo carries the stove, which melts the ice on either side of him.
-
-         west    a   b   c   d   e   east
-           1 ##  ~'  ~'  2   1   1  ##
-           2 ## (2) (1)  ~   ~   ~' ##
-           3 ##  ~  (2) (2) (2) (3) ##
-           (n) just stepped on   n' just melted
-
-                          weight  wear  stride
-           Ada    across       2     1       1  guide
-           Bruno  across       4     2       1
-           Mo     across       3     1       1  has the stove
-
-        Everyone is across, in 3 crossings! Type next for another bridge.
-
-        Saved The Stove to won, with 3 crossings.
-        """,
-    )
-  })
-}
-
-test "a save replaces a game that was played differently" with scenarios {
-  scenarios.run(main, autostart: false, () => {
-    expect_run(
-      "ada a1 b1 b2 c2 d2\nsave a.ice\nundo\nbruno a1 b1 b2 c2 d2\nsave a.ice\nrestart\nload a.ice\n",
-      """
-        Ada crosses.
-
-         west    a   b   c   d   east
-           1 ## [3] (4) [3]  ~  ##
-           2 ## [2] [3] [3] (4) ##
-           (n) just stepped on   [n] bottleneck
-
-                           weight  wear  stride
-           Ada    across        2     1       1  guide
-           Bruno  waiting       4     2       1
-
-        Bottleneck at a1 and a2! It won't bear Bruno, and there's no way round. Also
-        too weak: b2 and c1; c2.
-        Type undo to take a crossing back.
-
-        Saved First Ice to a.ice, with 1 crossing.
-
-        Took back 1 crossing.
-
-         west    a   b   c   d   east
-           1 ##  4   5   3   ~  ##
-           2 ##  2   4   4   5  ##
-
-                           weight  wear  stride
-           Ada    waiting       2     1       1  guide
-           Bruno  waiting       4     2       1
-
-        Bruno crosses.
-
-         west    a   b   c   d   east
-           1 ## (2) (3)  3   ~  ##
-           2 ##  2  (2) (2) (3) ##
-           (n) just stepped on
-
-                           weight  wear  stride
-           Ada    waiting       2     1       1  guide
-           Bruno  across        4     2       1
-
-        Saved First Ice to a.ice, with 1 crossing.
-
-        Took back 1 crossing.
-
-         west    a   b   c   d   east
-           1 ##  4   5   3   ~  ##
-           2 ##  2   4   4   5  ##
-
-                           weight  wear  stride
-           Ada    waiting       2     1       1  guide
-           Bruno  waiting       4     2       1
-
-        Bridge 1 of 9: First Ice
-        Every crosser thins the way for the next. Who should go first?
-
-         west    a   b   c   d   east
-           1 ## (2) (3)  3   ~  ##
-           2 ##  2  (2) (2) (3) ##
-           (n) just stepped on
-
-                           weight  wear  stride
-           Ada    waiting       2     1       1  guide
-           Bruno  across        4     2       1
         """,
     )
   })

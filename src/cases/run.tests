@@ -1,0 +1,34 @@
+// Runs the whole program for the cases in this folder, and checks all that it prints, word for
+// word. The screens that they expect are in screens/, with a file for each bridge.
+import server/scenarios { CommandResult, run_command }
+import ../main
+import ./screens/first_ice
+
+const opening = """
+  WHAT THE ICE WILL BEAR
+  Get everyone to the east bank. Nobody can step on ice thinner than their weight.
+  Type a name and the squares to step on, as in: ada a1 b1 b2 ...
+  Type help for the rules and the other commands.
+
+  Bridge 1 of 9: {first_ice.heading}
+
+  {first_ice.start}
+  """
+
+// Sets up a machine with an empty disk, for one or more runs.
+pub fn on_new_machine(runs: fn()) { scenarios.run(main.main, autostart: false, runs) }
+
+// Each exchange is a typed line and its whole answer.
+pub fn expect_run(exchanges: [(Str, Str)]) {
+  var input = "", stdout = "{opening}\n\n"
+  for (line, answer) in exchanges {
+    input.add("{line}\n")
+    stdout.add("{answer}\n\n")
+  }
+
+  expect run_command("", input: input) == CommandResult { exit_code: 0, stdout }
+}
+
+pub fn with_crossings(file: Str, crossings: [Str]) -> Text {
+  file + crossings.map(crossing => "cross {crossing}\n").join("")
+}

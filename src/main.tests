@@ -64,115 +64,6 @@ fn expect_run(input: Str, replies: Str) {
     == CommandResult { exit_code: 0, stdout: "{opening}\n\n{replies}\n\n" }
 }
 
-test "a loaded bridge is played to the end, and listed" with scenarios {
-  scenarios.run(main, autostart: false, () => {
-    write_file("thin.ice", thin_channel)
-    expect_run(
-      "load thin.ice\nada with pip a2 b2 c2 d2\nbridges\nnext\n",
-      """
-        Bridge 10 of 10: Thin Channel
-        Who goes first?
-
-         west    a   b   c   d   east
-           1 ##  3'  4'  2'  ~  ##
-           2 ## (4) (5) (5) (4) ##
-           (n) just stepped on   n' just melted
-
-                          weight  wear  stride
-           Ada  waiting        2     1       1  guide
-           Mo   across         3     1       1  has the stove
-           Pip  waiting        1     1       1  child
-                with Ada       3     1       1
-
-        Ada with Pip crosses.
-
-         west    a   b   c   d   east
-           1 ##  3   4   2   ~  ##
-           2 ## (3) (4) (4) (3) ##
-           (n) just stepped on
-
-                          weight  wear  stride
-           Ada  across         2     1       1  guide
-           Mo   across         3     1       1  has the stove
-           Pip  across         1     1       1  child
-                with Ada       3     1       1
-
-        Everyone is across, in 2 crossings! Type next for another bridge.
-
-          1. First Ice
-          2. Stepping Stones
-          3. The Stove
-          4. Back for Pip
-          5. The Hourglass
-          6. Floes
-          7. A Warm Hand
-          8. Three Small Pairs of Boots
-          9. The Thaw
-        > 10. Thin Channel (crossed)
-
-        Bridge 1 of 10: First Ice
-        Every crosser thins the way for the next. Who should go first?
-
-         west    a   b   c   d   east
-           1 ##  4   5   3   ~  ##
-           2 ##  2   4   4   5  ##
-
-                           weight  wear  stride
-           Ada    waiting       2     1       1  guide
-           Bruno  waiting       4     2       1
-        """,
-    )
-  })
-}
-
-test "a file's lines come in any order and any case" with scenarios {
-  scenarios.run(main, autostart: false, () => {
-    write_file(
-      "My Bridge, v2.ice",
-      """
-        cross ZED b1
-
-        ice ~ 5 ~
-        Walker Zed 4 2
-        TITLE Two Hops
-        ice 1 1 1
-        walker Al 1 1
-        cross mckay, B1
-        guide McKay 2 2
-
-        """,
-    )
-    expect_run(
-      "LOAD  My Bridge, v2.ice \nundo\n",
-      """
-        Bridge 10 of 10: Two Hops
-
-         west    a   b   c   east
-           1 ##  ~  (2)  ~  ##
-           2 ##  1   1   1  ##
-           (n) just stepped on
-
-                           weight  wear  stride
-           McKay  across        2     1       2  guide
-           Zed    across        4     2       2
-           Al     waiting       1     1       1
-
-        Took back 1 crossing.
-
-         west    a   b   c   east
-           1 ##  ~  (3)  ~  ##
-           2 ##  1   1   1  ##
-           (n) just stepped on
-
-                           weight  wear  stride
-           McKay  waiting       2     1       2  guide
-           Zed    across        4     2       2
-           Al     waiting       1     1       1
-        """,
-    )
-  })
-}
-
 test "a file that's loaded again adds no copy" with scenarios {
   scenarios.run(main, autostart: false, () => {
     write_file("thin.ice", thin_channel)
@@ -231,63 +122,6 @@ test "a file that's loaded again adds no copy" with scenarios {
         > 10. Thin Channel (begun)
 
         The bridges are numbered 1 to 10.
-        """,
-    )
-  })
-}
-
-test "a bridge that can't be crossed, or isn't there, isn't added" with scenarios {
-  scenarios.run(main, autostart: false, () => {
-    write_file(
-      "short.ice",
-      """
-        title One Short
-        guide Ada 2 1
-        walker Bruno 4 1
-        ice 6 3 6
-        cross bruno a1 b1 c1
-
-        """,
-    )
-    expect_run(
-      "load short.ice\nload gone.ice\nbridges\n",
-      """
-        Can't load short.ice: the party can't get across.
-        Bottleneck at b1! It won't bear Bruno, and there's no way round.
-
-        Can't load gone.ice: there's no such file.
-
-        > 1. First Ice
-          2. Stepping Stones
-          3. The Stove
-          4. Back for Pip
-          5. The Hourglass
-          6. Floes
-          7. A Warm Hand
-          8. Three Small Pairs of Boots
-          9. The Thaw
-        """,
-    )
-  })
-}
-
-test "a file can't cheat" with scenarios {
-  scenarios.run(main, autostart: false, () => {
-    write_file("cheat.ice", "{thin_channel}\ncross ada with pip a1 b1 c1 c2 d2\n")
-    expect_run(
-      "load cheat.ice\nbridges\n",
-      """
-        Can't load cheat.ice, line 10: Ada with Pip would break through at c1: 2 of ice won't bear a weight of 3.
-
-        > 1. First Ice
-          2. Stepping Stones
-          3. The Stove
-          4. Back for Pip
-          5. The Hourglass
-          6. Floes
-          7. A Warm Hand
-          8. Three Small Pairs of Boots
-          9. The Thaw
         """,
     )
   })
@@ -608,56 +442,6 @@ test "other ice, or walkers in another order, make another bridge, whatever its 
           9. The Thaw
           10. The Stove
         > 11. The Stove
-        """,
-    )
-  })
-}
-
-test "a refused load leaves the bridge in its place as it was" with scenarios {
-  scenarios.run(main, autostart: false, () => {
-    write_file(
-      "bad.ice",
-      """
-        title Mine
-        story Mo carries the stove, which melts the ice on either side of him.
-        guide Ada 2 1
-        walker Bruno 4 1
-        walker Mo 3 1 stove
-        ice 2 2 3 2 2
-        ice 5 5 ~ ~ 1
-        ice ~ 6 5 5 6
-        cross bruno a2 b2 b3 c3 d3 e3
-        cross mo a1 b1 c1 d1 e1
-
-        """,
-    )
-    expect_run(
-      "load bad.ice\nbridges\nbridge 3\n",
-      """
-        Can't load bad.ice, line 10: Mo would break through at a1: 2 of ice won't bear a weight of 3.
-
-        > 1. First Ice
-          2. Stepping Stones
-          3. The Stove
-          4. Back for Pip
-          5. The Hourglass
-          6. Floes
-          7. A Warm Hand
-          8. Three Small Pairs of Boots
-          9. The Thaw
-
-        Bridge 3 of 9: The Stove
-        Mo carries the stove, which melts the ice on either side of him.
-
-         west    a   b   c   d   e   east
-           1 ##  2   2   3   2   2  ##
-           2 ##  5   5   ~   ~   1  ##
-           3 ##  ~   6   5   5   6  ##
-
-                           weight  wear  stride
-           Ada    waiting       2     1       1  guide
-           Bruno  waiting       4     2       1
-           Mo     waiting       3     1       1  has the stove
         """,
     )
   })

@@ -32,3 +32,26 @@ pub fn expect_run(exchanges: [(Str, Str)]) {
 pub fn with_crossings(file: Str, crossings: [Str]) -> Text {
   file + crossings.map(crossing => "cross {crossing}\n").join("")
 }
+
+const nine_bridges = [
+  "  1. First Ice",
+  "  2. Stepping Stones",
+  "  3. The Stove",
+  "  4. Back for Pip",
+  "  5. The Hourglass",
+  "  6. Floes",
+  "  7. A Warm Hand",
+  "  8. Three Small Pairs of Boots",
+  "  9. The Thaw",
+]
+
+// Returns the answer to `bridges`, given the lines that differ from those nine or come after them.
+pub fn listing(changed: [Str]) -> Text {
+  var lines = nine_bridges.map(line => Text(line))
+  for line in changed {
+    number = line[2..].cut('.').0.to_int() else panic("a line has its bridge's number")
+    if number > lines.size { lines.push(line) } else { lines[number - 1] = line }
+  }
+
+  lines.join("\n")
+}

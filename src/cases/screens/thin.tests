@@ -17,3 +17,18 @@ pub const after_mo = """
      Pip  waiting        1     1       1  child
           with Ada       3     1       1
   """
+
+pub const won = """
+   west    a   b   c   d   east
+     1 ##  3   4   2   ~  ##
+     2 ## (3) (4) (4) (3) ##
+     (n) just stepped on
+
+                    weight  wear  stride
+     Ada  across         2     1       1  guide
+     Mo   across         3     1       1  has the stove
+     Pip  across         1     1       1  child
+          with Ada       3     1       1
+
+  Everyone is across, in 2 crossings! Type next for another bridge.
+  """

@@ -64,389 +64,6 @@ fn expect_run(input: Str, replies: Str) {
     == CommandResult { exit_code: 0, stdout: "{opening}\n\n{replies}\n\n" }
 }
 
-test "a file that's loaded again adds no copy" with scenarios {
-  scenarios.run(main, autostart: false, () => {
-    write_file("thin.ice", thin_channel)
-    expect_run(
-      "load thin.ice\nrestart\nload thin.ice\nbridges\nbridge 12\n",
-      """
-        Bridge 10 of 10: Thin Channel
-        Who goes first?
-
-         west    a   b   c   d   east
-           1 ##  3'  4'  2'  ~  ##
-           2 ## (4) (5) (5) (4) ##
-           (n) just stepped on   n' just melted
-
-                          weight  wear  stride
-           Ada  waiting        2     1       1  guide
-           Mo   across         3     1       1  has the stove
-           Pip  waiting        1     1       1  child
-                with Ada       3     1       1
-
-        Took back 1 crossing.
-
-         west    a   b   c   d   east
-           1 ##  4   5   3   ~  ##
-           2 ##  5   6   6   5  ##
-
-                          weight  wear  stride
-           Ada  waiting        2     1       1  guide
-           Mo   waiting        3     1       1  has the stove
-           Pip  waiting        1     1       1  child
-                with Ada       3     1       1
-
-        Bridge 10 of 10: Thin Channel
-        Who goes first?
-
-         west    a   b   c   d   east
-           1 ##  3'  4'  2'  ~  ##
-           2 ## (4) (5) (5) (4) ##
-           (n) just stepped on   n' just melted
-
-                          weight  wear  stride
-           Ada  waiting        2     1       1  guide
-           Mo   across         3     1       1  has the stove
-           Pip  waiting        1     1       1  child
-                with Ada       3     1       1
-
-          1. First Ice
-          2. Stepping Stones
-          3. The Stove
-          4. Back for Pip
-          5. The Hourglass
-          6. Floes
-          7. A Warm Hand
-          8. Three Small Pairs of Boots
-          9. The Thaw
-        > 10. Thin Channel (begun)
-
-        The bridges are numbered 1 to 10.
-        """,
-    )
-  })
-}
-
-test "a saved game of a built-in bridge loads into its place, and next goes on from there"
-    with scenarios {
-  scenarios.run(main, autostart: false, () => {
-    write_file(
-      "stove.ice",
-      """
-        title The Stove
-        story Mo carries the stove, which melts the ice on either side of him.
-        guide Ada 2 1
-        walker Bruno 4 1
-        walker Mo 3 1 stove
-        ice 2 2 3 2 2
-        ice 5 5 ~ ~ 1
-        ice ~ 6 5 5 6
-        cross bruno a2 b2 b3 c3 d3 e3
-        cross ada a1 b1 c1 d1 e1
-
-        """,
-    )
-    expect_run(
-      "load stove.ice\nmo a2 b2 b3 c3 d3 e3\nbridges\nnext\n",
-      """
-        Bridge 3 of 9: The Stove
-        Mo carries the stove, which melts the ice on either side of him.
-
-         west    a   b   c   d   e   east
-           1 ## (1) (1) (2) (1) (1) ##
-           2 ##  3   3   ~   ~   1  ##
-           3 ##  ~   4   3   3   4  ##
-           (n) just stepped on
-
-                           weight  wear  stride
-           Ada    across        2     1       1  guide
-           Bruno  across        4     2       1
-           Mo     waiting       3     1       1  has the stove
-
-        Mo crosses.
-
-         west    a   b   c   d   e   east
-           1 ##  ~'  ~'  2   1   1  ##
-           2 ## (2) (1)  ~   ~   ~' ##
-           3 ##  ~  (2) (2) (2) (3) ##
-           (n) just stepped on   n' just melted
-
-                          weight  wear  stride
-           Ada    across       2     1       1  guide
-           Bruno  across       4     2       1
-           Mo     across       3     1       1  has the stove
-
-        Everyone is across, in 3 crossings! Type next for another bridge.
-
-          1. First Ice
-          2. Stepping Stones
-        > 3. The Stove (crossed)
-          4. Back for Pip
-          5. The Hourglass
-          6. Floes
-          7. A Warm Hand
-          8. Three Small Pairs of Boots
-          9. The Thaw
-
-        Bridge 4 of 9: Back for Pip
-        Ada can lead only one child at a time, so she'll have to come back.
-
-         west    a   b   c   d   e   east
-           1 ##  2   2   ~   4   6  ##
-           2 ##  5   8   5   6   3  ##
-           3 ##  ~   2   7   2   ~  ##
-
-                          weight  wear  stride
-           Ada  waiting        2     1       1  guide
-           Pip  waiting        1     1       1  child
-                with Ada       3     1       1
-           Kit  waiting        2     1       2  child
-                with Ada       4     2       1
-        """,
-    )
-  })
-}
-
-test "a load leaves the bridge that was open as it was" with scenarios {
-  scenarios.run(main, autostart: false, () => {
-    expect_run(
-      "bridge 3\nbruno a2 b2 b3 c3 d3 e3\nsave s.ice\nbridge 1\nada a1 b1 b2 c2 d2\nload s.ice\nbridges\nundo\n",
-      """
-        Bridge 3 of 9: The Stove
-        Mo carries the stove, which melts the ice on either side of him.
-
-         west    a   b   c   d   e   east
-           1 ##  2   2   3   2   2  ##
-           2 ##  5   5   ~   ~   1  ##
-           3 ##  ~   6   5   5   6  ##
-
-                           weight  wear  stride
-           Ada    waiting       2     1       1  guide
-           Bruno  waiting       4     2       1
-           Mo     waiting       3     1       1  has the stove
-
-        Bruno crosses.
-
-         west    a   b   c   d   e   east
-           1 ##  2   2   3   2   2  ##
-           2 ## (3) (3)  ~   ~   1  ##
-           3 ##  ~  (4) (3) (3) (4) ##
-           (n) just stepped on
-
-                           weight  wear  stride
-           Ada    waiting       2     1       1  guide
-           Bruno  across        4     2       1
-           Mo     waiting       3     1       1  has the stove
-
-        Saved The Stove to s.ice, with 1 crossing.
-
-        Bridge 1 of 9: First Ice
-        Every crosser thins the way for the next. Who should go first?
-
-         west    a   b   c   d   east
-           1 ##  4   5   3   ~  ##
-           2 ##  2   4   4   5  ##
-
-                           weight  wear  stride
-           Ada    waiting       2     1       1  guide
-           Bruno  waiting       4     2       1
-
-        Ada crosses.
-
-         west    a   b   c   d   east
-           1 ## [3] (4) [3]  ~  ##
-           2 ## [2] [3] [3] (4) ##
-           (n) just stepped on   [n] bottleneck
-
-                           weight  wear  stride
-           Ada    across        2     1       1  guide
-           Bruno  waiting       4     2       1
-
-        Bottleneck at a1 and a2! It won't bear Bruno, and there's no way round. Also
-        too weak: b2 and c1; c2.
-        Type undo to take a crossing back.
-
-        Bridge 3 of 9: The Stove
-        Mo carries the stove, which melts the ice on either side of him.
-
-         west    a   b   c   d   e   east
-           1 ##  2   2   3   2   2  ##
-           2 ## (3) (3)  ~   ~   1  ##
-           3 ##  ~  (4) (3) (3) (4) ##
-           (n) just stepped on
-
-                           weight  wear  stride
-           Ada    waiting       2     1       1  guide
-           Bruno  across        4     2       1
-           Mo     waiting       3     1       1  has the stove
-
-          1. First Ice (begun)
-          2. Stepping Stones
-        > 3. The Stove (begun)
-          4. Back for Pip
-          5. The Hourglass
-          6. Floes
-          7. A Warm Hand
-          8. Three Small Pairs of Boots
-          9. The Thaw
-
-        Took back 1 crossing.
-
-         west    a   b   c   d   e   east
-           1 ##  2   2   3   2   2  ##
-           2 ##  5   5   ~   ~   1  ##
-           3 ##  ~   6   5   5   6  ##
-
-                           weight  wear  stride
-           Ada    waiting       2     1       1  guide
-           Bruno  waiting       4     2       1
-           Mo     waiting       3     1       1  has the stove
-        """,
-    )
-  })
-}
-
-test "a bridge takes the file's title, lack of a story, spelling of names and crossings"
-    with scenarios {
-  scenarios.run(main, autostart: false, () => {
-    write_file("thin.ice", thin_channel)
-    write_file(
-      "narrows.ice",
-      """
-        title Narrows
-        guide ADA 2 1
-        child pip 1 1
-        walker Mo 3 1 stove
-        ice 4 5 3 ~
-        ice 5 6 6 5
-        cross mo a2 b2 c2 d2
-        cross ada with pip a2 b2 c2 d2
-
-        """,
-    )
-    expect_run(
-      "load thin.ice\nload narrows.ice\nbridges\n",
-      """
-        Bridge 10 of 10: Thin Channel
-        Who goes first?
-
-         west    a   b   c   d   east
-           1 ##  3'  4'  2'  ~  ##
-           2 ## (4) (5) (5) (4) ##
-           (n) just stepped on   n' just melted
-
-                          weight  wear  stride
-           Ada  waiting        2     1       1  guide
-           Mo   across         3     1       1  has the stove
-           Pip  waiting        1     1       1  child
-                with Ada       3     1       1
-
-        Bridge 10 of 10: Narrows
-
-         west    a   b   c   d   east
-           1 ##  3   4   2   ~  ##
-           2 ## (3) (4) (4) (3) ##
-           (n) just stepped on
-
-                          weight  wear  stride
-           ADA  across         2     1       1  guide
-           Mo   across         3     1       1  has the stove
-           pip  across         1     1       1  child
-                with ADA       3     1       1
-
-        Everyone is across, in 2 crossings! Type next for another bridge.
-
-          1. First Ice
-          2. Stepping Stones
-          3. The Stove
-          4. Back for Pip
-          5. The Hourglass
-          6. Floes
-          7. A Warm Hand
-          8. Three Small Pairs of Boots
-          9. The Thaw
-        > 10. Narrows (crossed)
-        """,
-    )
-  })
-}
-
-test "other ice, or walkers in another order, make another bridge, whatever its title"
-    with scenarios {
-  scenarios.run(main, autostart: false, () => {
-    write_file(
-      "a.ice",
-      """
-        title The Stove
-        story Mo carries the stove, which melts the ice on either side of him.
-        guide Ada 2 1
-        walker Bruno 4 1
-        walker Mo 3 1 stove
-        ice 2 2 3 2 3
-        ice 5 5 ~ ~ 1
-        ice ~ 6 5 5 6
-
-        """,
-    )
-    write_file(
-      "b.ice",
-      """
-        title The Stove
-        story Mo carries the stove, which melts the ice on either side of him.
-        guide Ada 2 1
-        walker Mo 3 1 stove
-        walker Bruno 4 1
-        ice 2 2 3 2 2
-        ice 5 5 ~ ~ 1
-        ice ~ 6 5 5 6
-
-        """,
-    )
-    expect_run(
-      "load a.ice\nload b.ice\nbridges\n",
-      """
-        Bridge 10 of 10: The Stove
-        Mo carries the stove, which melts the ice on either side of him.
-
-         west    a   b   c   d   e   east
-           1 ##  2   2   3   2   3  ##
-           2 ##  5   5   ~   ~   1  ##
-           3 ##  ~   6   5   5   6  ##
-
-                           weight  wear  stride
-           Ada    waiting       2     1       1  guide
-           Bruno  waiting       4     2       1
-           Mo     waiting       3     1       1  has the stove
-
-        Bridge 11 of 11: The Stove
-        Mo carries the stove, which melts the ice on either side of him.
-
-         west    a   b   c   d   e   east
-           1 ##  2   2   3   2   2  ##
-           2 ##  5   5   ~   ~   1  ##
-           3 ##  ~   6   5   5   6  ##
-
-                           weight  wear  stride
-           Ada    waiting       2     1       1  guide
-           Mo     waiting       3     1       1  has the stove
-           Bruno  waiting       4     2       1
-
-          1. First Ice
-          2. Stepping Stones
-          3. The Stove
-          4. Back for Pip
-          5. The Hourglass
-          6. Floes
-          7. A Warm Hand
-          8. Three Small Pairs of Boots
-          9. The Thaw
-          10. The Stove
-        > 11. The Stove
-        """,
-    )
-  })
-}
-
 test "a hint undoes one crossing, though the way across from there is hard to find" with scenarios {
   scenarios.run(main, autostart: false, () => {
     write_file("long.ice", long_way)
@@ -503,357 +120,6 @@ test "a hint undoes one crossing, though the way across from there is hard to fi
                 with Ada       4     2       1
            Gus  across         1     1       2  child
                 with Ada       3     1       1
-        """,
-    )
-  })
-}
-
-test "an earlier save is added at the end, and its bridge keeps its crossing" with scenarios {
-  scenarios.run(main, autostart: false, () => {
-    expect_run(
-      "save a.ice\nada a1 b1 b2 c2 d2\nload a.ice\nload a.ice\nbridges\nbridge 1\nundo\n",
-      """
-        Saved First Ice to a.ice, with 0 crossings.
-
-        Ada crosses.
-
-         west    a   b   c   d   east
-           1 ## [3] (4) [3]  ~  ##
-           2 ## [2] [3] [3] (4) ##
-           (n) just stepped on   [n] bottleneck
-
-                           weight  wear  stride
-           Ada    across        2     1       1  guide
-           Bruno  waiting       4     2       1
-
-        Bottleneck at a1 and a2! It won't bear Bruno, and there's no way round. Also
-        too weak: b2 and c1; c2.
-        Type undo to take a crossing back.
-
-        Bridge 1 has been played differently, so I left it as it is.
-        Bridge 10 of 10: First Ice
-        Every crosser thins the way for the next. Who should go first?
-
-         west    a   b   c   d   east
-           1 ##  4   5   3   ~  ##
-           2 ##  2   4   4   5  ##
-
-                           weight  wear  stride
-           Ada    waiting       2     1       1  guide
-           Bruno  waiting       4     2       1
-
-        Bridge 10 of 10: First Ice
-        Every crosser thins the way for the next. Who should go first?
-
-         west    a   b   c   d   east
-           1 ##  4   5   3   ~  ##
-           2 ##  2   4   4   5  ##
-
-                           weight  wear  stride
-           Ada    waiting       2     1       1  guide
-           Bruno  waiting       4     2       1
-
-          1. First Ice (begun)
-          2. Stepping Stones
-          3. The Stove
-          4. Back for Pip
-          5. The Hourglass
-          6. Floes
-          7. A Warm Hand
-          8. Three Small Pairs of Boots
-          9. The Thaw
-        > 10. First Ice
-
-        Bridge 1 of 10: First Ice
-        Every crosser thins the way for the next. Who should go first?
-
-         west    a   b   c   d   east
-           1 ## [3] (4) [3]  ~  ##
-           2 ## [2] [3] [3] (4) ##
-           (n) just stepped on   [n] bottleneck
-
-                           weight  wear  stride
-           Ada    across        2     1       1  guide
-           Bruno  waiting       4     2       1
-
-        Bottleneck at a1 and a2! It won't bear Bruno, and there's no way round. Also
-        too weak: b2 and c1; c2.
-        Type undo to take a crossing back.
-
-        Took back 1 crossing.
-
-         west    a   b   c   d   east
-           1 ##  4   5   3   ~  ##
-           2 ##  2   4   4   5  ##
-
-                           weight  wear  stride
-           Ada    waiting       2     1       1  guide
-           Bruno  waiting       4     2       1
-        """,
-    )
-  })
-}
-
-test "a load leaves an unsaved win alone, and takes the first place that it fits" with scenarios {
-  scenarios.run(main, autostart: false, () => {
-    write_file(
-      "s.ice",
-      """
-        title The Stove
-        story Mo carries the stove, which melts the ice on either side of him.
-        guide Ada 2 1
-        walker Bruno 4 1
-        walker Mo 3 1 stove
-        ice 2 2 3 2 2
-        ice 5 5 ~ ~ 1
-        ice ~ 6 5 5 6
-        cross ada a1 b1 c1 d1 e1
-        cross bruno a2 b2 b3 c3 d3 e3
-
-        """,
-    )
-    expect_run(
-      "bridge 3\nbruno a2 b2 b3 c3 d3 e3\nada a1 b1 c1 d1 e1\nmo a2 b2 b3 c3 d3 e3\nbridge 1\nload s.ice\nbridges\nbridge 3\nrestart\nload s.ice\nbridges\n",
-      """
-        Bridge 3 of 9: The Stove
-        Mo carries the stove, which melts the ice on either side of him.
-
-         west    a   b   c   d   e   east
-           1 ##  2   2   3   2   2  ##
-           2 ##  5   5   ~   ~   1  ##
-           3 ##  ~   6   5   5   6  ##
-
-                           weight  wear  stride
-           Ada    waiting       2     1       1  guide
-           Bruno  waiting       4     2       1
-           Mo     waiting       3     1       1  has the stove
-
-        Bruno crosses.
-
-         west    a   b   c   d   e   east
-           1 ##  2   2   3   2   2  ##
-           2 ## (3) (3)  ~   ~   1  ##
-           3 ##  ~  (4) (3) (3) (4) ##
-           (n) just stepped on
-
-                           weight  wear  stride
-           Ada    waiting       2     1       1  guide
-           Bruno  across        4     2       1
-           Mo     waiting       3     1       1  has the stove
-
-        Ada crosses.
-
-         west    a   b   c   d   e   east
-           1 ## (1) (1) (2) (1) (1) ##
-           2 ##  3   3   ~   ~   1  ##
-           3 ##  ~   4   3   3   4  ##
-           (n) just stepped on
-
-                           weight  wear  stride
-           Ada    across        2     1       1  guide
-           Bruno  across        4     2       1
-           Mo     waiting       3     1       1  has the stove
-
-        Mo crosses.
-
-         west    a   b   c   d   e   east
-           1 ##  ~'  ~'  2   1   1  ##
-           2 ## (2) (1)  ~   ~   ~' ##
-           3 ##  ~  (2) (2) (2) (3) ##
-           (n) just stepped on   n' just melted
-
-                          weight  wear  stride
-           Ada    across       2     1       1  guide
-           Bruno  across       4     2       1
-           Mo     across       3     1       1  has the stove
-
-        Everyone is across, in 3 crossings! Type next for another bridge.
-
-        Bridge 1 of 9: First Ice
-        Every crosser thins the way for the next. Who should go first?
-
-         west    a   b   c   d   east
-           1 ##  4   5   3   ~  ##
-           2 ##  2   4   4   5  ##
-
-                           weight  wear  stride
-           Ada    waiting       2     1       1  guide
-           Bruno  waiting       4     2       1
-
-        Bridge 3 has been played differently, so I left it as it is.
-        Bridge 10 of 10: The Stove
-        Mo carries the stove, which melts the ice on either side of him.
-
-         west    a   b   c   d   e   east
-           1 ##  1   1   2   1   1  ##
-           2 ## (3) (3)  ~   ~   1  ##
-           3 ##  ~  (4) (3) (3) (4) ##
-           (n) just stepped on
-
-                           weight  wear  stride
-           Ada    across        2     1       1  guide
-           Bruno  across        4     2       1
-           Mo     waiting       3     1       1  has the stove
-
-          1. First Ice
-          2. Stepping Stones
-          3. The Stove (crossed)
-          4. Back for Pip
-          5. The Hourglass
-          6. Floes
-          7. A Warm Hand
-          8. Three Small Pairs of Boots
-          9. The Thaw
-        > 10. The Stove (begun)
-
-        Bridge 3 of 10: The Stove
-        Mo carries the stove, which melts the ice on either side of him.
-
-         west    a   b   c   d   e   east
-           1 ##  ~'  ~'  2   1   1  ##
-           2 ## (2) (1)  ~   ~   ~' ##
-           3 ##  ~  (2) (2) (2) (3) ##
-           (n) just stepped on   n' just melted
-
-                          weight  wear  stride
-           Ada    across       2     1       1  guide
-           Bruno  across       4     2       1
-           Mo     across       3     1       1  has the stove
-
-        Everyone is across, in 3 crossings! Type next for another bridge.
-
-        Took back 3 crossings.
-
-         west    a   b   c   d   e   east
-           1 ##  2   2   3   2   2  ##
-           2 ##  5   5   ~   ~   1  ##
-           3 ##  ~   6   5   5   6  ##
-
-                           weight  wear  stride
-           Ada    waiting       2     1       1  guide
-           Bruno  waiting       4     2       1
-           Mo     waiting       3     1       1  has the stove
-
-        Bridge 3 of 10: The Stove
-        Mo carries the stove, which melts the ice on either side of him.
-
-         west    a   b   c   d   e   east
-           1 ##  1   1   2   1   1  ##
-           2 ## (3) (3)  ~   ~   1  ##
-           3 ##  ~  (4) (3) (3) (4) ##
-           (n) just stepped on
-
-                           weight  wear  stride
-           Ada    across        2     1       1  guide
-           Bruno  across        4     2       1
-           Mo     waiting       3     1       1  has the stove
-
-          1. First Ice
-          2. Stepping Stones
-        > 3. The Stove (begun)
-          4. Back for Pip
-          5. The Hourglass
-          6. Floes
-          7. A Warm Hand
-          8. Three Small Pairs of Boots
-          9. The Thaw
-          10. The Stove (begun)
-        """,
-    )
-  })
-}
-
-test "a file goes on from the same crossings in any case, but not in another order" with scenarios {
-  scenarios.run(main, autostart: false, () => {
-    write_file(
-      "on.ice",
-      """
-        title The Stove
-        story Mo carries the stove, which melts the ice on either side of him.
-        guide Ada 2 1
-        walker Bruno 4 1
-        walker Mo 3 1 stove
-        ice 2 2 3 2 2
-        ice 5 5 ~ ~ 1
-        ice ~ 6 5 5 6
-        cross BRUNO A2, b2, b3, c3, d3, e3
-        cross ada a1 b1 c1 d1 e1
-
-        """,
-    )
-    write_file(
-      "swapped.ice",
-      """
-        title The Stove
-        story Mo carries the stove, which melts the ice on either side of him.
-        guide Ada 2 1
-        walker Bruno 4 1
-        walker Mo 3 1 stove
-        ice 2 2 3 2 2
-        ice 5 5 ~ ~ 1
-        ice ~ 6 5 5 6
-        cross ada a1 b1 c1 d1 e1
-        cross bruno a2 b2 b3 c3 d3 e3
-
-        """,
-    )
-    expect_run(
-      "bridge 3\nbruno a2 b2 b3 c3 d3 e3\nload on.ice\nload swapped.ice\n",
-      """
-        Bridge 3 of 9: The Stove
-        Mo carries the stove, which melts the ice on either side of him.
-
-         west    a   b   c   d   e   east
-           1 ##  2   2   3   2   2  ##
-           2 ##  5   5   ~   ~   1  ##
-           3 ##  ~   6   5   5   6  ##
-
-                           weight  wear  stride
-           Ada    waiting       2     1       1  guide
-           Bruno  waiting       4     2       1
-           Mo     waiting       3     1       1  has the stove
-
-        Bruno crosses.
-
-         west    a   b   c   d   e   east
-           1 ##  2   2   3   2   2  ##
-           2 ## (3) (3)  ~   ~   1  ##
-           3 ##  ~  (4) (3) (3) (4) ##
-           (n) just stepped on
-
-                           weight  wear  stride
-           Ada    waiting       2     1       1  guide
-           Bruno  across        4     2       1
-           Mo     waiting       3     1       1  has the stove
-
-        Bridge 3 of 9: The Stove
-        Mo carries the stove, which melts the ice on either side of him.
-
-         west    a   b   c   d   e   east
-           1 ## (1) (1) (2) (1) (1) ##
-           2 ##  3   3   ~   ~   1  ##
-           3 ##  ~   4   3   3   4  ##
-           (n) just stepped on
-
-                           weight  wear  stride
-           Ada    across        2     1       1  guide
-           Bruno  across        4     2       1
-           Mo     waiting       3     1       1  has the stove
-
-        Bridge 3 has been played differently, so I left it as it is.
-        Bridge 10 of 10: The Stove
-        Mo carries the stove, which melts the ice on either side of him.
-
-         west    a   b   c   d   e   east
-           1 ##  1   1   2   1   1  ##
-           2 ## (3) (3)  ~   ~   1  ##
-           3 ##  ~  (4) (3) (3) (4) ##
-           (n) just stepped on
-
-                           weight  wear  stride
-           Ada    across        2     1       1  guide
-           Bruno  across        4     2       1
-           Mo     waiting       3     1       1  has the stove
         """,
     )
   })

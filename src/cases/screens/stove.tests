@@ -42,6 +42,32 @@ pub const after_bruno = """
      Mo     waiting       3     1       1  has the stove
   """
 
+pub const after_bruno_then_ada = """
+   west    a   b   c   d   e   east
+     1 ## (1) (1) (2) (1) (1) ##
+     2 ##  3   3   ~   ~   1  ##
+     3 ##  ~   4   3   3   4  ##
+     (n) just stepped on
+
+                     weight  wear  stride
+     Ada    across        2     1       1  guide
+     Bruno  across        4     2       1
+     Mo     waiting       3     1       1  has the stove
+  """
+
+pub const after_ada_then_bruno = """
+   west    a   b   c   d   e   east
+     1 ##  1   1   2   1   1  ##
+     2 ## (3) (3)  ~   ~   1  ##
+     3 ##  ~  (4) (3) (3) (4) ##
+     (n) just stepped on
+
+                     weight  wear  stride
+     Ada    across        2     1       1  guide
+     Bruno  across        4     2       1
+     Mo     waiting       3     1       1  has the stove
+  """
+
 pub const won = """
    west    a   b   c   d   e   east
      1 ##  ~'  ~'  2   1   1  ##
@@ -55,4 +81,28 @@ pub const won = """
      Mo     across       3     1       1  has the stove
 
   Everyone is across, in 3 crossings! Type next for another bridge.
+  """
+
+pub const start_with_thicker_e1 = """
+   west    a   b   c   d   e   east
+     1 ##  2   2   3   2   3  ##
+     2 ##  5   5   ~   ~   1  ##
+     3 ##  ~   6   5   5   6  ##
+
+                     weight  wear  stride
+     Ada    waiting       2     1       1  guide
+     Bruno  waiting       4     2       1
+     Mo     waiting       3     1       1  has the stove
+  """
+
+pub const start_with_mo_first = """
+   west    a   b   c   d   e   east
+     1 ##  2   2   3   2   2  ##
+     2 ##  5   5   ~   ~   1  ##
+     3 ##  ~   6   5   5   6  ##
+
+                     weight  wear  stride
+     Ada    waiting       2     1       1  guide
+     Mo     waiting       3     1       1  has the stove
+     Bruno  waiting       4     2       1
   """

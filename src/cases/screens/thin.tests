@@ -5,6 +5,18 @@ pub const heading = """
   Who goes first?
   """
 
+pub const start = """
+   west    a   b   c   d   east
+     1 ##  4   5   3   ~  ##
+     2 ##  5   6   6   5  ##
+
+                    weight  wear  stride
+     Ada  waiting        2     1       1  guide
+     Mo   waiting        3     1       1  has the stove
+     Pip  waiting        1     1       1  child
+          with Ada       3     1       1
+  """
+
 pub const after_mo = """
    west    a   b   c   d   east
      1 ##  3'  4'  2'  ~  ##

@@ -4,6 +4,7 @@ import ./run { expect_run, on_new_machine }
 import ./screens/dead_end
 import ./screens/haze
 import ./screens/long_way
+import ./screens/mist
 
 with scenarios
 
@@ -63,6 +64,45 @@ test "a hint that stops short says so" {
           You may have to undo more than that, or restart.
           """,
       ),
+    ])
+  })
+}
+
+test "a small, plain bridge can be too hard to judge" {
+  set_time_limit(120s)
+  flat = """
+    title Flat
+    guide Ada 1 1 stove
+    walker Bo 1 2
+    walker Cy 4 1
+    child Di 3 3
+    child Ed 3 3
+    child Flo 2 2
+    ice 7 7 7 7 7 7 7
+    ice 7 7 7 7 7 7 7
+
+    """
+
+  on_new_machine(() => {
+    write_file("flat.ice", flat)
+    expect_run([
+      ("load flat.ice", "Can't load flat.ice: it's too hard to judge."),
+      ("bridge 10", "The bridges are numbered 1 to 9."),
+    ])
+  })
+}
+
+test "play goes on from a position that can't be judged, and a hint goes back past it" {
+  set_time_limit(120s)
+  cannot_tell = "I can't tell if they can still get across."
+  on_new_machine(() => {
+    write_file("mist.ice", mist.file)
+    expect_run([
+      ("load mist.ice", "Bridge 10 of 10: Mist\n\n{mist.after_cy}\n\n{cannot_tell}"),
+      ("hint", cannot_tell),
+      ("bo a2 b2 c2 d2 e2 f2 g2 h2 i2 j2", "Bo crosses.\n\n{mist.ed_stranded}"),
+      ("hint", "They can't all get across from here. Try: undo 2"),
+      ("undo", "Took back 1 crossing.\n\n{mist.after_cy}\n\n{cannot_tell}"),
     ])
   })
 }

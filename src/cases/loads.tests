@@ -75,3 +75,66 @@ test "a refused load leaves the bridge in its place as it was" {
     ])
   })
 }
+
+test "a malformed file is refused, by its line or by what it lacks" {
+  on_new_machine(() => {
+    write_file("rows.ice", "title T\nguide Ada 2 1\nice 5 5\n\nice 5 5 5\n")
+    write_file("name.ice", "title T\nguide Hint 2 1\nice 0\n")
+    write_file("stoves.ice", "title T\nguide Ada 2 1 stove\nwalker Mo 3 1 stove\nice 9\n")
+    write_file("undo.ice", "title T\nguide Ada 2 1\nice 9\ncross undo\n")
+    write_file("bare.ice", "title T\nice 9\n")
+    write_file("games/a.ice", first_ice.file)
+    expect_run([
+      (
+        "load rows.ice",
+        "Can't load rows.ice, line 5: this row isn't the same length as the first.",
+      ),
+      (
+        "load name.ice",
+        `Can't load name.ice, line 2: "Hint" is one of the game's words, so it can't be a name.`,
+      ),
+      ("load stoves.ice", "Can't load stoves.ice, line 3: someone has the stove already."),
+      ("load undo.ice", "Can't load undo.ice, line 4: a crossing begins with a name."),
+      ("load bare.ice", "Can't load bare.ice: it has no guide."),
+      ("load games", "Can't load games: it's a folder."),
+      ("look", "Bridge 1 of 9: {first_ice.heading}\n\n{first_ice.start}"),
+    ])
+  })
+}
+
+test "a bridge that can't be crossed is refused with each kind of warning" {
+  on_new_machine(() => {
+    write_file(
+      "three.ice",
+      "title Three\nguide Ada 2 1\nchild Pip 1 1\nchild Kit 1 1\nchild Jo 1 1\nice 9 5 9\n",
+    )
+    write_file("two.ice", "title Two\nguide Ada 2 1\nchild Kit 2 1\nchild Jo 2 1\nice 9 6 9\n")
+    write_file("gap.ice", "title Gap\nguide Ada 2 1\nice 9 ~ 9\nice 9 ~ 9\n")
+    expect_run([
+      (
+        "load three.ice",
+        """
+          Can't load three.ice: the party can't get across.
+          Bottleneck at b1! There's no way round it for Ada with Pip, Ada with Kit, Ada
+          with Jo and Ada going back 2 times. They would wear away 5, and it can spare
+          only 4 before it's too thin for them.
+          """,
+      ),
+      (
+        "load two.ice",
+        """
+          Can't load two.ice: the party can't get across.
+          Bottleneck at b1! Whatever the order and the routes, the ice there gives out
+          before everyone is past.
+          """,
+      ),
+      (
+        "load gap.ice",
+        """
+          Can't load gap.ice: the party can't get across.
+          Bottleneck at b1 and b2! It won't bear Ada, and there's no way round.
+          """,
+      ),
+    ])
+  })
+}

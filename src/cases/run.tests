@@ -18,15 +18,15 @@ const opening = """
 // Sets up a machine with an empty disk, for one or more runs.
 pub fn on_new_machine(runs: fn()) { scenarios.run(main.main, autostart: false, runs) }
 
-// Each exchange is a typed line and its whole answer.
-pub fn expect_run(exchanges: [(Str, Str)]) {
+// Each exchange is a typed line and its whole answer. The `unanswered` input comes after them.
+pub fn expect_run(exchanges: [(Str, Str)], unanswered: Str = "") {
   var input = "", stdout = "{opening}\n\n"
   for (line, answer) in exchanges {
     input.add("{line}\n")
     stdout.add("{answer}\n\n")
   }
 
-  expect run_command("", input: input) == CommandResult { exit_code: 0, stdout }
+  expect run_command("", input: input + unanswered) == CommandResult { exit_code: 0, stdout }
 }
 
 pub fn with_crossings(file: Str, crossings: [Str]) -> Text {

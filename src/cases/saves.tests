@@ -61,3 +61,21 @@ test "a save replaces a game that was played differently" {
     ])
   })
 }
+
+test "a save is refused for a folder, and for further crossings, even illegal or undone ones" {
+  odd = with_crossings(first_ice.file, ["nobody z9"])
+  on_new_machine(() => {
+    write_file("games/odd.ice", odd)
+    expect_run([
+      ("save games", "Can't save games: it's a folder."),
+      ("save gone/a.ice", "Can't save gone/a.ice: there's no such folder."),
+      ("save games/odd.ice", "Can't save games/odd.ice: it holds this game, played further."),
+      ("bruno a1 b1 b2 c2 d2", "Bruno crosses.\n\n{first_ice.after_bruno}"),
+      ("save a.ice", "Saved First Ice to a.ice, with 1 crossing."),
+      ("undo", "Took back 1 crossing.\n\n{first_ice.start}"),
+      ("save a.ice", "Can't save a.ice: it holds this game, played further."),
+      ("save b.ice", "Saved First Ice to b.ice, with 0 crossings."),
+      ("load a.ice", "Bridge 1 of 9: {first_ice.heading}\n\n{first_ice.after_bruno}"),
+    ])
+  })
+}

@@ -18,3 +18,50 @@ pub const start = """
      Kit  waiting        2     1       2  child
           with Ada       4     2       1
   """
+
+pub const after_kit = """
+   west    a   b   c   d   e   east
+     1 ##  2   2   ~  (2) (4) ##
+     2 ## (3) (6) (3) (4)  3  ##
+     3 ##  ~   2   7   2   ~  ##
+     (n) just stepped on
+
+                    weight  wear  stride
+     Ada  across         2     1       1  guide
+     Pip  waiting        1     1       1  child
+          with Ada       3     1       1
+     Kit  across         2     1       2  child
+          with Ada       4     2       1
+  """
+
+pub const after_return = """
+   west    a   b   c   d   e   east
+     1 ## (1) (1)  ~  (1) (3) ##
+     2 ##  3  (5)  3  (3)  3  ##
+     3 ##  ~  (1) (6) (1)  ~  ##
+     (n) just stepped on
+
+                    weight  wear  stride
+     Ada  waiting        2     1       1  guide
+     Pip  waiting        1     1       1  child
+          with Ada       3     1       1
+     Kit  across         2     1       2  child
+          with Ada       4     2       1
+  """
+
+pub const won = """
+   west    a   b   c   d   e   east
+     1 ##  1   1   ~   1   3  ##
+     2 ## (2) (4) (2) (2) (2) ##
+     3 ##  ~   1   6   1   ~  ##
+     (n) just stepped on
+
+                    weight  wear  stride
+     Ada  across         2     1       1  guide
+     Pip  across         1     1       1  child
+          with Ada       3     1       1
+     Kit  across         2     1       2  child
+          with Ada       4     2       1
+
+  Everyone is across, in 3 crossings! Type next for another bridge.
+  """

@@ -1,4 +1,13 @@
-// Bridge 1, as the cases show it.
+// Bridge 1, as a file and as the cases show it.
+
+pub const file = """
+  title First Ice
+  guide Ada 2 1
+  walker Bruno 4 1
+  ice 4 5 3 ~
+  ice 2 4 4 5
+
+  """
 
 pub const heading = """
   First Ice

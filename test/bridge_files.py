@@ -1,50 +1,23 @@
 #!/usr/bin/env python3
-"""Gives the built program the largest, hardest and oddest files. Each line has five seconds.
-
-That's for an optimized build, so run it by `stet test --thorough --scripts`, as the gate does.
-Without --thorough, the program is a development build, which is four times slower.
-"""
+"""Gives the built program the largest, hardest and oddest files."""
 import collections
 import os
 import pathlib
 import random
 import re
-import subprocess
 import sys
-import time
+
+from player import ask, finish, scene_of
 
 RANDOM_BRIDGES = int(sys.argv[1]) if len(sys.argv) > 1 else 300
 CANT_TELL = "I can't tell if they can still get across."
 STOPS_SHORT = "\nYou may have to undo more than that, or restart."
-program = subprocess.Popen(
-    [os.environ["PROGRAM"]], stdin=subprocess.PIPE, stdout=subprocess.PIPE, text=True
-)
-slowest = 0
-
-
-def ask(line):
-    """Returns the answer to a line. A line that's always refused marks where it ends."""
-    global slowest
-    started = time.monotonic()
-    program.stdin.write(line + "\nbridge 0\n")
-    program.stdin.flush()
-    answer = ""
-    while not (printed := program.stdout.readline()).startswith("The bridges are numbered"):
-        assert printed, f"the program ended after {line!r}"
-        answer += printed
-    slowest = max(slowest, time.monotonic() - started)
-    assert slowest < 5, f"{line!r} took {slowest:.1f} s. Is the build optimized?"
-    return answer.strip()
 
 
 def load(lines):
     """Loads a file of these lines, which have slashes between them."""
     pathlib.Path("a.ice").write_text("".join(line.strip() + "\n" for line in lines.split("/")))
     return ask("load a.ice")
-
-
-def scene_of(screen):
-    return screen[screen.index(" west "):]
 
 
 def follow_hints():
@@ -285,7 +258,6 @@ def check_random_bridges():
     return dict(outcomes)
 
 
-ask("look")
 check_slow_bridges()
 check_giving_up()
 check_long_games()
@@ -294,6 +266,5 @@ check_warnings_last()
 check_hints_last()
 check_other_files()
 outcomes = check_random_bridges()
-program.stdin.close()
-assert program.wait() == 0
-print(f"random bridges: {outcomes}; the slowest answer took {slowest:.2f} s")
+print(f"random bridges: {outcomes}")
+finish()

@@ -8,33 +8,14 @@ just when trying every route finds no way across. Play goes on after a warning, 
 numbers have to be true of the map and the party that are shown with it.
 """
 import collections
-import os
 import random
 import re
-import subprocess
 import sys
-import time
+
+from player import ask, finish, scene_of
 
 GAMES_PER_BRIDGE = int(sys.argv[1]) if len(sys.argv) > 1 else 100
-program = subprocess.Popen(
-    [os.environ["PROGRAM"]], stdin=subprocess.PIPE, stdout=subprocess.PIPE, text=True
-)
-slowest = (0, "")
 reasons = collections.Counter()
-
-
-def ask(line):
-    """Returns the answer to a line. A line that's always refused marks where it ends."""
-    global slowest
-    started = time.monotonic()
-    program.stdin.write(line + "\nbridge 0\n")
-    program.stdin.flush()
-    answer = ""
-    while not (printed := program.stdout.readline()).startswith("The bridges are numbered"):
-        assert printed, f"the program ended after {line!r}"
-        answer += printed
-    slowest = max(slowest, (time.monotonic() - started, line))
-    return answer
 
 
 def read_ice(screen):
@@ -65,10 +46,6 @@ def read_wear(screen, group):
     """Returns the wear that the table states for one traveler, or for a child with the guide."""
     pair = rf".*\n +with {group[0][0]}" if len(group) == 2 else ""
     return int(re.search(rf"{group[-1][0]} +(?:waiting|across){pair} +\d+ +(\d)", screen)[1])
-
-
-def scene_of(screen):
-    return screen[screen.index(" west "):]
 
 
 def read_party(screen):
@@ -249,7 +226,7 @@ def play(number, rng):
             assert read_ice(screen) == ice, screen
         check_crossing(before, screen, group, route)
         went = "crosses" if group[0] in waiting else "goes back"
-        assert screen.split("\n")[1] == f"{' with '.join(one[0] for one in group)} {went}.", screen
+        assert screen.split("\n")[0] == f"{' with '.join(one[0] for one in group)} {went}.", screen
         past.append(before)
         waiting ^= set(group)
         assert set(read_party(screen)) == waiting, screen
@@ -276,7 +253,6 @@ judged = sum(play(n + 1, rng) for n in range(bridge_count) for _ in range(GAMES_
 assert judged >= bridge_count * GAMES_PER_BRIDGE // 3, judged
 for kind in "searched", "too thin", "counted", "going back":
     assert reasons[kind] >= GAMES_PER_BRIDGE // 10, reasons
-program.stdin.close()
-assert program.wait() == 0
 print(f"checked the reasons of warnings: {dict(reasons)}")
-print(f"judged {judged} positions; the slowest answer took {slowest[0]:.2f} s: {slowest[1]}")
+print(f"judged {judged} positions")
+finish()

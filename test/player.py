@@ -5,9 +5,11 @@ Each line has five seconds. That's for an optimized build, so run the scripts by
 build, which is four times slower.
 """
 import os
+import pathlib
 import subprocess
 import time
 
+CANT_TELL = "I can't tell if they can still get across."
 program = subprocess.Popen(
     [os.environ["PROGRAM"]], stdin=subprocess.PIPE, stdout=subprocess.PIPE, text=True
 )
@@ -41,6 +43,32 @@ def ask(line):
 def scene_of(screen):
     """Returns a screen from its map on."""
     return screen[screen.index(" west "):]
+
+
+def bridge(name):
+    """Returns the lines of a file in bridges/."""
+    return (pathlib.Path(__file__).parent / "bridges" / f"{name}.ice").read_text().splitlines()
+
+
+def load(lines):
+    """Loads a file of these lines, and returns the answer."""
+    pathlib.Path("a.ice").write_text("".join(line + "\n" for line in lines))
+    return ask("load a.ice")
+
+
+def advice_to_undo(count):
+    return f"They can't all get across from here. Try: undo {count}"
+
+
+def follow_hints():
+    """Follows the hints to a win, and returns the scenes on the way."""
+    scenes = [scene_of(ask("look"))]
+    while (hint := ask("hint")).startswith("Try: "):
+        scenes.append(scene_of(ask(hint[5:])))
+        assert len(scenes) <= 14, scenes
+    assert hint == "Everyone is across already.", hint
+    assert not any("Bottleneck" in scene or CANT_TELL in scene for scene in scenes), scenes
+    return scenes
 
 
 def finish():

@@ -89,8 +89,8 @@ fn Pen.is_closed(self, ice: Ice, gates: [Square]) -> Bool {
   claim if result { is_shut_in(ice, gates, self) }
 
   footing = Footing(ice, @load).avoiding(SquareSet.of(gates))
-  ways_out = footing.one_step_from(@inside).within(footing.ground).minus(@inside)
-  ways_out.is_empty() and @inside.within(footing.ends).is_empty()
+  ways_out = footing.one_step_from(@inside).intersection(footing.ground).minus(@inside)
+  ways_out.is_empty() and @inside.intersection(footing.ends).is_empty()
 }
 
 pub fn Bottleneck.can_wear(self, firm: SquareSet) -> Bool {

@@ -178,7 +178,8 @@ pub fn write(game: Game) -> Text {
 }
 
 // Says whether its crossings begin with all of the game's, and it has further ones, legal or not.
-pub fn BridgeFile.goes_further_than(self, game: Game) -> Bool {
+// It compares the lines as they're read, since a file with an illegal crossing makes no Game.
+pub fn BridgeFile.strictly_extends_crossings(self, game: Game) -> Bool {
   claim result
     == (@crossings.size > game.turns.size and every at, turn in game.turns {
       command.parse(game, @crossings[at].text) returns :cross(move) and move == turn.move

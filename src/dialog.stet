@@ -4,7 +4,7 @@ import ./bridges { bridges }
 import ./command { Command, asks_to_load, asks_to_quit, asks_to_undo }
 import ./file_commands { load, read_game, save }
 import ./game { is_one_crossing_on, is_same_play, is_taken_back }
-import ./game { keeps_crossings, keeps_findings, keeps_to_plan }
+import ./game { extends_crossings, keeps_findings, keeps_to_plan }
 import ./help
 import ./ice { is_no_thicker }
 import ./judging { judge, remembers_any_warning }
@@ -119,7 +119,7 @@ pub fn respond(edit session: Session, line: Str) -> Reply {
   claim if not asks_to_undo(line) {
     every at, game in old session.games {
       is_no_thicker(session.games[at].position.ice, game.position.ice)
-        and keeps_crossings(session.games[at], game)
+        and extends_crossings(session.games[at], game)
     }
   }
 

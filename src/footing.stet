@@ -2,7 +2,7 @@
 part proofs/footing
 
 import ./ice { Bank, Ice, Load, Square, Stride, is_near_bank }
-import ./square_set { SquareSet, is_within }
+import ./square_set { SquareSet, is_within_distance }
 
 // What it takes to make a footing, or to find a route over one, in the units of effort.stet.
 pub const footing_effort = 6
@@ -73,7 +73,7 @@ pub fn Footing.reach(self) -> SquareSet {
       if reached.has(square) { @can_reach(square) }
     }
 
-    further = @one_step_from(reached).within(@ground)
+    further = @one_step_from(reached).intersection(@ground)
     prove every square: Square {
       if further.has(square) { @can_reach(square) }
     } by {
@@ -99,14 +99,14 @@ pub fn Footing.reach(self) -> SquareSet {
 pub fn Footing.gets_across(self) -> Bool {
   claim result == any way: Way { @leads_across(way.steps) }
 
-  not @reach().within(@ends).is_empty()
+  not @reach().intersection(@ends).is_empty()
 }
 
 // Returns the squares of a route with the fewest steps.
 pub fn Footing.shortest_route(self) -> SquareSet? {
   var layers = List<SquareSet>(), reached = SquareSet()
-  while reached.within(@ends).is_empty() {
-    layer = @one_step_from(reached).within(@ground).minus(reached)
+  while reached.intersection(@ends).is_empty() {
+    layer = @one_step_from(reached).intersection(@ground).minus(reached)
     if layer.is_empty() { return none }
     layers.push(layer)
     reached = reached.union(layer)
@@ -114,7 +114,8 @@ pub fn Footing.shortest_route(self) -> SquareSet? {
 
   var route = SquareSet(), candidates = @ends
   for _, layer in reverse layers {
-    step = layer.within(candidates).first() else panic("each layer is a step from the one before")
+    step =
+      layer.intersection(candidates).first() else panic("each layer is a step from the one before")
     route.add(step)
     candidates = SquareSet.of([step]).spread(@stride)
   }

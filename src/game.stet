@@ -62,15 +62,16 @@ pub fn Game.remember(edit self, take finding: Finding) {
   @findings[@turns.size] = finding
 }
 
-// Says whether this has the other's starting ice and party, and begins with all of its crossings.
-pub fn Game.goes_on_from(self, other: Game) -> Bool {
-  claim result == (@bridge.start.is_like(other.bridge.start) and keeps_crossings(self, other))
+// Says whether this has the other's starting ice and party, and `extends_crossings` from there.
+pub fn Game.extends(self, other: Game) -> Bool {
+  claim result
+    == (@bridge.start.has_same_ice_and_party(other.bridge.start) and extends_crossings(self, other))
   claim if result { is_no_thicker(@position.ice, other.position.ice) } by {
     same_crossings_wear_alike(self, other, other.turns.size)
     only_thins(self, other.turns.size)
   }
 
-  @bridge.start.is_like(other.bridge.start)
+  @bridge.start.has_same_ice_and_party(other.bridge.start)
     and @turns.first_items(other.turns.size).map(turn => turn.move)
       == other.turns.map(turn => turn.move)
 }
@@ -145,8 +146,10 @@ pub spec fn is_taken_back(later: Game, earlier: Game) -> Bool {
     and (later.finding() == earlier.findings[kept] or later.finding() is :dead_end(_))
 }
 
-// Says that each of the earlier game's crossings stands in the later one, in the same turn.
-pub spec fn keeps_crossings(later: Game, earlier: Game) -> Bool {
+// Says that the later game's crossings begin with all of the earlier one's, and perhaps go on.
+// A load asks for this and the same start, by `Game.extends`. A save looks for this and at least
+// one more crossing in the old file, by `BridgeFile.strictly_extends_crossings`.
+pub spec fn extends_crossings(later: Game, earlier: Game) -> Bool {
   earlier.turns.size <= later.turns.size
     and every at, turn in earlier.turns { later.turns[at].move == turn.move }
 }

@@ -112,7 +112,7 @@ fn Draft.tolls(self, trip: Trip, leeway: Leeway) -> Grid {
 // Returns the cheapest route, by Dijkstra's method.
 fn cheapest_route(footing: Footing, tolls: Grid, extra: fn(Square, Square) -> Int) -> List<Square> {
   var costs = Grid(Int.max_value()), unsettled = footing.ground
-  var open = footing.starts.within(footing.ground)
+  var open = footing.starts.intersection(footing.ground)
   var came_from: [[Square?; max_width]; max_length] = [[none; max_width]; max_length]
   for square in copy open { costs.at(square) = tolls.at(square) }
   loop {
@@ -129,7 +129,7 @@ fn cheapest_route(footing: Footing, tolls: Grid, extra: fn(Square, Square) -> In
 
     settled = SquareSet.of([here])
     (open, unsettled) = (open.minus(settled), unsettled.minus(settled))
-    for next in settled.spread(footing.stride).within(unsettled) {
+    for next in settled.spread(footing.stride).intersection(unsettled) {
       cost = costs.at(here) + tolls.at(next) + extra(here, next)
       if cost < costs.at(next) {
         costs.at(next) = cost

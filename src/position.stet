@@ -6,7 +6,7 @@ pub data Position { ice: Ice, party: Party }
 
 // Says whether both have the same ice and the same travelers in the same order, whatever the case
 // of their names.
-pub fn Position.is_like(self, other: Position) -> Bool {
+pub fn Position.has_same_ice_and_party(self, other: Position) -> Bool {
   claim if result { @ice == other.ice and weighs_the_same(@party, other.party) }
 
   @ice == other.ice and @party.in_lower_case() == other.party.in_lower_case()

@@ -61,7 +61,7 @@ fn extend_route(
     }
   }
 
-  for step in choices.within(footing.ground) {
+  for step in choices.intersection(footing.ground) {
     invariant every square: Square {
       if _rest.has(square) { choices.has(square) and footing.ground.has(square) }
     }

@@ -2,7 +2,7 @@
 // nothing brings ice back but an undo.
 import ./bridge { Bridge }
 import ./finding { Finding }
-import ./game { Game, Turn, is_same_play, keeps_crossings, keeps_findings, keeps_to_plan }
+import ./game { Game, Turn, is_same_play, extends_crossings, keeps_findings, keeps_to_plan }
 import ./ice { Misstep, is_no_thicker }
 import ./party { Holdup }
 import ./position { Move, is_legal, leads_to }
@@ -34,27 +34,27 @@ pub fn Session.next_uncrossed(self) -> Size? {
 
 // Where a loaded game went.
 pub type Placement =
-  | replaced                      // In the place of a game that it goes on from.
+  | replaced                      // In the place of a game that it extends.
   | added                         // At the end, since no bridge has its starting ice and party.
   | played_differently(at: Size)  // At the end, though some have them. This is the first of those.
 
-// Opens a game in place of the first that it goes on from, or else at the end of the list.
+// Opens a game in place of the first that it extends, or else at the end of the list.
 pub fn Session.put(edit self, take game: Game) -> Placement {
   claim @game() == old game and is_one_load_on(self, old self)
   claim every at, earlier in old @games {
     is_no_thicker(@games[at].position.ice, earlier.position.ice)
-      and keeps_crossings(@games[at], earlier)
+      and extends_crossings(@games[at], earlier)
   }
 
   var placement = Placement.added
   for at in 0..@games.size {
-    if game.goes_on_from(@games[at]) {
+    if game.extends(@games[at]) {
       @games[at] = game
       @current = at
       return :replaced
     }
 
-    if placement == :added and game.bridge.start.is_like(@games[at].bridge.start) {
+    if placement == :added and game.bridge.start.has_same_ice_and_party(@games[at].bridge.start) {
       placement = :played_differently(at)
     }
   }
@@ -64,13 +64,13 @@ pub fn Session.put(edit self, take game: Game) -> Placement {
   placement
 }
 
-// Says that only the open game is new. It took the place of the first that it goes on from, and was
+// Says that only the open game is new. It took the place of the first that it extends, and was
 // added at the end only if there was none.
 pub spec fn is_one_load_on(later: Session, earlier: Session) -> Bool {
   loaded = later.game()
-  (every at, game in earlier.games { at >= later.current or not loaded.goes_on_from(game) })
+  (every at, game in earlier.games { at >= later.current or not loaded.extends(game) })
     and if earlier.games.get(later.current) is some(replaced) {
-      loaded.goes_on_from(replaced)
+      loaded.extends(replaced)
         and later.games.size == earlier.games.size
         and every at, game in earlier.games { at == later.current or later.games[at] == game }
     } else {

@@ -114,7 +114,7 @@ pub fn fatal_squares(position: Position, firm: SquareSet, edit effort: Effort) -
     invariant is_rough or every kept: Square {
       if fatal.has(kept) and not _rest.has(kept) {
         any tried: SquareSet {
-          fatal.is_within_but(kept, tried) and not is_lost(position, all.minus(tried))
+          fatal.is_subset_except(kept, tried) and not is_lost(position, all.minus(tried))
         }
       }
     }
@@ -222,7 +222,7 @@ fn advance(position: Position, move: Move, firm: SquareSet) -> Position? {
 
     if ice.at(step) < load.weight { return none }
     ice.step_on(load, step)
-    for square in SquareSet.of([step]).spread(1).within(firm) {
+    for square in SquareSet.of([step]).spread(1).intersection(firm) {
       invariant every other: Square {
         if _rest.has(other) {
           firm.has(other)

@@ -80,7 +80,7 @@ pub fn SquareSet.union(self, other: SquareSet) -> SquareSet {
   SquareSet { bits: @bits | other.bits }
 }
 
-pub fn SquareSet.within(self, other: SquareSet) -> SquareSet {
+pub fn SquareSet.intersection(self, other: SquareSet) -> SquareSet {
   claim every square: Square { result.has(square) == (@has(square) and other.has(square)) }
 
   SquareSet { bits: @bits & other.bits }
@@ -122,12 +122,12 @@ pub fn SquareSet.list(self) -> List<Square> {
 
 // Returns the squares that are at most a stride from one of these.
 pub fn SquareSet.spread(self, stride: Stride) -> SquareSet {
-  claim every to: Square { result.has(to) == is_within(self, stride, to) }
+  claim every to: Square { result.has(to) == is_within_distance(self, stride, to) }
 
   var set = self
   for done in 0..stride {
     // Each pass takes in the squares that are one further away.
-    invariant every to: Square { set.has(to) == is_within(self, done, to) }
+    invariant every to: Square { set.has(to) == is_within_distance(self, done, to) }
 
     proof one_further(self, set, done)
     set = set.with_neighbors()
@@ -144,7 +144,7 @@ fn SquareSet.with_neighbors(self) -> SquareSet {
   SquareSet { bits: (@bits | across | along) & all_bits }
 }
 
-pub spec fn is_within(set: SquareSet, distance: Int, to: Square) -> Bool {
+pub spec fn is_within_distance(set: SquareSet, distance: Int, to: Square) -> Bool {
   any from: Square { set.has(from) and from.distance_to(to) <= distance }
 }
 
@@ -159,12 +159,12 @@ spec fn is_by(set: SquareSet, square: Square) -> Bool {
 }
 
 proof fn one_further(set: SquareSet, near: SquareSet, distance: Int) {
-  require distance >= 0, every to: Square { near.has(to) == is_within(set, distance, to) }
-  claim every to: Square { is_by(near, to) == is_within(set, distance + 1, to) }
+  require distance >= 0, every to: Square { near.has(to) == is_within_distance(set, distance, to) }
+  claim every to: Square { is_by(near, to) == is_within_distance(set, distance + 1, to) }
 }
 
-// Says that all of these squares but one are in the other set.
-pub spec fn SquareSet.is_within_but(self, exception: Square, other: SquareSet) -> Bool {
+// Says that the other set lacks the exception, and has all the rest of these squares.
+pub spec fn SquareSet.is_subset_except(self, exception: Square, other: SquareSet) -> Bool {
   not other.has(exception)
     and every square: Square { square == exception or not @has(square) or other.has(square) }
 }

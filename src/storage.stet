@@ -45,8 +45,8 @@ fn replacement(contents: [u8]?, game: Game) -> List<u8> {
   claim if contents is some(bytes) {
     succeeds
       == (bridge_file.parse(bytes) returns file
-        and file.start.is_like(game.bridge.start)
-        and not file.goes_further_than(game))
+        and file.start.has_same_ice_and_party(game.bridge.start)
+        and not file.strictly_extends_crossings(game))
   } else {
     succeeds
   }
@@ -55,8 +55,10 @@ fn replacement(contents: [u8]?, game: Game) -> List<u8> {
 
   if contents is some(bytes) {
     file = bridge_file.parse(bytes) catch _ { fail something_else }
-    if not file.start.is_like(game.bridge.start) { fail something_else }
-    if file.goes_further_than(game) { fail Flaw { reason: "it holds this game, played further." } }
+    if not file.start.has_same_ice_and_party(game.bridge.start) { fail something_else }
+    if file.strictly_extends_crossings(game) {
+      fail Flaw { reason: "it holds this game, played further." }
+    }
   }
 
   bridge_file.write(game).into_bytes()

@@ -157,7 +157,7 @@ fn wall(ice: Ice, load: Load, mended: SquareSet) -> SquareSet {
     Footing { ..footing, ground: SquareSet.on(ice, _ => true) }
   }
 
-  edge = footing.one_step_from(footing.reach()).within(hopeful.ground).minus(footing.ground)
+  edge = footing.one_step_from(footing.reach()).intersection(hopeful.ground).minus(footing.ground)
   edge.trimmed(squares => not hopeful.avoiding(squares).gets_across())
 }
 

@@ -3,7 +3,7 @@ part of footing
 
 spec fn is_next(footing: Footing, reached: SquareSet, square: Square) -> Bool {
   footing.ground.has(square)
-    and (footing.starts.has(square) or is_within(reached, footing.stride, square))
+    and (footing.starts.has(square) or is_within_distance(reached, footing.stride, square))
 }
 
 proof fn one_more_step(footing: Footing, reached: SquareSet, square: Square) {

@@ -2,7 +2,8 @@
 part of game
 
 proof fn same_crossings_wear_alike(later: Game, earlier: Game, made: Size) {
-  require later.bridge.start.is_like(earlier.bridge.start), keeps_crossings(later, earlier)
+  require later.bridge.start.has_same_ice_and_party(earlier.bridge.start),
+    extends_crossings(later, earlier)
   require made <= earlier.turns.size
   claim is_no_thicker(later.position_after(made).ice, earlier.position_after(made).ice)
   claim weighs_the_same(later.position_after(made).party, earlier.position_after(made).party)

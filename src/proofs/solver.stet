@@ -153,7 +153,7 @@ proof fn each_is_needed(position: Position, all: SquareSet, fatal: SquareSet, sq
   require every square: Square { squares.has(square) == fatal.has(square) }
   require every square in squares {
     any tried: SquareSet {
-      fatal.is_within_but(square, tried) and not is_lost(position, all.minus(tried))
+      fatal.is_subset_except(square, tried) and not is_lost(position, all.minus(tried))
     }
   }
 

@@ -4,7 +4,7 @@ part proofs/solver
 import ./effort { Effort, TooHard }
 import ./ice { Misstep, Square, is_no_thicker }
 import ./outlook { Plan, bears, is_lost, is_spanning, is_to_blame, left_if_firm, may_finish }
-import ./outlook { blame, may_lead_to, needs_each, plan_fails, really_lost }
+import ./outlook { blame, may_lead_to, needs_each, plan_fails, really_lost, stays_lost }
 import ./party { Crosser, is_trip_wasted, is_useful, moved }
 import ./planner { Draft }
 import ./position { Move, Position, Stage, can_finish, gets_everyone_across, leads_to }

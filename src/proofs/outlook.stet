@@ -14,9 +14,10 @@ proof fn real_plan_counts(position: Position, firm: SquareSet, stages: [Stage]) 
   if stages.first() is some(stage) { real_plan_counts(stage.next, firm, stages[1..]) }
 }
 
-// No crossing leads out of a dead end.
+// No crossing leads out of a dead end, whether it's a real one or leaves the firm squares alone.
 pub proof fn stays_lost(position: Position, firm: SquareSet, move: Move, next: Position) {
-  require is_lost(position, firm), leads_to(position, move, next)
+  require is_lost(position, firm)
+  require leads_to(position, move, next) or may_lead_to(position, firm, move, next)
   claim is_lost(next, firm)
 
   prove may_lead_to(position, firm, move, next)

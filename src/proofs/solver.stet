@@ -71,19 +71,6 @@ proof fn other_routes_lose(
   claim always_loses(position, firm, crosser)
 }
 
-proof fn stays_lost(position: Position, firm: SquareSet, move: Move, next: Position) {
-  require is_lost(position, firm), may_lead_to(position, firm, move, next)
-  claim is_lost(next, firm)
-
-  prove every plan: Plan { not may_finish(next, firm, plan.stages) } by {
-    longer = [Stage { move, next }] + plan.stages
-    prove longer[1..] == plan.stages
-    plan_fails(position, firm, Plan { stages: longer })
-  }
-
-  unfold is_lost(next, firm)
-}
-
 proof fn lost_is_searched(position: Position, firm: SquareSet) {
   require is_lost(position, firm)
   claim is_searched(position, firm)

@@ -2,7 +2,7 @@ import random
 import ./helpers { game_at, plan_from, small_position, wander }
 import ./judging { judge_afresh }
 
-// The claims say that no hint strands anyone, but not that hints bring the end any nearer.
+// `hints_get_everyone_over` claims that the hints win, but not that they waste no crossing.
 test "following the hints gets everyone over, with no crossing to spare" {
   var finished = 0
   for seed in 0..600 {

@@ -129,7 +129,10 @@ pub proof fn command_is_no_name(made: Size, line: Str, words: [Str]) {
   }
 }
 
+// This asks the parser, so that there's no second list of commands to keep in step with it.
 pub fn is_command_word(word: Str) -> Bool {
+  // Any count of crossings will do, since it only says how far `restart` goes. Only a command can
+  // fail here, as `load` and `save` do for want of a file. Any other word gives none.
   command = parse_command(0, word, [word.lower_ascii()]) catch _ { return true }
   command is not none
 }

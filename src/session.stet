@@ -2,7 +2,7 @@
 // nothing brings ice back but an undo.
 import ./bridge { Bridge }
 import ./finding { Finding }
-import ./game { Game, Turn, is_same_play, extends_crossings, keeps_findings, keeps_to_plan }
+import ./game { Game, Turn, extends_crossings, is_same_play, keeps_findings, keeps_to_plan }
 import ./ice { Misstep, is_no_thicker }
 import ./party { Holdup }
 import ./position { Move, is_legal, leads_to }

@@ -1,4 +1,7 @@
 // Finds a way to get everyone across, by trying every order and every route that could matter.
+//
+// Any stage of a search could use up all the effort, so each gets only a share. Changing a share
+// changes where the game gives up, and which plans it finds.
 part proofs/solver
 
 import ./effort { Effort, TooHard }
@@ -53,6 +56,8 @@ fn seek_plan(position: Position, edit effort: Effort) -> Attempt {
   claim if succeeds and result is :settled(:found(plan)) { gets_everyone_across(position, plan) }
   claim if succeeds and result is :settled(:lost(firm)) { is_lost(position, firm) }
 
+  // A third is ample for the nine bridges. Where there are too many routes to try, it leaves most
+  // of the effort for the planner and the suspects.
   solution = effort.share(3, (edit third) => try_everything(position, edit third)) catch _ {
     return ask_planner(position, edit effort)
   }
@@ -67,6 +72,9 @@ fn try_everything(position: Position, edit effort: Effort) -> Solution {
 
 fn ask_planner(position: Position, edit effort: Effort) -> Attempt {
   var draft = Draft(position) else fail TooHard {}
+
+  // In a dead end the planner goes on until it's stopped, so it gets only an eighth. The rest is
+  // for `try_suspects`, which can show that it is one.
   moves = effort.share(8, (edit eighth) => draft.settle(edit eighth)) catch _ { [] }
   plan = played_out(position, moves) else return :unsettled(draft)
   :settled(:found(plan))
@@ -119,6 +127,7 @@ pub fn fatal_squares(position: Position, firm: SquareSet, edit effort: Effort) -
       }
     }
 
+    // Each try gets half of what's left, so that one hard square leaves some for those after it.
     fewer = fatal.minus(SquareSet.of([square]))
     plan = effort.share(2, (edit half) => search(position, all.minus(fewer), edit half)) catch _ {
       is_rough = true

@@ -10,6 +10,10 @@ import ./party { Crosser, Party, has_to_cross, weighed }
 import ./position { Position, can_finish }
 import ./square_set { SquareSet }
 
+// Setting up a group's search also takes its pens, its demand and a table of the spare ice, which
+// are reckoned at three footings in all. Changing this changes where the game gives up.
+const setup_effort = 3 * footing_effort
+
 // Returns bottlenecks that share no square, starting with one that stops the fewest kinds of load.
 pub fn bottlenecks(position: Position) -> List<Bottleneck> {
   claim if succeeds {
@@ -100,7 +104,7 @@ fn propose(
 ) -> Bottleneck? {
   ice = position.ice
   for loads in groups_of(position.party) {
-    effort.spend((loads.size + 3) * footing_effort)
+    effort.spend(setup_effort + loads.size * footing_effort)
     footings = loads.map(load => footing_of(ice, load, mended))
     lightest = loads.map(load => load.weight).min() else panic("a group isn't empty")
     var neck = Bottleneck {

@@ -66,6 +66,8 @@ pub fn advise(game: Game) -> Advice {
   var made = early_dead_end(game) - 1
   for passed in 0..max_positions_passed {
     invariant 0 <= made < game.turns.size - passed
+
+    // No position that it has gone back past has a known way across.
     invariant every later in made + 1..game.turns.size { may_pass(game, later) }
     invariant game.findings[made] is not :dead_end(_)
 

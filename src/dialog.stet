@@ -57,6 +57,18 @@ fn cross(edit session: Session, move: Move) -> List<Text> {
 fn obey(edit session: Session, order: Command) -> List<Text> {
   claim if fails or order is :save(_) | :list | :help | :quit { session == old session }
 
+  // Ice never grows back except by undo.
+  claim if order is not :undo(_) {
+    every at, game in old session.games {
+      is_no_thicker(session.games[at].position.ice, game.position.ice)
+    }
+  }
+
+  // Looking at a bridge changes no game, but that a warning is remembered.
+  claim if order is :open(_) | :next | :look {
+    session.games == old session.games or session.game().finding() is :dead_end(_)
+  }
+
   // A load that isn't refused shows the open bridge, and so do these commands.
   spec draws_map = order is :cross(_) | :undo(_) | :open(_) | :next | :look
   claim if succeeds and (draws_map or read_game returned _) {

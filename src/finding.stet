@@ -20,6 +20,11 @@ pub fn Finding.after(self, crossing: Stage) -> Finding {
     }
   }
 
+  // A warning keeps its squares, but not its reasoning, which was about the ice as it was.
+  claim if self is :dead_end(warning) {
+    result is :dead_end(kept) and kept.squares == warning.squares and kept.basis == :kept
+  }
+
   match self {
     :way(plan) if plan.first()?.next == crossing.next => :way(plan[1..])
     :way(_) | :unknown => :unknown

@@ -1,5 +1,6 @@
 // Decides what a hint suggests.
 import ./effort { Effort, glancing_effort }
+import ./finding { way_by }
 import ./game { Game, is_taken_back }
 import ./judging { judge }
 import ./outlook { blamed_is_lost, is_lost, really_lost, stays_lost }
@@ -173,12 +174,12 @@ pub fn hints_get_everyone_over(take game: Game) -> Bool {
   }
 
   :follow(first) = advise(game) else return game.position.party.is_across()
-  game.remember(:way(first))
+  game.remember(way_by(first))
   for made in 0..first.size {
     invariant game.finding() is :way(rest) and rest == first[made..]
 
     :follow(plan) = advise(game) else return game.position.party.is_across()
-    game.remember(:way(plan))
+    game.remember(way_by(plan))
     game.play(plan[0].move)
   }
 

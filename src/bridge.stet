@@ -1,5 +1,5 @@
 // A puzzle that's fit to play, since it comes with a way to get everyone across.
-import ./finding { Finding }
+import ./finding { Finding, way_by }
 import ./position { Position, Stage, gets_everyone_across }
 
 pub type Bridge {
@@ -30,7 +30,7 @@ pub fn Bridge.finding_at(self, made: Size, position: Position) -> Finding {
 
   if made > @plan.size or position != @planned_after(made) { return :unknown }
   proof rest_of_plan_works(self, made)
-  :way(@plan[made..])
+  way_by(@plan[made..])
 }
 
 proof fn rest_of_plan_works(bridge: Bridge, made: Size) {

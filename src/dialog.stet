@@ -3,6 +3,7 @@ import ./advice
 import ./bridges { bridges }
 import ./command { Command, asks_to_load, asks_to_quit, asks_to_undo }
 import ./file_commands { load, read_game, save }
+import ./finding { way_by }
 import ./game { is_one_crossing_on, is_same_play, is_taken_back }
 import ./game { extends_crossings, keeps_findings, keeps_to_plan }
 import ./help
@@ -22,7 +23,7 @@ const undo_more = "You may have to undo more than that, or restart."
 fn hint(edit session: Session) -> List<Text> {
   claim has_only_learned(session, old session)
   claim if advice.advise((old session).game()) returns :follow(plan) {
-    session.game().finding() == :way(plan)
+    session.game().finding() is :way(known) and known == plan
   } else {
     session == old session
   }
@@ -34,7 +35,7 @@ fn hint(edit session: Session) -> List<Text> {
   suggestion = advice.advise(session.game()) catch _ { return [cannot_tell] }
   match suggestion {
     :follow(plan) => {
-      session.remember(:way(plan))
+      session.remember(way_by(plan))
       ["Try: {command.spell(session.game().position.party, plan[0].move)}"]
     }
     :take_back(count, stops_short) => {
@@ -180,7 +181,7 @@ pub fn respond(edit session: Session, line: Str) -> Reply {
   spec is_hint = command.parse(was, line) returns :hint
   claim if is_hint { has_only_learned(session, old session) }
   claim if is_hint and advice.advise(was) returns :follow(plan) {
-    session.game().finding() == :way(plan)
+    session.game().finding() is :way(known) and known == plan
   }
 
   // After a look or any other change, the reply shows the open bridge as it is, and any warning.

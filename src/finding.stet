@@ -4,9 +4,12 @@ import ./position { Position, Stage, gets_everyone_across, leads_to }
 import ./warning { Warning }
 
 pub type Finding =
-  | unknown                 // It hasn't been judged, or it was too hard to.
-  | way(plan: List<Stage>)  // These crossings get everyone over.
-  | dead_end(Warning)       // No crossings do.
+  | unknown                         // It hasn't been judged, or it was too hard to.
+  | way(plan: Frozen<List<Stage>>)  // These crossings get everyone over.
+  | dead_end(Warning)               // No crossings do.
+
+// A plan is frozen so that it needn't be copied for each screen that's shown.
+pub fn way_by(take plan: List<Stage>) -> Finding { :way(Frozen.of(plan)) }
 
 // Returns what's still known after a crossing, where a new search might give up.
 pub fn Finding.after(self, crossing: Stage) -> Finding {
@@ -26,7 +29,7 @@ pub fn Finding.after(self, crossing: Stage) -> Finding {
   }
 
   match self {
-    :way(plan) if plan.first()?.next == crossing.next => :way(plan[1..])
+    :way(plan) if plan.first()?.next == crossing.next => way_by(plan[1..])
     :way(_) | :unknown => :unknown
     :dead_end(warning) => :dead_end(Warning { squares: warning.squares, basis: :kept })
   }

@@ -2,7 +2,7 @@
 part proofs/game
 
 import ./bridge { Bridge }
-import ./finding { Finding }
+import ./finding { Finding, way_by }
 import ./ice { is_no_thicker, squares_settle_ice }
 import ./party { weighs_the_same }
 import ./position { Move, Position, Stage, is_legal, leads_to }
@@ -41,7 +41,7 @@ spec fn is_history(start: Position, turns: [Turn], now: Position) -> Bool {
 }
 
 pub fn Game.new(take bridge: Bridge) -> Game {
-  Game { position: bridge.start, findings: [:way(bridge.plan)], bridge: Frozen.of(bridge) }
+  Game { position: bridge.start, findings: [way_by(bridge.plan)], bridge: Frozen.of(bridge) }
 }
 
 // Returns the position after the first `made` crossings.

@@ -30,11 +30,11 @@ test "a route that fails partway leaves no mark" {
 test "a game is on its bridge's plan until it takes another route, and again after an undo" {
   var game = new_game()
   game.play(game.bridge.plan[0].move)
-  expect game.finding() == :way(game.bridge.plan[1..])
+  expect game.finding() == way_by(game.bridge.plan[1..])
 
   game.undo(1)
   game.play(move_of(:guide, "a2 a1 b1"))
-  expect game.findings == [:way(game.bridge.plan), :unknown]
+  expect game.findings == [way_by(game.bridge.plan), :unknown]
 }
 
 test "a game is back on its bridge's plan once it has made the same crossings in another order" {
@@ -43,5 +43,5 @@ test "a game is back on its bridge's plan once it has made the same crossings in
   plan = game.bridge.plan
   game.play(plan[1].move)
   game.play(plan[0].move)
-  expect game.findings == [:way(plan), :unknown, :way(plan[2..])]
+  expect game.findings == [way_by(plan), :unknown, way_by(plan[2..])]
 }

@@ -1,6 +1,6 @@
 // Decides whether to warn: finds out if the party can still get across, and if not, what stops it.
 import ./effort { Effort, narrowing_effort }
-import ./finding { Finding }
+import ./finding { Finding, way_by }
 import ./game { Game }
 import ./outlook { blamed_is_lost, needs_each }
 import ./position { Position, can_finish }
@@ -35,7 +35,7 @@ pub fn judge_afresh(position: Position) -> Finding {
   var effort = Effort()
   solution = solver.solve(position, edit effort) catch _ { return :unknown }
   firm = match take solution {
-    :found(plan) => return :way(plan)
+    :found(plan) => return way_by(plan)
     :lost(firm) => firm
   }
 

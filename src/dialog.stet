@@ -58,10 +58,11 @@ fn cross(edit session: Session, move: Move) -> List<Text> {
 fn obey(edit session: Session, order: Command) -> List<Text> {
   claim if fails or order is :save(_) | :list | :help | :quit { session == old session }
 
-  // Ice never grows back except by undo.
+  // Only an undo brings ice back, or costs a crossing.
   claim if order is not :undo(_) {
     every at, game in old session.games {
       is_no_thicker(session.games[at].position.ice, game.position.ice)
+        and extends_crossings(session.games[at], game)
     }
   }
 

@@ -1,6 +1,6 @@
 // The commands `load` and `save`, and their answers.
 import ./bridge_file { Flaw }
-import ./game { Game, is_same_play }
+import ./game { Game, extends_crossings, is_same_play }
 import ./ice { is_no_thicker }
 import ./loading { Impassable }
 import ./screen { arrival }
@@ -24,6 +24,7 @@ pub fn load(edit session: Session, file: Str) -> List<Text> {
 
   claim every at, game in old session.games {
     is_no_thicker(session.games[at].position.ice, game.position.ice)
+      and extends_crossings(session.games[at], game)
   }
 
   loaded = read_game(file) catch e {
